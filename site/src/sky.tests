@@ -1,0 +1,34 @@
+expect Landmark.all.size == compass.landmark_count
+
+test "turning the sky moves every landmark, and leaves the moon" {
+  var sky = Sky()
+  before = sky.view()
+  sky.turn(0.5)
+  after = sky.view()
+  for k, star in after.stars {
+    expect plain.angle_between(before.stars[k], star).is_near(0.5, 0.001)
+  }
+
+  expect after.moon == before.moon
+}
+
+test "a spin coasts to a stop" {
+  var sky = Sky { ..Sky(), spin: 0.1 }
+  for _ in 0..200 { sky.step(0.5) }
+  expect sky.angle.is_near(1.6, 0.05) and sky.spin < 0.001
+}
+
+test "a moon that has set can't be seen" {
+  expect Sky { ..Sky(), moon: vec2(0, 120) }.view().moon == vec2(0, 1)
+  expect Sky { ..Sky(), moon: each(vec2(0, 90), vec2(0, 0)) }.view().moon.length() == 0
+}
+
+test "a cloud hides only the light that's behind it" {
+  var sky = Sky()
+  sky.clouds.puff(sky.place_of(:orion), 20, 1)
+  seen = sky.view()
+  expect seen.stars[Int(Landmark.orion)].length() == 0
+  expect seen.stars.count(star => star.length() > 0.99) == 5 and seen.moon.length() > 0.99
+  sky.clouds.puff(sky.moon, 20, 1)
+  expect sky.view().moon.length() == 0
+}
