@@ -1,0 +1,109 @@
+// One beetle: what it's doing, and how it moves. The colony decides what it does next.
+import math { tau }
+import random { Rng }
+import shading { Vec2, direction, modulo, saturate, sin }
+import ./chance
+import ./compass { Compass, Kind, View }
+import ./dung { Grams, HeapId }
+import ./plain
+
+pub const flying_speed: F32 = 15
+
+// A resting beetle is underground, and a seeking one is in the air. A dancing one stands on its
+// ball and looks around.
+pub type Activity = resting | seeking(HeapId) | shaping | dancing | rolling | burying
+
+// The activity has gone on for `elapsed` of its `duration`, in seconds. `stamina` is how much
+// longer the beetle will roll its ball, and `patience` is how much doubt it takes to confuse it.
+pub data Beetle {
+  at: Vec2,
+  facing: F32 = 0,
+  compass: Compass,
+  activity: Activity = :resting,
+  elapsed: F32 = 0,
+  duration: F32 = 0,
+  size: F32 = 1,
+  patience: F32 = 1,
+  stamina: F32 = 0,
+  traveled: F32 = 0,
+}
+
+// Most beetles are small, and a few are giants.
+pub fn Beetle.new(edit rng: Rng) -> Beetle {
+  kind: Kind = if rng.chance(0.45) { :moon_follower } else { :star_follower }
+  Beetle {
+    at: chance.place_within(edit rng, plain.sand_radius),
+    compass: Compass(kind),
+    duration: chance.between(edit rng, 0, 16),
+    size: 0.7 + chance.between(edit rng, 0, 1).powi(5) * 0.75,
+    patience: chance.between(edit rng, 0.5, 1.8),
+    traveled: chance.between(edit rng, 0, 100),
+  }
+}
+
+pub fn Beetle.begin(edit self, activity: Activity, duration: F32) {
+  (@activity, @elapsed, @duration) = (activity, 0, duration)
+}
+
+pub fn Beetle.is_done(self) -> Bool { @elapsed >= @duration }
+
+// How far through its activity it is, from 0 to 1.
+pub fn Beetle.progress(self) -> F32 { saturate(@elapsed / @duration) }
+
+pub fn Beetle.is_confused(self) -> Bool { @compass.doubt > @patience }
+
+// The size of ball that it likes to make.
+pub fn Beetle.appetite(self) -> Grams { (@size.powi(3) * 14).to_int_clamped(1, 100) }
+
+pub fn Beetle.rolling_speed(self) -> F32 { 0.9 + @size * 1.1 }
+
+// In these, `sky` is the view along the x axis, and `clearness` is how much of it gets through the
+// clouds overhead.
+pub fn Beetle.sees(self, sky: View, clearness: F32) -> View { sky.turned(@facing, clearness) }
+
+pub fn Beetle.take_bearing(edit self, sky: View, clearness: F32) {
+  @compass.take_bearing(@sees(sky, clearness))
+}
+
+// Steers by the compass, and moves straight ahead.
+pub fn Beetle.travel(edit self, sky: View, clearness: F32, speed: F32, seconds: F32) {
+  whim = sin(@traveled * 0.7) * 0.7 + sin(@traveled * 0.23) * 0.3
+  @facing = modulo(@facing + @compass.steer(@sees(sky, clearness), whim, seconds), tau)
+  @at = plain.within(@at + direction(@facing) * (speed * seconds), plain.radius)
+  @traveled += speed * seconds
+}
+
+// Pick a beetle up and put it down anywhere else. If it sees the same sky, it turns just as it
+// would have, and remembers just the same.
+pub proof fn place_makes_no_difference(
+  beetle: Beetle,
+  elsewhere: Vec2,
+  sky: View,
+  clearness: F32,
+  speed: F32,
+  seconds: F32,
+) {
+  spec moved = Beetle { ..beetle, at: elsewhere }
+  spec here = after_travel(beetle, sky, clearness, speed, seconds)
+  spec there = after_travel(moved, sky, clearness, speed, seconds)
+  claim identical(here, Beetle { ..there, at: here.at })
+  claim identical(bearing(beetle, sky, clearness), bearing(moved, sky, clearness))
+}
+
+spec fn after_travel(
+  beetle: Beetle,
+  sky: View,
+  clearness: F32,
+  speed: F32,
+  seconds: F32,
+) -> Beetle {
+  var after = beetle
+  after.travel(sky, clearness, speed, seconds)
+  after
+}
+
+spec fn bearing(beetle: Beetle, sky: View, clearness: F32) -> Compass {
+  var after = beetle
+  after.take_bearing(sky, clearness)
+  after.compass
+}
