@@ -1,0 +1,57 @@
+// Draws the world, from the far sky to the nearest cloud.
+import browser
+import gpu { Buffer }
+import graphics { Frame, RenderPass }
+import shading { Camera2d, black, direction }
+import ../plain
+import ../sky { Sky }
+import ../world { World }
+import ./heavens
+import ./light { Light }
+import ./sand
+import ./stars { Line, Star, all_lines, all_stars }
+
+// This is all that's kept on the GPU, and it can be made again if that's lost.
+pub type Painter { stars: Buffer<Star>, lines: Buffer<Line> }
+
+pub fn Painter.new() -> Painter {
+  Painter { stars: Buffer.of(all_stars()), lines: Buffer.of(all_lines()) }
+}
+
+pub fn Painter.draw(self, canvas: HTMLCanvasElement, world: World, camera: Camera2d) {
+  frame = Frame.new(canvas)
+  light = Light(world.sky, F32(world.time), camera.size.y / F32(frame.height))
+  frame.render_to_screen(black, (edit pass) => {
+    pass.camera = camera
+    draw_backdrop(edit pass, world.sky, light)
+    @draw_stars(edit pass, world.sky, light)
+  })
+}
+
+fn draw_backdrop(edit pass: RenderPass, sky: Sky, light: Light) {
+  (turn, moon) = (direction(sky.angle), sky.moon)
+  pass.fill(pixel => {
+    at = pixel.position_2d()
+    if at.length() < plain.radius {
+      sand.color_at(at, light)
+    } else {
+      heavens.moon_over(heavens.color_at(at, turn, light), at - moon, light)
+    }
+  })
+}
+
+fn Painter.draw_stars(self, edit pass: RenderPass, sky: Sky, light: Light) {
+  (turn, moon) = (direction(sky.angle), sky.moon)
+  pass.draw_quads(
+    @lines,
+    :add,
+    line => line.quad(turn, light),
+    (pixel, line) => line.color_at(pixel.position_2d(), turn, moon, light),
+  )
+  pass.draw_quads(
+    @stars,
+    :add,
+    star => star.quad(turn, light),
+    (pixel, star) => star.color_at(pixel.position_2d(), turn, moon, light),
+  )
+}

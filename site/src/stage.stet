@@ -1,0 +1,28 @@
+// The page's state: the world, and the camera that looks at it.
+import browser
+import graphics
+import shading { vec2 }
+import ./camera { Camera }
+import ./draw/painter { Painter }
+import ./world { World }
+
+const beetle_count = 2400
+
+var world = World(beetle_count, 1)
+var camera = Camera(vec2(960, 600))
+
+// Moves the world and draws it, on every frame from now on.
+pub fn play(canvas: HTMLCanvasElement) {
+  painter = Painter()
+  var last_frame = await Window.next_frame()
+  loop {
+    now = await Window.next_frame()
+    graphics.resize_to_display(canvas)
+    @camera.window = vec2(F32(max(canvas.client_width, 1)), F32(max(canvas.client_height, 1)))
+
+    // A hidden tab gets no frames, so the gap is limited.
+    @world.step(F32(min(now - last_frame, 100) / 1000))
+    last_frame = now
+    painter.draw(canvas, @world, @camera.view())
+  }
+}
