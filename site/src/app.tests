@@ -1,5 +1,9 @@
-import shading { Vec2, vec2 }
+import shading { Vec2, direction, vec2 }
 import test_tabs { BrowserTab, TestColor, css, open_blank_tab, open_tab, wait }
+
+import ./beetle { Beetle }
+import ./compass { Kind }
+import ./world { World }
 
 with test_tabs
 
@@ -34,11 +38,40 @@ fn is_moon(color: TestColor) -> Bool { color.r > 190 and color.g > 170 and color
 fn is_sand(color: TestColor) -> Bool { 40 < color.g < color.r < 130 }
 fn is_night(color: TestColor) -> Bool { color.r < 40 and color.r < color.b < 90 }
 
+fn is_dung(color: TestColor) -> Bool { color.b < color.g < color.r < 170 }
+
+// The same steps always give the same world, so this says where things are in the first picture.
+fn first_drawn() -> World {
+  var twin = stage.opening_scene()
+  for _ in 0..4 { twin.step(0.1) }
+  twin
+}
+
+// The largest beetle of its kind that's rolling a ball, with nothing else close by.
+fn lone_roller(twin: World, kind: Kind) -> Beetle {
+  all = twin.colony.beetles.filter(one => one.activity != :resting)
+  rollers = all.filter(one => one.activity == :rolling and one.compass.kind == kind)
+  alone = rollers.filter(one => all.count(other => (other.at - one.at).length() < 3.5) == 1)
+  alone.max_by(one => one.size) else panic("every beetle is in a crowd")
+}
+
+test "beetles of each kind are drawn in their colors, behind their balls" {
+  set_time_limit(120s)
+  (tab, twin) = (open_world(), first_drawn())
+  draw(tab)
+  for kind in Kind.all {
+    roller = lone_roller(twin, kind)
+    expect is_dung(color_of(tab, roller.at))
+    shell = color_of(tab, roller.at - direction(roller.facing) * (roller.size * 1.1))
+    expect if kind == :moon_follower { shell.r > shell.b + 40 } else { shell.b > shell.r + 40 }
+  }
+}
+
 test "the first screen has the sand, the moon and the Milky Way in their places" {
   set_time_limit(120s)
   tab = open_world()
   draw(tab)
-  expect is_sand(color_of(tab, vec2(0, 0)))
+  expect is_sand(color_of(tab, vec2(-78, 30)))
   expect is_moon(color_of(tab, first_moon))
   expect is_night(color_of(tab, vec2(-150, -70)))
   expect color_of(tab, vec2(136, -38)).r > 80

@@ -98,12 +98,11 @@ fn Colony.act(edit self, id: BeetleId, lights: View, clearness: F32, seconds: F3
   }
 }
 
-// With no dung in the air, the beetle stays underground, or goes back there.
+// Unless a heap tempts it, the beetle stays underground, or goes back there.
 fn Colony.choose_heap(edit self, id: BeetleId) {
   edit beetle = @beetles[id]
-  appeals =
-    @heaps.map(heap => F64(heap.appeal(@ledger.in_heap(heap.id), beetle.compass.kind, beetle.at)))
-  if @rng.weighted(appeals) is some(choice) {
+  appeals = @heaps.map(heap => F64(heap.appeal(beetle.compass.kind, beetle.at)))
+  if @rng.weighted(appeals + [1.0]) is some(choice) and choice < @heaps.size {
     beetle.begin(:seeking(@heaps[choice].id), 0)
   } else {
     beetle.begin(:resting, chance.between(edit @rng, 0.5, 6))

@@ -11,9 +11,10 @@ pub data Heap { id: HeapId, at: Vec2, favored_by: Kind, age: F32 = 0 }
 
 pub fn radius_of(grams: Int) -> F32 { min(sqrt(F32(grams)) * 0.065, 12) }
 
-// How strongly a heap of this weight draws a beetle from where it is.
-pub fn Heap.appeal(self, grams: Int, kind: Kind, from: Vec2) -> F32 {
+// How strongly the heap draws a beetle from where it is. At 1, that's as strong as the wish to
+// rest.
+pub fn Heap.appeal(self, kind: Kind, from: Vec2) -> F32 {
   if @age < fall_time { return 0 }
-  taste: F32 = if kind == @favored_by { 1 } else { 0.08 }
-  taste * F32(grams) / ((@at - from).length() + 40)
+  taste: F32 = if kind == @favored_by { 1 } else { 0.06 }
+  taste * 40 / ((@at - from).length() + 20)
 }

@@ -8,8 +8,15 @@ import ./world { World }
 
 const beetle_count = 2400
 
-var world = World(beetle_count, 1)
+var world = opening_scene()
 var camera = Camera(vec2(960, 600))
+
+// The night is already under way when the viewer arrives.
+pub fn opening_scene() -> World {
+  var night = World(beetle_count, 1)
+  night.run_for(30)
+  night
+}
 
 // Moves the world and draws it, on every frame from now on.
 pub fn play(canvas: HTMLCanvasElement) {

@@ -1,16 +1,22 @@
 // Everything that changes with time. None of it is on the GPU, so it outlives the loss of one.
 import ./colony { Colony }
+import ./herd { Herd }
 import ./sky { Sky }
 
-pub type World { pub sky: Sky, pub colony: Colony, pub readonly time: F64 = 0 }
+pub type World { pub sky: Sky, pub readonly colony: Colony, herd: Herd, pub readonly time: F64 = 0 }
 
 pub fn World.new(beetle_count: Size, seed: Int) -> World {
-  World { sky: Sky(), colony: Colony(beetle_count, seed) }
+  World { sky: Sky(), colony: Colony(beetle_count, seed), herd: Herd(seed) }
 }
 
 // A step should be no longer than a tenth of a second.
 pub fn World.step(edit self, seconds: F32) {
   @time += seconds
   @sky.step(seconds)
+  @herd.step(edit @colony, seconds)
   @colony.step(@sky, seconds)
+}
+
+pub fn World.run_for(edit self, seconds: Int) {
+  for _ in 0..seconds * 10 { @step(0.1) }
 }

@@ -6,6 +6,7 @@ import shading { Camera2d, black, direction }
 import ../plain
 import ../sky { Sky }
 import ../world { World }
+import ./figures { Figures }
 import ./heavens
 import ./light { Light }
 import ./sand
@@ -25,6 +26,7 @@ pub fn Painter.draw(self, canvas: HTMLCanvasElement, world: World, camera: Camer
     pass.camera = camera
     draw_backdrop(edit pass, world.sky, light)
     @draw_stars(edit pass, world.sky, light)
+    Figures(world.colony, light).draw(edit pass, light)
   })
 }
 

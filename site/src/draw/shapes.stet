@@ -1,6 +1,6 @@
 // Shapes and textures for the shaders. A shape is given as the distance to its outline, which is
 // negative inside it.
-import shading { Vec2, noise, saturate, vec2 }
+import shading { Rgb, Rgba, Vec2, noise, saturate, vec2 }
 
 pub fn ellipse(at: Vec2, radii: Vec2) -> F32 { ((at / radii).length() - 1) * min(radii.x, radii.y) }
 
@@ -20,4 +20,10 @@ pub fn billows(at: Vec2) -> F32 {
   }
 
   sum
+}
+
+// One color laid over another, where each covers only part of the pixel.
+pub fn over(top: Rgb, top_share: F32, bottom: Rgb, bottom_share: F32) -> Rgba {
+  share = top_share + bottom_share * (1 - top_share)
+  bottom.mix(top, top_share / max(share, 1e-5)).with_alpha(share)
 }
