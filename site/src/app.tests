@@ -35,10 +35,14 @@ fn color_of(tab: BrowserTab, place: Vec2) -> TestColor {
 }
 
 fn is_moon(color: TestColor) -> Bool { color.r > 190 and color.g > 170 and color.r > color.b }
-fn is_sand(color: TestColor) -> Bool { 40 < color.g < color.r < 130 }
+fn is_sand(color: TestColor) -> Bool { 45 < color.r < 95 and 45 < color.g < color.b < 115 }
 fn is_night(color: TestColor) -> Bool { color.r < 40 and color.r < color.b < 90 }
 
 fn is_dung(color: TestColor) -> Bool { color.b < color.g < color.r < 170 }
+
+fn has_color_of(color: TestColor, kind: Kind) -> Bool {
+  color.g > 90 and (if kind == :moon_follower { color.r - color.b } else { color.b - color.r }) > 35
+}
 
 // The same steps always give the same world, so this says where things are in the first picture.
 fn first_drawn() -> World {
@@ -55,7 +59,7 @@ fn lone_roller(twin: World, kind: Kind) -> Beetle {
   alone.max_by(one => one.size) else panic("every beetle is in a crowd")
 }
 
-test "beetles of each kind are drawn in their colors, behind their balls" {
+test "a ball has its beetle behind it, and then a track, both in the color of its kind" {
   set_time_limit(120s)
   (tab, twin) = (open_world(), first_drawn())
   draw(tab)
@@ -63,7 +67,12 @@ test "beetles of each kind are drawn in their colors, behind their balls" {
     roller = lone_roller(twin, kind)
     expect is_dung(color_of(tab, roller.at))
     shell = color_of(tab, roller.at - direction(roller.facing) * (roller.size * 1.1))
-    expect if kind == :moon_follower { shell.r > shell.b + 40 } else { shell.b > shell.r + 40 }
+    expect has_color_of(shell, kind)
+    track = twin.tracks.newest().last_where(stroke => stroke.to == roller.at) else panic("no track")
+    expect has_color_of(
+      color_of(tab, track.to + (track.from - track.to).normalize_or_zero() * 3),
+      kind,
+    )
   }
 }
 

@@ -105,7 +105,7 @@ fn Colony.choose_heap(edit self, id: BeetleId) {
   if @rng.weighted(appeals + [1.0]) is some(choice) and choice < @heaps.size {
     beetle.begin(:seeking(@heaps[choice].id), 0)
   } else {
-    beetle.begin(:resting, chance.between(edit @rng, 0.5, 6))
+    beetle.begin(:resting, chance.between(edit @rng, 0.5, 4))
   }
 }
 
@@ -140,5 +140,5 @@ fn Colony.bury(edit self, id: BeetleId) {
   ball = @ledger.held[id] else panic("only a beetle with a ball digs a burrow")
   @burials.push(Burial { at: @beetles[id].at, grams: ball.grams })
   @ledger.bury(id)
-  @beetles[id].begin(:resting, chance.between(edit @rng, 2, 8))
+  @beetles[id].begin(:resting, chance.between(edit @rng, 1, 5))
 }

@@ -15,6 +15,6 @@ pub fn radius_of(grams: Int) -> F32 { min(sqrt(F32(grams)) * 0.065, 12) }
 // rest.
 pub fn Heap.appeal(self, kind: Kind, from: Vec2) -> F32 {
   if @age < fall_time { return 0 }
-  taste: F32 = if kind == @favored_by { 1 } else { 0.06 }
-  taste * 40 / ((@at - from).length() + 20)
+  taste: F32 = if kind == @favored_by { 1 } else { 0.035 }
+  taste * 90 / ((@at - from).length() + 20)
 }

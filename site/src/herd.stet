@@ -23,10 +23,10 @@ pub fn Herd.step(edit self, edit beetles: Colony, seconds: F32) {
 pub fn Herd.drop_at(edit self, edit beetles: Colony, at: Vec2) {
   starry = beetles.heaps.count(heap => heap.favored_by == :star_follower)
   taste: Kind = if starry * 2 <= beetles.heaps.size { :star_follower } else { :moon_follower }
-  beetles.drop_dung(at, 5000 + @rng.below(2500), taste)
+  beetles.drop_dung(at, 7000 + @rng.below(4000), taste)
   @wait = least_wait
   @recent.push(at)
-  if @recent.size > 4 { _ = @recent.remove(0) }
+  if @recent.size > most_heaps { _ = @recent.remove(0) }
 }
 
 // A place that's well away from the recent heaps, so that each sunburst has room.

@@ -20,7 +20,7 @@ pub fn opening_scene() -> World {
 
 // Moves the world and draws it, on every frame from now on.
 pub fn play(canvas: HTMLCanvasElement) {
-  painter = Painter()
+  var painter = Painter()
   var last_frame = await Window.next_frame()
   loop {
     now = await Window.next_frame()

@@ -2,11 +2,23 @@
 import ./colony { Colony }
 import ./herd { Herd }
 import ./sky { Sky }
+import ./tracks { Tracks }
 
-pub type World { pub sky: Sky, pub readonly colony: Colony, herd: Herd, pub readonly time: F64 = 0 }
+pub type World {
+  pub sky: Sky,
+  pub readonly colony: Colony,
+  pub readonly tracks: Tracks,
+  herd: Herd,
+  pub readonly time: F64 = 0,
+}
 
 pub fn World.new(beetle_count: Size, seed: Int) -> World {
-  World { sky: Sky(), colony: Colony(beetle_count, seed), herd: Herd(seed) }
+  World {
+    sky: Sky(),
+    colony: Colony(beetle_count, seed),
+    tracks: Tracks(beetle_count),
+    herd: Herd(seed),
+  }
 }
 
 // A step should be no longer than a tenth of a second.
@@ -15,6 +27,7 @@ pub fn World.step(edit self, seconds: F32) {
   @sky.step(seconds)
   @herd.step(edit @colony, seconds)
   @colony.step(@sky, seconds)
+  @tracks.follow(@colony.beetles, F32(@time))
 }
 
 pub fn World.run_for(edit self, seconds: Int) {

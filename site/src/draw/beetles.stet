@@ -18,7 +18,7 @@ pub data Pose {
 }
 
 pub table color_of(kind: Kind) -> Rgb {
-  :moon_follower => rgb(1, 0.5, 0.11)
+  :moon_follower => rgb(1, 0.54, 0.06)
   :star_follower => rgb(0.13, 0.62, 1)
 }
 

@@ -1,41 +1,48 @@
 // Draws the world, from the far sky to the nearest cloud.
 import browser
 import gpu { Buffer }
-import graphics { Frame, RenderPass }
-import shading { Camera2d, black, direction }
+import graphics { Frame, RenderPass, Texture }
+import shading { Camera2d, black, direction, transparent }
 import ../plain
 import ../sky { Sky }
 import ../world { World }
 import ./figures { Figures }
+import ./grooves { Grooves }
 import ./heavens
 import ./light { Light }
 import ./sand
 import ./stars { Line, Star, all_lines, all_stars }
 
 // This is all that's kept on the GPU, and it can be made again if that's lost.
-pub type Painter { stars: Buffer<Star>, lines: Buffer<Line> }
+pub type Painter { stars: Buffer<Star>, lines: Buffer<Line>, grooves: Grooves }
 
 pub fn Painter.new() -> Painter {
-  Painter { stars: Buffer.of(all_stars()), lines: Buffer.of(all_lines()) }
+  Painter { stars: Buffer.of(all_stars()), lines: Buffer.of(all_lines()), grooves: Grooves() }
 }
 
-pub fn Painter.draw(self, canvas: HTMLCanvasElement, world: World, camera: Camera2d) {
-  frame = Frame.new(canvas)
+pub fn Painter.draw(edit self, canvas: HTMLCanvasElement, world: World, camera: Camera2d) {
+  var frame = Frame.new(canvas)
   light = Light(world.sky, F32(world.time), camera.size.y / F32(frame.height))
+  @grooves.update(world.tracks)
+  relief = frame.render_to_texture(frame.width, frame.height, transparent, (edit pass) => {
+    pass.camera = camera
+    @grooves.draw(edit pass, world.tracks, light)
+  })
+
   frame.render_to_screen(black, (edit pass) => {
     pass.camera = camera
-    draw_backdrop(edit pass, world.sky, light)
+    draw_backdrop(edit pass, world.sky, relief, light)
     @draw_stars(edit pass, world.sky, light)
     Figures(world.colony, light).draw(edit pass, light)
   })
 }
 
-fn draw_backdrop(edit pass: RenderPass, sky: Sky, light: Light) {
+fn draw_backdrop(edit pass: RenderPass, sky: Sky, relief: Texture, light: Light) {
   (turn, moon) = (direction(sky.angle), sky.moon)
   pass.fill(pixel => {
     at = pixel.position_2d()
     if at.length() < plain.radius {
-      sand.color_at(at, light)
+      sand.color_at(at, relief.load(pixel.column(), pixel.row()), light)
     } else {
       heavens.moon_over(heavens.color_at(at, turn, light), at - moon, light)
     }

@@ -1,14 +1,25 @@
 // The sand, with its dunes and the ripples that the wind has left on them.
-import shading { Rgb, Vec2, cos, noise, rgb, smoothstep, vec2 }
+import shading { Rgb, Rgba, Vec2, cos, noise, rgb, smoothstep, vec2 }
 import ../plain
+import ./beetles { color_of }
 import ./light { Light }
 
-pub fn color_at(at: Vec2, light: Light) -> Rgb {
+// `relief` is what the tracks have done to this place, as grooves.stet draws it.
+pub fn color_at(at: Vec2, relief: Rgba, light: Light) -> Rgb {
   outward = at / plain.radius
-  lean = dune_lean(at) + ripple_lean(at) + outward * (outward.length_squared().powi(2) * 0.4)
-  color = rgb(0.075, 0.066, 0.115).mix(rgb(0.105, 0.074, 0.11), noise(at * 0.03 + 4))
-  color * light.falling_on(lean)
-    * (grain(at, light) * (1 - smoothstep(0.8, 1.02, outward.length()) * 0.55))
+  curve = outward * (outward.length_squared().powi(2) * 0.4)
+  lean = dune_lean(at) + ripple_lean(at) + curve + relief.rg() / (1 + relief.rg().length())
+  color = rgb(0.045, 0.05, 0.095).mix(rgb(0.075, 0.06, 0.095), noise(at * 0.03 + 4))
+  dusk = 1 - smoothstep(0.8, 1.02, outward.length()) * 0.55
+  (color * light.falling_on(lean) + gleam(relief)) * (grain(at, light) * dusk)
+}
+
+// Freshly pressed sand shines with the light that its beetle steered by. Where many tracks cross,
+// the shine levels off.
+fn gleam(relief: Rgba) -> Rgb {
+  total = relief.b + relief.a
+  color = color_of(:moon_follower) * relief.b + color_of(:star_follower) * relief.a
+  (color + total * 0.04) * (0.75 / (1 + total * 0.7))
 }
 
 fn dune_height(at: Vec2) -> F32 {
