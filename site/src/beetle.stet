@@ -4,14 +4,21 @@ import random { Rng }
 import shading { Vec2, direction, modulo, saturate, sin }
 import ./chance
 import ./compass { Compass, Kind, View }
-import ./dung { Grams, HeapId }
+import ./dung { BeetleId, Grams, HeapId }
 import ./plain
 
-pub const flying_speed: F32 = 15
+pub type Activity =
+  | resting         // It's underground.
+  | seeking(Prize)  // It's flying toward a smell.
+  | shaping
+  | dancing  // It stands on its ball, and looks all around the sky.
+  | rolling
+  | burying
+  | attacking(owner: BeetleId)
+  | defending
+  | tumbling  // It has lost a fight, and been thrown on its back.
 
-// A resting beetle is underground, and a seeking one is in the air. A dancing one stands on its
-// ball and looks around.
-pub type Activity = resting | seeking(HeapId) | shaping | dancing | rolling | burying
+pub type Prize = heap(HeapId) | ball_of(BeetleId)
 
 // The activity has gone on for `elapsed` of its `duration`, in seconds. `stamina` is how much
 // longer the beetle will roll its ball, and `patience` is how much doubt it takes to confuse it.
@@ -45,7 +52,13 @@ pub fn Beetle.begin(edit self, activity: Activity, duration: F32) {
   (@activity, @elapsed, @duration) = (activity, 0, duration)
 }
 
-pub fn Beetle.is_done(self) -> Bool { @elapsed >= @duration }
+// Whether it's time to do something else.
+pub fn Beetle.must_decide(self) -> Bool {
+  @elapsed >= @duration or (@activity == :rolling and (@is_confused() or @is_ready_to_dig()))
+}
+
+// It digs when it's tired, or when it runs into the grass.
+pub fn Beetle.is_ready_to_dig(self) -> Bool { @stamina <= 0 or @at.length() > plain.sand_radius }
 
 // How far through its activity it is, from 0 to 1.
 pub fn Beetle.progress(self) -> F32 { saturate(@elapsed / @duration) }
@@ -55,7 +68,15 @@ pub fn Beetle.is_confused(self) -> Bool { @compass.doubt > @patience }
 // The size of ball that it likes to make.
 pub fn Beetle.appetite(self) -> Grams { (@size.powi(3) * 14).to_int_clamped(1, 100) }
 
-pub fn Beetle.rolling_speed(self) -> F32 { 0.9 + @size * 1.1 }
+pub fn Beetle.speed(self) -> F32 {
+  match @activity {
+    :seeking(_) => 15
+    :shaping => 1.3
+    :rolling => 0.9 + @size * 1.1
+    :tumbling => 9 * (1 - @progress()).powi(5)
+    else => 0
+  }
+}
 
 // In these, `sky` is the view along the x axis, and `clearness` is how much of it gets through the
 // clouds overhead.
@@ -65,12 +86,17 @@ pub fn Beetle.take_bearing(edit self, sky: View, clearness: F32) {
   @compass.take_bearing(@sees(sky, clearness))
 }
 
-// Steers by the compass, and moves straight ahead.
-pub fn Beetle.travel(edit self, sky: View, clearness: F32, speed: F32, seconds: F32) {
-  whim = sin(@traveled * 0.7) * 0.7 + sin(@traveled * 0.23) * 0.3
-  @facing = modulo(@facing + @compass.steer(@sees(sky, clearness), whim, seconds), tau)
-  @at = plain.within(@at + direction(@facing) * (speed * seconds), plain.radius)
-  @traveled += speed * seconds
+// Goes on with its activity: it steers by its compass, and moves straight ahead.
+pub fn Beetle.carry_on(edit self, sky: View, clearness: F32, seconds: F32) {
+  @elapsed += seconds
+  if @activity == :rolling { @stamina -= seconds }
+  if @activity is :seeking(_) | :shaping | :dancing | :rolling {
+    whim = sin(@traveled * 0.7) * 0.7 + sin(@traveled * 0.23) * 0.3
+    @facing = modulo(@facing + @compass.steer(@sees(sky, clearness), whim, seconds), tau)
+  }
+
+  @at = plain.within(@at + direction(@facing) * (@speed() * seconds), plain.radius)
+  @traveled += @speed() * seconds
 }
 
 // Pick a beetle up and put it down anywhere else. If it sees the same sky, it turns just as it
@@ -80,25 +106,18 @@ pub proof fn place_makes_no_difference(
   elsewhere: Vec2,
   sky: View,
   clearness: F32,
-  speed: F32,
   seconds: F32,
 ) {
   spec moved = Beetle { ..beetle, at: elsewhere }
-  spec here = after_travel(beetle, sky, clearness, speed, seconds)
-  spec there = after_travel(moved, sky, clearness, speed, seconds)
+  spec here = after_step(beetle, sky, clearness, seconds)
+  spec there = after_step(moved, sky, clearness, seconds)
   claim identical(here, Beetle { ..there, at: here.at })
   claim identical(bearing(beetle, sky, clearness), bearing(moved, sky, clearness))
 }
 
-spec fn after_travel(
-  beetle: Beetle,
-  sky: View,
-  clearness: F32,
-  speed: F32,
-  seconds: F32,
-) -> Beetle {
+spec fn after_step(beetle: Beetle, sky: View, clearness: F32, seconds: F32) -> Beetle {
   var after = beetle
-  after.travel(sky, clearness, speed, seconds)
+  after.carry_on(sky, clearness, seconds)
   after
 }
 

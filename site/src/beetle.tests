@@ -2,14 +2,14 @@ import shading { vec2 }
 import ./sky { Sky }
 
 fn setting_out(at: Vec2, facing: F32) -> Beetle {
-  var beetle = Beetle { at, facing, compass: Compass(:star_follower) }
+  var beetle = Beetle { at, facing, compass: Compass(:star_follower), activity: :rolling }
   beetle.take_bearing(Sky().view(), 1)
   beetle
 }
 
 // Goes 20 units in ten seconds.
 fn walk(edit beetle: Beetle, lights: View, clearness: F32 = 1) {
-  for _ in 0..100 { beetle.travel(lights, clearness, 2, 0.1) }
+  for _ in 0..100 { beetle.carry_on(lights, clearness, 0.1) }
 }
 
 test "under a clear and steady sky, a beetle goes in a straight line" {

@@ -1,11 +1,11 @@
 // All the beetles, and their round of life: fly to a heap, shape a ball, take a bearing, roll it
-// away, bury it and rest.
+// away, bury it and rest. Or steal a ball from a beetle that has stopped.
 import math { tau }
 import random { Rng }
 import shading { Vec2, clamp, direction }
-import ./beetle { Beetle, flying_speed }
+import ./beetle { Beetle }
 import ./chance
-import ./compass { Kind, View }
+import ./compass { Kind }
 import ./dung { BeetleId, Grams, HeapId, Ledger }
 import ./heaps { Heap, radius_of }
 import ./plain
@@ -13,7 +13,9 @@ import ./sky { Sky }
 
 // Dung that falls this near to a heap's center lands on that heap.
 const heap_spacing: F32 = 9
-const shaping_speed: F32 = 1.1
+
+// A hungry beetle can smell a standing ball from this far away.
+const thieving_range: F32 = 22
 
 pub data Burial { at: Vec2, grams: Grams }
 
@@ -23,6 +25,7 @@ pub type Colony {
   pub readonly ledger: Ledger,
   pub readonly heaps: List<Heap> = [],
   pub readonly burials: List<Burial> = [],
+  pub readonly thefts: Int = 0,
   rng: Rng,
 }
 
@@ -51,50 +54,34 @@ pub fn Colony.step(edit self, night_sky: Sky, seconds: F32) {
 
   lights = night_sky.view()
   for id in 0..@beetles.size {
-    @beetles[id].elapsed += seconds
-    @act(id, lights, night_sky.clouds.clearness(@beetles[id].at), seconds)
+    clearness = night_sky.clouds.clearness(@beetles[id].at)
+    if @beetles[id].must_decide() {
+      // A beetle keeps its old memory through a dance, so as to turn back to its old course if it
+      // can.
+      @decide(id)
+      if @beetles[id].activity != :dancing { @beetles[id].take_bearing(lights, clearness) }
+    }
+
+    @beetles[id].carry_on(lights, clearness, seconds)
   }
 
   @heaps.retain(heap => @ledger.in_heap(heap.id) > 0)
 }
 
-fn Colony.act(edit self, id: BeetleId, lights: View, clearness: F32, seconds: F32) {
+// Starts the beetle on whatever comes after its present activity.
+fn Colony.decide(edit self, id: BeetleId) {
   edit beetle = @beetles[id]
   match beetle.activity {
-    :resting => if beetle.is_done() { @choose_heap(id) }
-    :seeking(heap) => {
-      if beetle.is_done() {
-        @sniff_for_heap(id, heap)
-        @beetles[id].take_bearing(lights, clearness)
-      }
-
-      if @beetles[id].activity is :seeking(_) {
-        @beetles[id].travel(lights, clearness, flying_speed, seconds)
-      }
-    }
-    :shaping => {
-      beetle.travel(lights, clearness, shaping_speed, seconds)
-      if beetle.is_done() { @dance(id) }
-    }
-    :dancing => {
-      // It turns back to its old course if it can make out the sky, and remembers what it sees
-      // then.
-      beetle.travel(lights, clearness, 0, seconds)
-      if beetle.is_done() {
-        beetle.take_bearing(lights, clearness)
-        beetle.begin(:rolling, chance.between(edit @rng, 6, 60))
-      }
-    }
-    :rolling => {
-      beetle.travel(lights, clearness, beetle.rolling_speed(), seconds)
-      beetle.stamina -= seconds
-      if beetle.stamina <= 0 or beetle.at.length() > plain.sand_radius {
-        beetle.begin(:burying, 2.5)
-      } else if beetle.is_confused() or beetle.is_done() {
-        @dance(id)
-      }
-    }
-    :burying => if beetle.is_done() { @bury(id) }
+    :resting | :tumbling => @choose_heap(id)
+    :seeking(:heap(heap)) => @sniff_for_heap(id, heap)
+    :seeking(:ball_of(owner)) => @sniff_for_ball(id, owner)
+    :shaping => beetle.begin(:dancing, 1.2)
+    :dancing => beetle.begin(:rolling, chance.between(edit @rng, 6, 60))
+    :rolling if beetle.is_ready_to_dig() => beetle.begin(:burying, 2.5)
+    :rolling => beetle.begin(:dancing, if beetle.is_confused() { 3.2 } else { 1.8 })
+    :burying => @bury(id)
+    :attacking(owner) => @end_fight(owner, id)
+    :defending => {}  // It's the thief that ends the fight.
   }
 }
 
@@ -103,13 +90,14 @@ fn Colony.choose_heap(edit self, id: BeetleId) {
   edit beetle = @beetles[id]
   appeals = @heaps.map(heap => F64(heap.appeal(beetle.compass.kind, beetle.at)))
   if @rng.weighted(appeals + [1.0]) is some(choice) and choice < @heaps.size {
-    beetle.begin(:seeking(@heaps[choice].id), 0)
+    beetle.begin(:seeking(:heap(@heaps[choice].id)), 0)
   } else {
     beetle.begin(:resting, chance.between(edit @rng, 0.5, 4))
   }
 }
 
 fn Colony.sniff_for_heap(edit self, id: BeetleId, wanted: HeapId) {
+  if @notice_dancer(id) is some(owner) { return @beetles[id].begin(:seeking(:ball_of(owner)), 0) }
   heap = @heaps.first_where(other => other.id == wanted) else return @choose_heap(id)
   edit beetle = @beetles[id]
   if (heap.at - beetle.at).length() > 1 + radius_of(@ledger.in_heap(wanted)) * 0.15 {
@@ -129,11 +117,47 @@ fn Colony.follow_scent(edit self, id: BeetleId, source: Vec2) {
   edit beetle = @beetles[id]
   scent = (source - beetle.at).rotate(direction(-beetle.facing))
   beetle.facing += plain.angle_of(scent) + chance.between(edit @rng, -0.35, 0.35)
-  beetle.begin(beetle.activity, clamp(scent.length() / flying_speed * 0.5, 0, 0.7))
+  beetle.begin(beetle.activity, clamp(scent.length() / beetle.speed() * 0.5, 0, 0.7))
 }
 
-fn Colony.dance(edit self, id: BeetleId) {
-  @beetles[id].begin(:dancing, chance.between(edit @rng, 1.6, 2.6))
+// A beetle in flight catches a whiff of one or two others, and is tempted by any that stands on a
+// ball nearby. So the longer a beetle stands, the likelier it is to be robbed.
+fn Colony.notice_dancer(edit self, id: BeetleId) -> BeetleId? {
+  for _ in 0..2 {
+    other = @rng.below(@beetles.size)
+    distance = (@beetles[other].at - @beetles[id].at).length()
+    if @beetles[other].activity == :dancing and distance < thieving_range { return other }
+  }
+
+  none
+}
+
+// A ball is safe once it's rolling again, or while another thief is at it.
+fn Colony.sniff_for_ball(edit self, thief: BeetleId, owner: BeetleId) {
+  if @beetles[owner].activity != :dancing { return @choose_heap(thief) }
+  (ball_at, owner_facing) = (@beetles[owner].at, @beetles[owner].facing)
+  if (ball_at - @beetles[thief].at).length() > 1.5 { return @follow_scent(thief, ball_at) }
+
+  // The thief takes hold of the other side of the ball.
+  duration = chance.between(edit @rng, 1.5, 3)
+  (@beetles[thief].at, @beetles[thief].facing) = (ball_at, owner_facing + tau / 2)
+  @beetles[thief].begin(:attacking(owner), duration)
+  @beetles[owner].begin(:defending, duration)
+}
+
+// The heavier beetle usually wins.
+fn Colony.end_fight(edit self, owner: BeetleId, thief: BeetleId) {
+  (defense, attack) = (@beetles[owner].size.powi(3), @beetles[thief].size.powi(3))
+  winner = @ledger.settle(owner, thief, chance.between(edit @rng, 0, attack + defense) < attack)
+  if winner == thief {
+    @thefts += 1
+    @beetles[thief].stamina = chance.between(edit @rng, 5, 12)
+  }
+
+  edit loser = @beetles[if winner == thief { owner } else { thief }]
+  loser.facing += tau / 2
+  loser.begin(:tumbling, 2)
+  @beetles[winner].begin(:dancing, 1.2)
 }
 
 fn Colony.bury(edit self, id: BeetleId) {

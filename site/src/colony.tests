@@ -1,4 +1,5 @@
 import shading { vec2 }
+import ./beetle { Activity }
 
 const heap_place = vec2(20, -10)
 
@@ -29,7 +30,9 @@ test "a heap is carried off in all directions, and buried to the last gram" {
   var colony = fed_colony(60, 500)
   burials = run(edit colony, Sky(), 120)
   expect colony.heaps.is_empty() and burials.sum(burial => burial.grams) == 500
-  expect burials.all(burial => (burial.at - heap_place).length() > 15)
+
+  // Only a thief, which sets off on a course of its own, may end up near the heap.
+  expect burials.count(burial => (burial.at - heap_place).length() <= 15) <= colony.thefts
   for quarter in 0..4 {
     way = direction(F32(quarter) * tau / 4)
     expect burials.count(burial => (burial.at - heap_place).dot(way) > 15) > 4
@@ -61,3 +64,55 @@ test "when clouds come over, beetles stop to dance on their balls" {
 }
 
 fn dancers(colony: Colony) -> Int { colony.beetles.count(one => one.activity == :dancing) }
+
+// A beetle has a ball in the ledger just when it acts as if it had, and fighters come in pairs.
+fn expect_in_order(colony: Colony) {
+  for id, one in colony.beetles {
+    acts_as_owner = one.activity is :shaping | :dancing | :rolling | :burying | :defending
+    expect acts_as_owner == (colony.ledger.held[id] is not none)
+    if one.activity is :attacking(owner) { expect colony.beetles[owner].activity == :defending }
+    if one.activity == :defending {
+      expect colony.beetles.count(other => other.activity == :attacking(id)) == 1
+    }
+  }
+}
+
+test "in a crowd, each fight leaves one dancing and one on its back" {
+  var colony = fed_colony(300, 9000), overcast = Sky(), kept = 0, lost = 0
+  for _ in 0..600 {
+    overcast.clouds.puff(heap_place, 20, 1)
+    before = colony.beetles.map(one => one.activity)
+    colony.step(overcast, 0.1)
+    expect_in_order(colony)
+    for id, one in colony.beetles {
+      if before[id] is :attacking(owner) and one.activity != before[id] {
+        expect (one.activity == :tumbling) != (colony.beetles[owner].activity == :tumbling)
+        if one.activity == :tumbling { kept += 1 } else { lost += 1 }
+      }
+    }
+  }
+
+  expect kept > 10 and lost > 10 and colony.thefts == lost
+}
+
+test "a thief that's within reach attacks a dancer, and gives up on a ball that's rolling" {
+  for activity in [Activity.dancing, :rolling] {
+    var colony = Colony(2, 1)
+    colony.beetles[1].at = colony.beetles[0].at
+    colony.beetles[0].begin(activity, 1)
+    colony.sniff_for_ball(1, 0)
+    expect (colony.beetles[1].activity == :attacking(0)) == (activity == :dancing)
+  }
+}
+
+test "more balls are stolen under a sky that keeps the beetles confused" {
+  var calm = fed_colony(300, 9000), dizzy = fed_colony(300, 9000), jerked = Sky()
+  _ = run(edit calm, Sky(), 60)
+  for _ in 0..15 {
+    jerked.turn(3)
+    jerked.moon = -jerked.moon
+    _ = run(edit dizzy, jerked, 4)
+  }
+
+  expect dizzy.thefts > calm.thefts * 2 > 0
+}

@@ -9,7 +9,7 @@ test "a straight run is one stroke, and a flight leaves none" {
   var tracks = Tracks(2)
   for k in 0..=20 {
     walker = roller(vec2(F32(k), 5), 0)
-    tracks.follow([walker, Beetle { ..walker, activity: :seeking(0) }], F32(k))
+    tracks.follow([walker, Beetle { ..walker, activity: :seeking(:heap(0)) }], F32(k))
   }
 
   expect tracks.newest().map(stroke => (stroke.from, stroke.to)) == [(vec2(0, 5), vec2(20, 5))]

@@ -41,6 +41,13 @@ pub fn pose_of(beetle: Beetle, ball_radius: F32) -> Pose? {
     :seeking(_) => Pose { ..walking, stride: beetle.traveled * 3, height: 2, flies: true }
     :shaping | :rolling => pushing
     :dancing => dancing(pushing, beetle)
+    :attacking(_) | :defending => wrestling(walking, ball_radius, beetle)
+    :tumbling => Pose {
+      ..walking,
+      heading: ahead.rotate(direction((1 - beetle.progress()).powi(4) * 9)),
+      color: walking.color * 0.3,
+      stride: beetle.elapsed * 30,
+    }
     :burying => {
       sunk = smoothstep(0.4, 1, beetle.progress())
       Pose { ..pushing, at: behind.mix(beetle.at, sunk), size: beetle.size * (1 - sunk * 0.9) }
@@ -58,6 +65,13 @@ fn dancing(pushing: Pose, beetle: Beetle) -> Pose {
     height: 0.2 + climbed * beetle.size,
     color: pushing.color.mix(rgb(1.5, 1.5, 1.4), climbed * 0.45),
   }
+}
+
+// Two rivals face each other over the ball, and shove each other around it.
+fn wrestling(walking: Pose, ball_radius: F32, beetle: Beetle) -> Pose {
+  heading = walking.heading.rotate(direction(sin(beetle.elapsed * 4) * 0.7))
+  reach = ball_radius * 0.5 + beetle.size * (0.5 + sin(beetle.elapsed * 15) * 0.1)
+  Pose { ..walking, at: beetle.at - heading * reach, heading, stride: beetle.elapsed * 26 }
 }
 
 pub fn Pose.quad(self) -> Quad { Quad.square(@at, @size * 1.4) }
