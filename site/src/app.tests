@@ -76,6 +76,28 @@ test "a ball has its beetle behind it, and then a track, both in the color of it
   }
 }
 
+// Beetles pass over everything, so any one of these may be hidden.
+fn mostly(tab: BrowserTab, places: [Vec2], looks_right: fn(TestColor) -> Bool) -> Bool {
+  sample = places[..min(places.size, 5)]
+  sample.count(place => looks_right(color_of(tab, place))) * 2 > sample.size
+}
+
+test "seedlings are green, and fights raise red dust" {
+  set_time_limit(120s)
+  (tab, twin) = (open_world(), first_drawn())
+  draw(tab)
+  grown =
+    twin.seedlings.filter(seedling => seedling.sown < 36).sorted_by(seedling => -seedling.size)
+  expect mostly(
+    tab,
+    grown.map(seedling => seedling.at),
+    color => color.g > max(color.r, color.b) + 20,
+  )
+  fights = twin.colony.beetles.filter(one => one.activity == :defending)
+  beside = fights.map(one => one.at + direction(one.facing + 1.57) * (one.size * 0.7 + 0.6))
+  expect mostly(tab, beside, color => color.r > color.g + 40)
+}
+
 test "the first screen has the sand, the moon and the Milky Way in their places" {
   set_time_limit(120s)
   tab = open_world()

@@ -14,7 +14,7 @@ var camera = Camera(vec2(960, 600))
 // The night is already under way when the viewer arrives.
 pub fn opening_scene() -> World {
   var night = World(beetle_count, 1)
-  night.run_for(30)
+  night.run_for(40)
   night
 }
 

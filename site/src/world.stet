@@ -1,6 +1,7 @@
 // Everything that changes with time. None of it is on the GPU, so it outlives the loss of one.
 import ./colony { Colony }
 import ./herd { Herd }
+import ./seedlings { Seedling, tend }
 import ./sky { Sky }
 import ./tracks { Tracks }
 
@@ -8,6 +9,7 @@ pub type World {
   pub sky: Sky,
   pub readonly colony: Colony,
   pub readonly tracks: Tracks,
+  pub readonly seedlings: List<Seedling> = [],
   herd: Herd,
   pub readonly time: F64 = 0,
 }
@@ -28,6 +30,7 @@ pub fn World.step(edit self, seconds: F32) {
   @herd.step(edit @colony, seconds)
   @colony.step(@sky, seconds)
   @tracks.follow(@colony.beetles, F32(@time))
+  tend(edit @seedlings, @colony.burials, F32(@time))
 }
 
 pub fn World.run_for(edit self, seconds: Int) {

@@ -4,13 +4,16 @@ import graphics { RenderPass }
 import ../beetle { Beetle }
 import ../colony { Colony }
 import ../dung { Ball }
+import ../heaps { Heap, fall_time }
 import ./beetles { Pose }
 import ./light { Light }
 import ./lumps { Mound, Sphere }
 import ./shadows { Shadow }
+import ./signs { Sign }
 
 pub type Figures {
   shadows: List<Shadow> = [],
+  signs: List<Sign> = [],
   mounds: List<Mound> = [],
   spheres: List<Sphere> = [],
   poses: List<Pose> = [],
@@ -19,14 +22,22 @@ pub type Figures {
 pub fn Figures.new(colony: Colony, light: Light) -> Figures {
   var figures = Figures {}
   for heap in colony.heaps {
-    mound = lumps.mound_of(heap, colony.ledger.in_heap(heap.id))
-    bottom = mound.height * 12
-    figures.shadows.push(Shadow(mound.at, mound.radius, bottom, bottom + mound.radius * 0.5, light))
-    figures.mounds.push(mound)
+    figures.add_heap(heap, colony.ledger.in_heap(heap.id), light)
   }
 
   for id, beetle in colony.beetles { figures.add_beetle(beetle, colony.ledger.held[id], light) }
   figures
+}
+
+fn Figures.add_heap(edit self, heap: Heap, grams: Int, light: Light) {
+  mound = lumps.mound_of(heap, grams)
+  bottom = mound.height * 12
+  @shadows.push(Shadow(mound.at, mound.radius, bottom, bottom + mound.radius * 0.5, light))
+  @mounds.push(mound)
+  settled = (heap.age - fall_time) / 1.8
+  if 0 < settled < 1 {
+    @signs.push(Sign { event: :thud, at: heap.at, radius: 24, progress: settled })
+  }
 }
 
 // Balls are drawn from the ledger, so there's one in the picture for each that it knows of.
@@ -42,6 +53,12 @@ fn Figures.add_beetle(edit self, beetle: Beetle, held: Ball?, light: Light) {
   pose = beetles.pose_of(beetle, ball_radius) else return
   @shadows.push(Shadow(pose.at, pose.size * 0.48, pose.height, pose.height, light))
   @poses.push(pose)
+  (at, progress, facing) = (beetle.at, beetle.progress(), beetle.facing)
+  if beetle.activity == :dancing {
+    @signs.push(Sign { event: :dance, at, radius: ball_radius + 1, progress, facing })
+  } else if beetle.activity == :defending {
+    @signs.push(Sign { event: :fight, at, radius: ball_radius + 2.4, progress })
+  }
 }
 
 pub fn Figures.draw(self, edit pass: RenderPass, light: Light) {
@@ -56,6 +73,12 @@ pub fn Figures.draw(self, edit pass: RenderPass, light: Light) {
     :alpha,
     mound => mound.quad(),
     (pixel, mound) => mound.color_at(pixel.position_2d(), light),
+  )
+  pass.draw_quads(
+    Buffer.of(@signs),
+    :add,
+    sign => sign.quad(light),
+    (pixel, sign) => sign.color_at(pixel.position_2d(), light),
   )
   pass.draw_quads(
     Buffer.of(@spheres),

@@ -4,12 +4,14 @@ import gpu { Buffer }
 import graphics { Frame, RenderPass, Texture }
 import shading { Camera2d, black, direction, transparent }
 import ../plain
+import ../seedlings { Seedling }
 import ../sky { Sky }
 import ../world { World }
 import ./figures { Figures }
 import ./grooves { Grooves }
 import ./heavens
 import ./light { Light }
+import ./plants
 import ./sand
 import ./stars { Line, Star, all_lines, all_stars }
 
@@ -33,6 +35,7 @@ pub fn Painter.draw(edit self, canvas: HTMLCanvasElement, world: World, camera: 
     pass.camera = camera
     draw_backdrop(edit pass, world.sky, relief, light)
     @draw_stars(edit pass, world.sky, light)
+    draw_seedlings(edit pass, world.seedlings, light)
     Figures(world.colony, light).draw(edit pass, light)
   })
 }
@@ -62,5 +65,14 @@ fn Painter.draw_stars(self, edit pass: RenderPass, sky: Sky, light: Light) {
     :add,
     star => star.quad(turn, light),
     (pixel, star) => star.color_at(pixel.position_2d(), turn, moon, light),
+  )
+}
+
+fn draw_seedlings(edit pass: RenderPass, seedlings: [Seedling], light: Light) {
+  pass.draw_quads(
+    Buffer.of(seedlings),
+    :alpha,
+    seedling => plants.quad(seedling, light),
+    (pixel, seedling) => plants.color_at(seedling, pixel.position_2d(), light),
   )
 }
