@@ -31,6 +31,10 @@ view Page() {
       role="img"
       aria-label="Dung beetles rolling their balls across a round plain, with the night sky all around it."
       on.mount={@screen = element}
+      on.pointerdown={stage.press(event)}
+      on.pointermove={stage.move(event)}
+      on.pointerup={stage.lift(event)}
+      on.pointercancel={stage.cancel(event)}
     ></canvas>
     if @has_gpu == false {
       <p class="no-gpu" role="alert">"This page needs a browser with WebGPU."</p>

@@ -108,6 +108,27 @@ test "the first screen has the sand, the moon and the Milky Way in their places"
   expect color_of(tab, vec2(136, -38)).r > 80
 }
 
+// It rests before it lets go, so that nothing is flicked.
+fn drag(tab: BrowserTab, from: Vec2, to: Vec2) {
+  tab.point_at(css("canvas"), pixel_of(from).0, pixel_of(from).1)
+  tab.pointer_down()
+  tab.point_at(css("canvas"), pixel_of(to).0, pixel_of(to).1)
+  wait(1s)
+  tab.pointer_up()
+}
+
+test "dragging the sky turns the Milky Way and the stars, and dragging the moon moves it" {
+  set_time_limit(120s)
+  tab = open_world()
+  drag(tab, vec2(130, 0), direction(0.7) * 130)
+  drag(tab, first_moon, vec2(130, -60))
+  draw(tab)
+  expect is_moon(color_of(tab, vec2(130, -60))) and not is_moon(color_of(tab, first_moon))
+  expect color_of(tab, vec2(136, -38).rotate(direction(0.7))).r > 80
+  orions_belt = direction(2.72 + 0.7) * 146
+  expect color_of(tab, orions_belt).g > 200
+}
+
 test "the picture comes back after the GPU is lost" {
   set_time_limit(120s)
   tab = open_world()

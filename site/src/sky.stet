@@ -18,8 +18,15 @@ pub table Landmark | angle: F32 | distance: F32 {
   scorpion         | 5.25       | 136
 }
 
-// The stars have been turned by `angle`, and are coasting at `spin` radians a second.
-pub data Sky { angle: F32 = 0, spin: F32 = 0, moon: Vec2 = vec2(-128, -38), clouds: Clouds }
+// The stars have been turned by `angle`, and are coasting at `spin` radians a second. `size` is
+// that of the whole picture.
+pub data Sky {
+  angle: F32 = 0,
+  spin: F32 = 0,
+  moon: Vec2 = vec2(-128, -38),
+  clouds: Clouds,
+  size: Vec2 = vec2(378, 236),
+}
 
 pub fn Sky.new() -> Sky { Sky { clouds: Clouds() } }
 
@@ -31,6 +38,19 @@ pub fn Sky.step(edit self, seconds: F32) {
 }
 
 pub fn Sky.turn(edit self, angle: F32) { @angle = modulo(@angle + angle, tau) }
+
+// The moon stays in the picture, and sets no farther than just out of sight, so it can't be lost.
+pub fn Sky.move_moon(edit self, to: Vec2) {
+  outward = to.normalize() else return
+  lowest = plain.radius - moon_radius
+  corner = @size / 2 - moon_radius
+  @moon = (if to.length() < lowest { outward * lowest } else { to }).min(corner).max(-corner)
+}
+
+pub fn Sky.fit(edit self, size: Vec2) {
+  @size = size
+  @move_moon(@moon)
+}
 
 pub fn Sky.place_of(self, landmark: Landmark) -> Vec2 {
   direction(landmark.angle + @angle) * landmark.distance

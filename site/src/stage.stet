@@ -1,15 +1,19 @@
-// The page's state: the world, and the camera that looks at it.
+// The page's state: the world, the camera that looks at it, and the hand that meddles with it.
 import browser
 import graphics
-import shading { vec2 }
+import shading { Vec2, vec2 }
+import extra/gestures
 import ./camera { Camera }
 import ./draw/painter { Painter }
+import ./hand { Hand }
 import ./world { World }
 
 const beetle_count = 2400
 
 var world = opening_scene()
 var camera = Camera(vec2(960, 600))
+var hand = Hand()
+var pointers = gestures.Pointers()
 
 // The night is already under way when the viewer arrives.
 pub fn opening_scene() -> World {
@@ -28,8 +32,43 @@ pub fn play(canvas: HTMLCanvasElement) {
     @camera.window = vec2(F32(max(canvas.client_width, 1)), F32(max(canvas.client_height, 1)))
 
     // A hidden tab gets no frames, so the gap is limited.
-    @world.step(F32(min(now - last_frame, 100) / 1000))
+    advance(F32(min(now - last_frame, 100) / 1000))
     last_frame = now
     painter.draw(canvas, @world, @camera.view())
   }
+}
+
+fn advance(seconds: F32) {
+  @world.sky.fit(@camera.whole_size())
+  @hand.act(edit @world.sky, seconds)
+  @world.step(seconds)
+}
+
+// ## The pointer
+
+fn place_of(event: PointerEvent) -> Vec2 { @camera.place_under(vec2(F32(event.x), F32(event.y))) }
+
+pub fn press(event: PointerEvent) {
+  if event.button != 0 { return }
+  @pointers.press(event)
+  if @pointers.count() == 1 {
+    @hand.press(edit @world.sky, place_of(event))
+  } else {
+    @hand.release(edit @world.sky)
+  }
+}
+
+pub fn move(event: PointerEvent) {
+  _ = @pointers.move(event) else return
+  @hand.at = place_of(event)
+}
+
+pub fn lift(event: PointerEvent) {
+  @hand.release(edit @world.sky)
+  @pointers.lift(event)
+}
+
+pub fn cancel(event: PointerEvent) {
+  @hand.release(edit @world.sky)
+  @pointers.cancel(event)
 }
