@@ -1,6 +1,25 @@
 @import "stet/look";
 @palette { color: #e9bd72; gray: cool }
 
-html, body { margin: 0; height: 100%; overflow: hidden; background: #060a1a; }
-canvas { position: fixed; inset: 0; width: 100%; height: 100%; touch-action: none; }
-.no-gpu { position: fixed; inset: 45% 1rem auto; text-align: center; color: #e6e4f0; }
+:root { --font-size: 14px; --margin: clamp(12px, 2.2vmin, 28px); --gold: #ffc766; --blue: #7ccdff; }
+
+html, body { margin: 0; height: 100%; overflow: hidden; color: #e6e4f0; background: #060a1a; }
+canvas { position: fixed; inset: 0; width: 100%; height: 100%; touch-action: none; cursor: crosshair; }
+canvas.tool-sky { cursor: grab; }
+canvas.tool-sky:active { cursor: grabbing; }
+.no-gpu { position: fixed; inset: 45% 1rem auto; text-align: center; }
+
+/* The words lie over the sky, and a drag that starts on them still turns it. */
+.title, .controls { position: fixed; pointer-events: none; user-select: none; text-shadow: 0 1px 5px #02030c; }
+.title p, .hint { margin: 0; color: #c3c6de; }
+button { pointer-events: auto; }
+
+.title { top: var(--margin); left: var(--margin); }
+h1 { margin: 0 0 0.3rem; font: italic 400 clamp(1.3rem, 3.6vmin, 2.2rem) / 1.1 Georgia, serif; color: #fbf1da; }
+.moon_follower { color: var(--gold); }
+.star_follower { color: var(--blue); }
+
+.controls { bottom: var(--margin); left: var(--margin); display: grid; gap: 0.5rem; justify-items: start; }
+.hint { max-width: 17rem; }
+.segmented { background: #0b1028cc; box-shadow: 0 0 0 1px #ffffff1f; }
+.segmented [aria-pressed="true"] { color: #1a1428; background: #f0dcae; }

@@ -1,6 +1,7 @@
 // The page: a canvas that fills the window.
 import browser
 import gpu
+import ./controls { Controls }
 import ./stage
 
 var screen: HTMLCanvasElement? = none
@@ -28,6 +29,7 @@ task play {
 view Page() {
   <main class="dark">
     <canvas
+      class="tool-{stage.tool.name}"
       role="img"
       aria-label="Dung beetles rolling their balls across a round plain, with the night sky all around it."
       on.mount={@screen = element}
@@ -36,8 +38,15 @@ view Page() {
       on.pointerup={stage.lift(event)}
       on.pointercancel={stage.cancel(event)}
     ></canvas>
+    <header class="title">
+      <h1>"Rolling by the Stars"</h1>
+      <p><span class="star_follower">"Blue beetles"</span>" steer by the stars."</p>
+      <p><span class="moon_follower">"Gold beetles"</span>" steer by the moon."</p>
+    </header>
     if @has_gpu == false {
       <p class="no-gpu" role="alert">"This page needs a browser with WebGPU."</p>
+    } else {
+      <Controls/>
     }
   </main>
 }

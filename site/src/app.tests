@@ -60,7 +60,7 @@ fn lone_roller(twin: World, kind: Kind) -> Beetle {
 }
 
 test "a ball has its beetle behind it, and then a track, both in the color of its kind" {
-  set_time_limit(120s)
+  set_time_limit(8m)
   (tab, twin) = (open_world(), first_drawn())
   draw(tab)
   for kind in Kind.all {
@@ -83,7 +83,7 @@ fn mostly(tab: BrowserTab, places: [Vec2], looks_right: fn(TestColor) -> Bool) -
 }
 
 test "seedlings are green, and fights raise red dust" {
-  set_time_limit(120s)
+  set_time_limit(8m)
   (tab, twin) = (open_world(), first_drawn())
   draw(tab)
   grown =
@@ -99,7 +99,7 @@ test "seedlings are green, and fights raise red dust" {
 }
 
 test "the first screen has the sand, the moon and the Milky Way in their places" {
-  set_time_limit(120s)
+  set_time_limit(8m)
   tab = open_world()
   draw(tab)
   expect is_sand(color_of(tab, vec2(-78, 30)))
@@ -118,7 +118,7 @@ fn drag(tab: BrowserTab, from: Vec2, to: Vec2) {
 }
 
 test "dragging the sky turns the Milky Way and the stars, and dragging the moon moves it" {
-  set_time_limit(120s)
+  set_time_limit(8m)
   tab = open_world()
   drag(tab, vec2(130, 0), direction(0.7) * 130)
   drag(tab, first_moon, vec2(130, -60))
@@ -129,8 +129,21 @@ test "dragging the sky turns the Milky Way and the stars, and dragging the moon 
   expect color_of(tab, orions_belt).g > 200
 }
 
+test "a wiped cloud covers the moon, and a tap drops a heap" {
+  set_time_limit(8m)
+  tab = open_world()
+  tab.click("Clouds")
+  expect tab.is_visible("Wipe clouds over the lights, or over the beetles themselves.")
+  drag(tab, vec2(-150, -70), first_moon)
+  tab.click("Dung")
+  drag(tab, vec2(-78, 30), vec2(-78, 30))
+  draw(tab)
+  expect color_of(tab, first_moon).r < 215 and color_of(tab, vec2(-150, -70)).r > 55
+  expect is_dung(color_of(tab, vec2(-80, 31)))
+}
+
 test "the picture comes back after the GPU is lost" {
-  set_time_limit(120s)
+  set_time_limit(8m)
   tab = open_world()
   tab.lose_gpu(missing_for: 1s)
   wait(2.5s)

@@ -1,55 +1,72 @@
 import shading { direction }
 
 // Presses at the first place, and moves to each of the others a tenth of a second apart.
-fn drag(edit sky: Sky, path: [Vec2]) {
+fn drag(edit world: World, path: [Vec2], tool: Tool = :sky) {
   var hand = Hand()
-  hand.press(edit sky, path[0])
+  hand.press(edit world, tool, path[0])
   for at in path[1..] {
     hand.at = at
-    hand.act(edit sky, 0.1)
+    hand.act(edit world.sky, 0.1)
   }
 
-  hand.release(edit sky)
+  hand.release(edit world.sky)
 }
 
 test "the stars follow a drag, and coast on if they're let go while moving" {
-  var sky = Sky()
-  drag(edit sky, List.filled_by(11, k => direction(F32(k) * 0.03) * 130))
-  expect sky.angle.is_near(0.3, 0.001) and sky.spin.is_near(0.3, 0.001)
-  expect sky.moon == Sky().moon
+  var world = World(0, 1)
+  drag(edit world, List.filled_by(11, k => direction(F32(k) * 0.03) * 130))
+  expect world.sky.angle.is_near(0.3, 0.001) and world.sky.spin.is_near(0.3, 0.001)
+  expect world.sky.moon == Sky().moon
 }
 
 test "a hard flick is tamed, and a touch stops it" {
-  var sky = Sky()
-  drag(edit sky, [vec2(130, 0), vec2(0, -130)])
-  expect sky.spin == -0.6
-  drag(edit sky, [vec2(130, 0)])
-  expect sky.spin == 0
+  var world = World(0, 1)
+  drag(edit world, [vec2(130, 0), vec2(0, -130)])
+  expect world.sky.spin == -0.6
+  drag(edit world, [vec2(130, 0)])
+  expect world.sky.spin == 0
 }
 
 test "a drag through the very middle doesn't jerk the sky" {
-  var sky = Sky()
-  drag(edit sky, [vec2(-1, 0), vec2(0, 0), vec2(1, 0)])
-  expect sky.angle == 0
+  var world = World(0, 1)
+  drag(edit world, [vec2(-1, 0), vec2(0, 0), vec2(1, 0)])
+  expect world.sky.angle == 0
 }
 
 test "the moon is dragged by the place where it was taken, and the stars stay" {
-  var sky = Sky()
-  drag(edit sky, [Sky().moon + vec2(3, 0), vec2(123, 50)])
-  expect sky.moon == vec2(120, 50) and sky.angle == 0
+  var world = World(0, 1)
+  drag(edit world, [Sky().moon + vec2(3, 0), vec2(123, 50)])
+  expect world.sky.moon == vec2(120, 50) and world.sky.angle == 0
 }
 
 test "a moon that's dragged over the plain sets just below the horizon, and can be raised again" {
-  var sky = Sky()
-  drag(edit sky, [Sky().moon, vec2(20, 0), vec2(0, 0)])
-  expect sky.moonlight() == 0
-  drag(edit sky, [vec2(101, 0), vec2(140, 0)])
-  expect sky.moonlight() == 1
+  var world = World(0, 1)
+  drag(edit world, [Sky().moon, vec2(20, 0), vec2(0, 0)])
+  expect world.sky.moonlight() == 0
+  drag(edit world, [vec2(101, 0), vec2(140, 0)])
+  expect world.sky.moonlight() == 1
 }
 
 test "the moon can't be dragged out of the picture" {
-  var sky = Sky()
-  sky.fit(vec2(300, 240))
-  drag(edit sky, [Sky().moon, vec2(900, -900)])
-  expect sky.moon == vec2(141, -111)
+  var world = World(0, 1)
+  world.sky.fit(vec2(300, 240))
+  drag(edit world, [Sky().moon, vec2(900, -900)])
+  expect world.sky.moon == vec2(141, -111)
+}
+
+test "a quick wipe leaves an unbroken bank of cloud, and turns nothing" {
+  var world = World(0, 1)
+  drag(edit world, [vec2(-150, 20), vec2(150, 20)], tool: :clouds)
+  for x in -14..=14 {
+    expect world.sky.clouds.clearness(vec2(F32(x) * 10, 20)) == 0
+  }
+
+  expect world.sky.clouds.clearness(vec2(0, -20)) == 1 and world.sky.angle == 0
+}
+
+test "dung is dropped on the sand, and not in the sky" {
+  var world = World(0, 1)
+  drag(edit world, [vec2(130, 20)], tool: :dung)
+  drag(edit world, [vec2(30, 20), vec2(60, 20)], tool: :dung)
+  expect world.colony.heaps.map(heap => heap.at) == [vec2(30, 20)]
 }

@@ -13,7 +13,7 @@ pub fn tend(edit seedlings: List<Seedling>, burials: [Burial], time: F32) {
   for burial in burials {
     seedlings.push(Seedling {
       at: burial.at,
-      size: 0.25 + F32(burial.grams).sqrt() * 0.27,
+      size: F32(burial.grams).sqrt() * 0.27 + 0.08,
       sown: time,
     })
   }

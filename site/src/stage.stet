@@ -5,7 +5,7 @@ import shading { Vec2, vec2 }
 import extra/gestures
 import ./camera { Camera }
 import ./draw/painter { Painter }
-import ./hand { Hand }
+import ./hand { Hand, Tool }
 import ./world { World }
 
 const beetle_count = 2400
@@ -14,6 +14,7 @@ var world = opening_scene()
 var camera = Camera(vec2(960, 600))
 var hand = Hand()
 var pointers = gestures.Pointers()
+pub var tool = Tool.sky
 
 // The night is already under way when the viewer arrives.
 pub fn opening_scene() -> World {
@@ -46,13 +47,15 @@ fn advance(seconds: F32) {
 
 // ## The pointer
 
+pub fn choose(chosen: Tool) { @tool = chosen }
+
 fn place_of(event: PointerEvent) -> Vec2 { @camera.place_under(vec2(F32(event.x), F32(event.y))) }
 
 pub fn press(event: PointerEvent) {
   if event.button != 0 { return }
   @pointers.press(event)
   if @pointers.count() == 1 {
-    @hand.press(edit @world.sky, place_of(event))
+    @hand.press(edit @world, @tool, place_of(event))
   } else {
     @hand.release(edit @world.sky)
   }

@@ -1,4 +1,5 @@
 // Everything that changes with time. None of it is on the GPU, so it outlives the loss of one.
+import shading { Vec2 }
 import ./colony { Colony }
 import ./herd { Herd }
 import ./seedlings { Seedling, tend }
@@ -36,3 +37,5 @@ pub fn World.step(edit self, seconds: F32) {
 pub fn World.run_for(edit self, seconds: Int) {
   for _ in 0..seconds * 10 { @step(0.1) }
 }
+
+pub fn World.drop_dung(edit self, at: Vec2) { @herd.drop_at(edit @colony, at) }

@@ -1,5 +1,3 @@
-import shading { Vec2 }
-
 test "the herd keeps the beetles supplied, and its heaps apart" {
   var world = World(800, 1)
   for _ in 0..18 {

@@ -14,6 +14,7 @@ import ./light { Light }
 import ./plants
 import ./sand
 import ./stars { Line, Star, all_lines, all_stars }
+import ./vapor
 
 // This is all that's kept on the GPU, and it can be made again if that's lost.
 pub type Painter { stars: Buffer<Star>, lines: Buffer<Line>, grooves: Grooves }
@@ -37,6 +38,7 @@ pub fn Painter.draw(edit self, canvas: HTMLCanvasElement, world: World, camera: 
     @draw_stars(edit pass, world.sky, light)
     draw_seedlings(edit pass, world.seedlings, light)
     Figures(world.colony, light).draw(edit pass, light)
+    vapor.draw(edit pass, world.sky, light)
   })
 }
 

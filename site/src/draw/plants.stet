@@ -18,14 +18,13 @@ pub fn color_at(seedling: Seedling, at: Vec2, light: Light) -> Rgba {
   first = leaves(own, seedling.size * (0.15 + smoothstep(0, 4, age) * 0.85))
   second = leaves(own.perpendicular(), seedling.size * (0.05 + smoothstep(5, 14, age) * 0.7))
 
-  withered = smoothstep(lifetime * 0.55, lifetime, age)
-  green =
-    rgb(0.05, 0.36, 0.15).mix(rgb(0.24, 0.6, 0.13), quirk * 0.5 + light.coverage(second) * 0.5)
+  withered = smoothstep(lifetime * 0.4, lifetime, age)
+  green = rgb(0.02, 0.2, 0.11).mix(rgb(0.13, 0.4, 0.11), quirk * 0.5 + light.coverage(second) * 0.5)
   midrib = smoothstep(0.05, 0, min(abs(own.x), abs(own.y))) * smoothstep(0.16, 0.06, light.pixel)
   leaf = green.mix(rgb(0.1, 0.11, 0.08), withered) * (1 + midrib * 0.6)
   lit = leaf * light.falling_on((at - seedling.at) / seedling.size * 0.7)
 
-  bloom = smoothstep(12, 18, age) * smoothstep(1.15, 1.5, seedling.size) * seedling.size * 0.5
+  bloom = smoothstep(12, 18, age) * smoothstep(1.1, 1.4, seedling.size) * seedling.size * 0.5
   petals = own.length() - bloom * (0.6 + abs(cos(own.y.atan2(own.x + 1e-6) * 2.5)) * 0.4)
   flower = rgb(1, 0.6, 0.08).mix(petal_color(quirk), smoothstep(0.1, 0.22, own.length()))
   both = shapes.over(
