@@ -25,6 +25,8 @@ pub type Prize = heap(HeapId) | ball_of(BeetleId)
 pub data Beetle {
   at: Vec2,
   facing: F32 = 0,
+  turning: F32 = 0,
+  since_glance: F32 = 0,
   compass: Compass,
   activity: Activity = :resting,
   elapsed: F32 = 0,
@@ -50,6 +52,7 @@ pub fn Beetle.new(edit rng: Rng) -> Beetle {
 
 pub fn Beetle.begin(edit self, activity: Activity, duration: F32) {
   (@activity, @elapsed, @duration) = (activity, 0, duration)
+  (@turning, @since_glance) = (0, 0)
 }
 
 // Whether it's time to do something else.
@@ -90,13 +93,19 @@ pub fn Beetle.take_bearing(edit self, sky: View, clearness: F32) {
 pub fn Beetle.carry_on(edit self, sky: View, clearness: F32, seconds: F32) {
   @elapsed += seconds
   if @activity == :rolling { @stamina -= seconds }
-  if @activity is :seeking(_) | :shaping | :dancing | :rolling {
-    whim = sin(@traveled * 0.7) * 0.7 + sin(@traveled * 0.23) * 0.3
-    @facing = modulo(@facing + @compass.steer(@sees(sky, clearness), whim, seconds), tau)
-  }
-
+  if @activity is :seeking(_) | :shaping | :dancing | :rolling { @glance(sky, clearness, seconds) }
+  @facing = modulo(@facing + @turning * seconds, tau)
   @at = plain.within(@at + direction(@facing) * (@speed() * seconds), plain.radius)
   @traveled += @speed() * seconds
+}
+
+// It looks up about ten times a second, and keeps turning at the same rate in between.
+fn Beetle.glance(edit self, sky: View, clearness: F32, seconds: F32) {
+  @since_glance += seconds
+  if @since_glance < 0.09 { return }
+  whim = sin(@traveled * 0.7) * 0.7 + sin(@traveled * 0.23) * 0.3
+  @turning = @compass.steer(@sees(sky, clearness), whim, @since_glance)
+  @since_glance = 0
 }
 
 // Pick a beetle up and put it down anywhere else. If it sees the same sky, it turns just as it

@@ -47,3 +47,11 @@ test "under a cloud, a beetle wanders and gets confused" {
   walk(edit beetle, Sky().view(), clearness: 0)
   expect beetle.at.length() < 17 and beetle.is_confused()
 }
+
+test "a hook comes out much the same on a fast screen as on a slow one" {
+  var slow = setting_out(vec2(0, 0), 0), fast = setting_out(vec2(0, 0), 0)
+  lights = Sky().view().turned(2)
+  walk(edit slow, lights)
+  for _ in 0..1200 { fast.carry_on(lights, 1, 1.0 / 120) }
+  expect (fast.at - slow.at).length() < 0.5 and fast.facing.is_near(slow.facing, 0.001)
+}

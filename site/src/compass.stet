@@ -43,7 +43,7 @@ pub fn Compass.take_bearing(edit self, seen: View) {
   (@remembered, @doubt) = (seen, 0)
 }
 
-// Returns the angle to turn by. The less the beetle recognizes, the more it gives way to its
+// Returns how fast to turn. The less the beetle recognizes, the more it gives way to its
 // `whim`, which runs from -1 to 1.
 pub fn Compass.steer(edit self, seen: View, whim: F32, seconds: F32) -> F32 {
   claim identical(@remembered, old @remembered)
@@ -53,7 +53,7 @@ pub fn Compass.steer(edit self, seen: View, whim: F32, seconds: F32) -> F32 {
   unease = max(smoothstep(0.75, 0.3, likeness) * 0.35, smoothstep(0.5, 1.5, abs(drift)))
   @doubt += unease * seconds
   correction = clamp(drift * 3, -quickest_turn, quickest_turn)
-  (correction * trust + whim * blind_turn * (1 - trust)) * seconds
+  correction * trust + whim * blind_turn * (1 - trust)
 }
 
 // Returns the angle by which the lights seem to have moved, and how well they match the memory once

@@ -9,7 +9,10 @@ fn sky_with(moon_angle: F32, star_angle: F32) -> View {
 fn after_change(kind: Kind, before: View, after: View) -> (F32, F32) {
   var compass = Compass(kind), facing: F32 = 0
   compass.take_bearing(before)
-  for _ in 0..100 { facing += compass.steer(after.turned(facing), 1, 0.05) }
+  for _ in 0..100 {
+    facing += compass.steer(after.turned(facing), 1, 0.05) * 0.05
+  }
+
   (facing, compass.doubt)
 }
 
