@@ -11,6 +11,7 @@ canvas.tool-sky:active { cursor: grabbing; }
 
 /* The words lie over the sky, and a drag that starts on them still turns it. */
 .title, .controls { position: fixed; pointer-events: none; user-select: none; text-shadow: 0 1px 5px #02030c; }
+.zoomed :is(.title, .hint) { border-radius: 2px; background: #0b1028cc; box-shadow: 0 0 0 7px #0b1028cc; }
 .title p, .hint { margin: 0; color: #c3c6de; }
 button { pointer-events: auto; }
 
@@ -19,7 +20,22 @@ h1 { margin: 0 0 0.3rem; font: italic 400 clamp(1.3rem, 3.6vmin, 2.2rem) / 1.1 G
 .moon_follower { color: var(--gold); }
 .star_follower { color: var(--blue); }
 
-.controls { bottom: var(--margin); left: var(--margin); display: grid; gap: 0.5rem; justify-items: start; }
+.controls { bottom: var(--margin); left: var(--margin); display: grid; gap: 0.7rem; justify-items: start; }
 .hint { max-width: 17rem; }
 .segmented { background: #0b1028cc; box-shadow: 0 0 0 1px #ffffff1f; }
 .segmented [aria-pressed="true"] { color: #1a1428; background: #f0dcae; }
+
+.zoom { position: fixed; right: calc(var(--margin) - 8px); bottom: calc(var(--margin) - 8px); }
+
+.closeup {
+  position: fixed; right: var(--margin); bottom: calc(var(--margin) + 3rem);
+  display: grid; grid-template-columns: 6.5rem 1fr auto; gap: 0.7rem; align-items: center;
+  width: 25rem; padding: 0.7rem; border-radius: 12px; background: #0b1028e6; box-shadow: 0 0 0 1px #ffffff1f;
+}
+.closeup h2 { margin: 0; font-size: 0.95rem; }
+.closeup p { margin: 0 0 0.3rem; }
+.closeup small { display: block; color: #a9aecb; line-height: 1.3; }
+.closeup button { align-self: start; }
+.rim { fill: #141b3d; stroke: #ffffff22; }
+.remembered circle { fill: none; stroke: currentColor; }
+.seen circle { fill: currentColor; }

@@ -1,6 +1,8 @@
 // The page: a canvas that fills the window.
 import browser
 import gpu
+import extra/zoomable/buttons
+import ./closeup { Closeup }
 import ./controls { Controls }
 import ./stage
 
@@ -27,7 +29,7 @@ task play {
 }
 
 view Page() {
-  <main class="dark">
+  <main class="dark" class.zoomed={stage.can_zoom_out}>
     <canvas
       class="tool-{stage.tool.name}"
       role="img"
@@ -37,6 +39,7 @@ view Page() {
       on.pointermove={stage.move(event)}
       on.pointerup={stage.lift(event)}
       on.pointercancel={stage.cancel(event)}
+      on.wheel.prevent={stage.turn_wheel(event)}
     ></canvas>
     <header class="title">
       <h1>"Rolling by the Stars"</h1>
@@ -47,6 +50,16 @@ view Page() {
       <p class="no-gpu" role="alert">"This page needs a browser with WebGPU."</p>
     } else {
       <Controls/>
+      <div class="zoom">
+        <buttons.Buttons
+          can_zoom_in={stage.can_zoom_in}
+          can_zoom_out={stage.can_zoom_out}
+          on.zoom={stage.zoom_by(value)}
+        />
+      </div>
+      if stage.portrait is some(portrait) {
+        <Closeup portrait={portrait} on.close={stage.stop_following()}/>
+      }
     }
   </main>
 }

@@ -51,10 +51,12 @@ fn first_drawn() -> World {
   twin
 }
 
-// The largest beetle of its kind that's rolling a ball, with nothing else close by.
+// The largest beetle of its kind that will be rolling for a while yet, with nothing else close by.
 fn lone_roller(twin: World, kind: Kind) -> Beetle {
   all = twin.colony.beetles.filter(one => one.activity != :resting)
-  rollers = all.filter(one => one.activity == :rolling and one.compass.kind == kind)
+  rollers = all
+    .filter(one => one.activity == :rolling and one.compass.kind == kind)
+    .filter(one => min(one.stamina, one.duration - one.elapsed) > 4 and one.at.length() < 85)
   alone = rollers.filter(one => all.count(other => (other.at - one.at).length() < 3.5) == 1)
   alone.max_by(one => one.size) else panic("every beetle is in a crowd")
 }
@@ -140,6 +142,25 @@ test "a wiped cloud covers the moon, and a tap drops a heap" {
   draw(tab)
   expect color_of(tab, first_moon).r < 215 and color_of(tab, vec2(-150, -70)).r > 55
   expect is_dung(color_of(tab, vec2(-80, 31)))
+}
+
+test "a tapped beetle fills the middle of the picture, and its card says what it's doing" {
+  set_time_limit(8m)
+  (tab, twin) = (open_world(), first_drawn())
+  roller = lone_roller(twin, :star_follower)
+  tab.click("Follow")
+  drag(tab, roller.at, roller.at)
+  wait(2s)
+  draw(tab)
+  expect tab.texts(css(".closeup h2")) == ["Rolling its ball away"]
+  expect tab.texts(css(".closeup p")) == ["It has {roller.appetite()} g of dung."]
+
+  // The picture is now eight times as large, and lags just behind the ball.
+  ahead = direction(roller.facing) * 8
+  expect is_dung(color_of(tab, ahead * 0.3))
+  expect has_color_of(color_of(tab, ahead * (0.3 - roller.size * 1.35)), :star_follower)
+  tab.click("Stop following")
+  expect tab.count(css(".closeup")) == 0
 }
 
 test "the picture comes back after the GPU is lost" {

@@ -48,6 +48,12 @@ pub fn Colony.drop_dung(edit self, near: Vec2, grams: Grams, favored_by: Kind) {
   @ledger.drop_on(id, grams)
 }
 
+// The nearest beetle that has a ball.
+pub fn Colony.owner_nearest(self, place: Vec2) -> BeetleId? {
+  owners = List.filled_by(@beetles.size, id => id).filter(id => @ledger.held[id] is not none)
+  owners.min_by(id => (@beetles[id].at - place).length())
+}
+
 pub fn Colony.step(edit self, night_sky: Sky, seconds: F32) {
   @burials.clear()
   for edit heap in @heaps { heap.age += seconds }

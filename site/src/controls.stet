@@ -7,12 +7,14 @@ table icon_of(tool: Tool) -> icons.Drawing {
   :sky    => icons.moon_star
   :clouds => icons.cloud
   :dung   => icons.shovel
+  :look   => icons.bug
 }
 
 table hint_for(tool: Tool) -> Str {
   :sky    => "Drag to turn the stars, or flick them for spirals. The moon moves too."
   :clouds => "Wipe clouds over the lights, or over the beetles themselves."
   :dung   => "Tap the sand to drop a fresh heap."
+  :look   => "Tap a beetle to follow it, or drag to look around."
 }
 
 pub view Controls() {

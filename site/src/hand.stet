@@ -1,5 +1,6 @@
-// What the viewer's pointer does to the world. Its places are in the world's units.
+// What the viewer's pointer does to the world.
 import shading { Vec2, clamp, exp, mix, smoothstep, vec2 }
+import ./camera { Camera }
 import ./plain
 import ./sky { Sky, moon_radius }
 import ./world { World }
@@ -13,11 +14,13 @@ pub table Tool | label: Str {
   sky          | "Sky"
   clouds       | "Clouds"
   dung         | "Dung"
+  look         | "Follow"
 }
 
 type Grip = nothing | stars | moon(offset: Vec2) | brush
 
-// `at` is where the pointer is, and `acted_at` is where it was when it last took effect.
+// `at` is the pixel that the pointer is on, and `acted_at` is where it was when it last took
+// effect.
 pub type Hand {
   grip: Grip = :nothing,
   pub at: Vec2 = vec2(0, 0),
@@ -27,8 +30,9 @@ pub type Hand {
 
 pub fn Hand.new() -> Hand { Hand {} }
 
-pub fn Hand.press(edit self, edit world: World, tool: Tool, at: Vec2) {
-  self = Hand { at, acted_at: at }
+pub fn Hand.press(edit self, edit world: World, camera: Camera, tool: Tool, pixel: Vec2) {
+  self = Hand { at: pixel, acted_at: pixel }
+  at = camera.place_under(pixel)
   to_moon = world.sky.moon - at
   match tool {
     :sky if to_moon.length() < moon_radius * 1.7 => @grip = :moon(to_moon)
@@ -38,41 +42,43 @@ pub fn Hand.press(edit self, edit world: World, tool: Tool, at: Vec2) {
       world.sky.clouds.puff(at, brush_radius, 0.5)
     }
     :dung => if at.length() < plain.radius { world.drop_dung(at) }
+    :look => {}
   }
 }
 
 // Call this on each frame, with the time since the last.
-pub fn Hand.act(edit self, edit sky: Sky, seconds: F32) {
+pub fn Hand.act(edit self, edit sky: Sky, camera: Camera, seconds: F32) {
   match @grip {
     :nothing => {}
-    :stars => @turn_stars(edit sky, seconds)
-    :moon(offset) => sky.move_moon(@at + offset)
-    :brush => @wipe(edit sky, seconds)
+    :stars => @turn_stars(edit sky, camera.unzoomed(@acted_at), camera.unzoomed(@at), seconds)
+    :moon(offset) => sky.move_moon(camera.place_under(@at) + offset)
+    :brush => wipe(edit sky, camera.place_under(@acted_at), camera.place_under(@at), seconds)
   }
 
   @acted_at = @at
 }
 
-pub fn Hand.release(edit self, edit sky: Sky) {
-  @act(edit sky, 0)
+pub fn Hand.release(edit self, edit sky: Sky, camera: Camera) {
+  @act(edit sky, camera, 0)
   if @grip == :stars { sky.spin = clamp(@spin, -fastest_coast, fastest_coast) }
   @grip = :nothing
 }
 
-fn Hand.turn_stars(edit self, edit sky: Sky, seconds: F32) {
+// The drag goes around the middle of the window, so it feels the same at any zoom.
+fn Hand.turn_stars(edit self, edit sky: Sky, from: Vec2, to: Vec2, seconds: F32) {
   // Near the middle a tiny move is a large angle, so the grip slips there.
-  firmness = smoothstep(0, 40, min(@at.length(), @acted_at.length()))
-  angle = plain.angle_between(@acted_at, @at) * firmness
+  firmness = smoothstep(0, 40, min(to.length(), from.length()))
+  angle = plain.angle_between(from, to) * firmness
   sky.turn(angle)
   if seconds > 0 { @spin = mix(angle / seconds, @spin, exp(-seconds * 12)) }
 }
 
 // Puffs are laid all along the stroke, so that a quick wipe leaves no gaps.
-fn Hand.wipe(self, edit sky: Sky, seconds: F32) {
-  length = (@at - @acted_at).length()
+fn wipe(edit sky: Sky, from: Vec2, to: Vec2, seconds: F32) {
+  length = (to - from).length()
   puffs = (length / 4).to_int_clamped(0, 200) + 1
   amount = (length / 22 + seconds * 2) / F32(puffs)
   for k in 1..=puffs {
-    sky.clouds.puff(@acted_at.mix(@at, F32(k) / F32(puffs)), brush_radius, amount)
+    sky.clouds.puff(from.mix(to, F32(k) / F32(puffs)), brush_radius, amount)
   }
 }

@@ -2,14 +2,15 @@ import shading { direction }
 
 // Presses at the first place, and moves to each of the others a tenth of a second apart.
 fn drag(edit world: World, path: [Vec2], tool: Tool = :sky) {
+  camera = Camera(vec2(378, 236))  // Each pixel is one unit.
   var hand = Hand()
-  hand.press(edit world, tool, path[0])
+  hand.press(edit world, camera, tool, path[0] + camera.window / 2)
   for at in path[1..] {
-    hand.at = at
-    hand.act(edit world.sky, 0.1)
+    hand.at = at + camera.window / 2
+    hand.act(edit world.sky, camera, 0.1)
   }
 
-  hand.release(edit world.sky)
+  hand.release(edit world.sky, camera)
 }
 
 test "the stars follow a drag, and coast on if they're let go while moving" {

@@ -5,6 +5,7 @@ import shading { Vec2, vec2 }
 import extra/gestures
 import ./camera { Camera }
 import ./draw/painter { Painter }
+import ./dung { BeetleId }
 import ./hand { Hand, Tool }
 import ./world { World }
 
@@ -14,7 +15,12 @@ var world = opening_scene()
 var camera = Camera(vec2(960, 600))
 var hand = Hand()
 var pointers = gestures.Pointers()
+var followed: BeetleId? = none
 pub var tool = Tool.sky
+
+pub live portrait = @followed.map(id => @world.portrait(id))
+pub live can_zoom_in = @camera.can_zoom_in()
+pub live can_zoom_out = @camera.wanted_zoom > 1
 
 // The night is already under way when the viewer arrives.
 pub fn opening_scene() -> World {
@@ -35,43 +41,70 @@ pub fn play(canvas: HTMLCanvasElement) {
     // A hidden tab gets no frames, so the gap is limited.
     advance(F32(min(now - last_frame, 100) / 1000))
     last_frame = now
-    painter.draw(canvas, @world, @camera.view())
+    painter.draw(canvas, @world, @camera.view(), @followed)
   }
 }
 
 fn advance(seconds: F32) {
   @world.sky.fit(@camera.whole_size())
-  @hand.act(edit @world.sky, seconds)
+  @hand.act(edit @world.sky, @camera, seconds)
   @world.step(seconds)
+  if not @can_zoom_out { @followed = none }
+  @camera.step(@portrait?.beetle.at, seconds)
 }
-
-// ## The pointer
 
 pub fn choose(chosen: Tool) { @tool = chosen }
 
-fn place_of(event: PointerEvent) -> Vec2 { @camera.place_under(vec2(F32(event.x), F32(event.y))) }
+// A scale of 0 goes all the way out.
+pub fn zoom_by(scale: F64) { @camera.glide_to_zoom(@camera.wanted_zoom * F32(scale)) }
 
+pub fn stop_following() { zoom_by(0) }
+
+// ## The pointer
+
+fn pixel(x: F64, y: F64) -> Vec2 { vec2(F32(x), F32(y)) }
+
+// A second finger lets go of the sky, and starts a pinch.
 pub fn press(event: PointerEvent) {
   if event.button != 0 { return }
   @pointers.press(event)
   if @pointers.count() == 1 {
-    @hand.press(edit @world, @tool, place_of(event))
+    @hand.press(edit @world, @camera, @tool, pixel(event.x, event.y))
   } else {
-    @hand.release(edit @world.sky)
+    @hand = Hand()
   }
 }
 
 pub fn move(event: PointerEvent) {
-  _ = @pointers.move(event) else return
-  @hand.at = place_of(event)
+  motion = @pointers.move(event) else return
+  if motion.pointer_count > 1 {
+    move_camera(motion)
+  } else if @tool == :look {
+    @followed = none
+    move_camera(motion)
+  } else {
+    @hand.at = pixel(event.x, event.y)
+  }
 }
 
 pub fn lift(event: PointerEvent) {
-  @hand.release(edit @world.sky)
-  @pointers.lift(event)
+  @hand.release(edit @world.sky, @camera)
+  was_tap = @pointers.lift(event)
+  if was_tap and @tool == :look { follow_near(@camera.place_under(pixel(event.x, event.y))) }
 }
 
 pub fn cancel(event: PointerEvent) {
-  @hand.release(edit @world.sky)
+  @hand = Hand()
   @pointers.cancel(event)
+}
+
+pub fn turn_wheel(event: PointerEvent) { move_camera(gestures.wheel(event, always_zooms: true)) }
+
+fn move_camera(motion: gestures.Motion) {
+  @camera.adjust(pixel(motion.x, motion.y), pixel(motion.dx, motion.dy), F32(motion.scale))
+}
+
+fn follow_near(place: Vec2) {
+  @followed = @world.colony.owner_nearest(place)
+  if @followed is not none { @camera.glide_to_zoom(max(@camera.wanted_zoom, 8)) }
 }

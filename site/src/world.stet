@@ -1,6 +1,9 @@
 // Everything that changes with time. None of it is on the GPU, so it outlives the loss of one.
 import shading { Vec2 }
+import ./beetle { Beetle }
 import ./colony { Colony }
+import ./compass { View }
+import ./dung { Ball, BeetleId }
 import ./herd { Herd }
 import ./seedlings { Seedling, tend }
 import ./sky { Sky }
@@ -39,3 +42,12 @@ pub fn World.run_for(edit self, seconds: Int) {
 }
 
 pub fn World.drop_dung(edit self, at: Vec2) { @herd.drop_at(edit @colony, at) }
+
+// One beetle, with what it holds and what it sees just now.
+pub data Portrait { beetle: Beetle, ball: Ball?, seen: View }
+
+pub fn World.portrait(self, id: BeetleId) -> Portrait {
+  beetle = @colony.beetles[id]
+  seen = beetle.sees(@sky.view(), @sky.clouds.clearness(beetle.at))
+  Portrait { beetle, ball: @colony.ledger.held[id], seen }
+}

@@ -3,7 +3,7 @@ import gpu { Buffer }
 import graphics { RenderPass }
 import ../beetle { Beetle }
 import ../colony { Colony }
-import ../dung { Ball }
+import ../dung { Ball, BeetleId }
 import ../heaps { Heap, fall_time }
 import ./beetles { Pose }
 import ./light { Light }
@@ -19,13 +19,17 @@ pub type Figures {
   poses: List<Pose> = [],
 }
 
-pub fn Figures.new(colony: Colony, light: Light) -> Figures {
+pub fn Figures.new(colony: Colony, followed: BeetleId?, light: Light) -> Figures {
   var figures = Figures {}
   for heap in colony.heaps {
     figures.add_heap(heap, colony.ledger.in_heap(heap.id), light)
   }
 
   for id, beetle in colony.beetles { figures.add_beetle(beetle, colony.ledger.held[id], light) }
+  if followed is some(id) {
+    figures.signs.push(Sign { event: :followed, at: colony.beetles[id].at, radius: 3, progress: 0 })
+  }
+
   figures
 }
 

@@ -3,6 +3,7 @@ import browser
 import gpu { Buffer }
 import graphics { Frame, RenderPass, Texture }
 import shading { Camera2d, black, direction, transparent }
+import ../dung { BeetleId }
 import ../plain
 import ../seedlings { Seedling }
 import ../sky { Sky }
@@ -23,7 +24,13 @@ pub fn Painter.new() -> Painter {
   Painter { stars: Buffer.of(all_stars()), lines: Buffer.of(all_lines()), grooves: Grooves() }
 }
 
-pub fn Painter.draw(edit self, canvas: HTMLCanvasElement, world: World, camera: Camera2d) {
+pub fn Painter.draw(
+  edit self,
+  canvas: HTMLCanvasElement,
+  world: World,
+  camera: Camera2d,
+  followed: BeetleId?,
+) {
   var frame = Frame.new(canvas)
   light = Light(world.sky, F32(world.time), camera.size.y / F32(frame.height))
   @grooves.update(world.tracks)
@@ -37,7 +44,7 @@ pub fn Painter.draw(edit self, canvas: HTMLCanvasElement, world: World, camera: 
     draw_backdrop(edit pass, world.sky, relief, light)
     @draw_stars(edit pass, world.sky, light)
     draw_seedlings(edit pass, world.seedlings, light)
-    Figures(world.colony, light).draw(edit pass, light)
+    Figures(world.colony, followed, light).draw(edit pass, light)
     vapor.draw(edit pass, world.sky, light)
   })
 }

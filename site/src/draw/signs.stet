@@ -3,7 +3,7 @@ import math { tau }
 import shading { Quad, Rgba, Vec2, abs, direction, noise, rgb, saturate, smoothstep }
 import ./light { Light }
 
-pub type Event = dance | fight | thud
+pub type Event = dance | fight | thud | followed
 
 // `progress` runs from 0 to 1 as the event plays out.
 pub data Sign { event: Event, at: Vec2, radius: F32, progress: F32, facing: F32 = 0 }
@@ -20,6 +20,11 @@ pub fn Sign.color_at(self, at: Vec2, light: Light) -> Rgba {
       ring = light.coverage(abs(reach - 0.95) * @radius - 0.03)
       gaze = saturate(-way.dot(direction(@facing + smoothstep(0.12, 0.88, @progress) * tau)))
       rgb(0.6, 0.65, 0.8).with_alpha(ring * (0.1 + gaze.powi(3) * 0.6) * presence)
+    }
+    // A ring of four arcs.
+    :followed => {
+      ring = light.coverage(abs(reach - 0.95) * @radius - 0.04)
+      rgb(1, 0.9, 0.7).with_alpha(ring * smoothstep(0.25, 0.3, abs(way.x * way.y)))
     }
     // A spray of red dust.
     :fight => {
