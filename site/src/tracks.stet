@@ -47,12 +47,16 @@ fn Tracks.move_pen(edit self, id: Size, beetle: Beetle, time: F32) {
     (pen.stroke.to, pen.stroke.ended) = (beetle.at, time)
     if is_marking and abs(pen.aim.cross(beetle.at - pen.stroke.from)) < 0.1 { return }
     @loose.push(pen.stroke)
-    @pens[id] = none
+    @pens[id] = if is_marking { Pen(beetle, beetle.at, time) } else { none }
+  } else if is_marking {
+    // The beetle has already taken its first step, so the track starts from before that.
+    start = beetle.at - direction(beetle.facing) * (beetle.speed() * beetle.elapsed)
+    @pens[id] = Pen(beetle, start, time)
   }
+}
 
-  if is_marking {
-    (at, kind) = (beetle.at, beetle.compass.kind)
-    stroke = Stroke { from: at, to: at, began: time, ended: time, size: beetle.size, kind }
-    @pens[id] = Pen { stroke, aim: direction(beetle.facing) }
-  }
+fn Pen.new(beetle: Beetle, from: Vec2, time: F32) -> Pen {
+  (size, kind) = (beetle.size, beetle.compass.kind)
+  stroke = Stroke { from, to: beetle.at, began: time, ended: time, size, kind }
+  Pen { stroke, aim: direction(beetle.facing) }
 }

@@ -38,3 +38,11 @@ test "a full sheet is kept until its last stroke has faded" {
   tracks.follow(stopped, lifetime + 1)
   expect tracks.sheets.is_empty()
 }
+
+test "a track has no gap where its beetle stopped to dance" {
+  var tracks = Tracks(1)
+  tracks.follow([roller(vec2(0, 0), 0)], 0)
+  tracks.follow([Beetle { ..roller(vec2(4, 0), 0), activity: :dancing }], 2)
+  tracks.follow([Beetle { ..roller(vec2(5, 0), 0), elapsed: 0.5 }], 4)
+  expect tracks.newest().map(stroke => (stroke.from.x, stroke.to.x)) == [(0, 4), (4, 5)]
+}

@@ -2,7 +2,7 @@
 // groove's wall, and blue and alpha are how freshly each kind of beetle has passed.
 import gpu { Buffer }
 import graphics { RenderPass }
-import shading { Quad, Rgba, Vec2, abs, exp, mix, rgba, smoothstep }
+import shading { Quad, Rgba, Vec2, abs, exp, mix, noise, rgba, smoothstep }
 import ../tracks { Stroke, Tracks, lifetime }
 import ./light { Light }
 
@@ -52,7 +52,10 @@ fn relief(stroke: Stroke, uv: Vec2, light: Light) -> Rgba {
   floor_width = stroke.size * 0.13
   spread = max(floor_width, light.pixel)
   floor = smoothstep(spread * 1.2, 0, abs(side) * half_width(stroke, light)) * floor_width / spread
-  gleam = floor * depth * stroke.size * (0.12 + exp(-age / 16))
+  
+  // From close by, it's seen to be pitted by the beetle's feet.
+  pits = noise(stroke.from.mix(stroke.to, uv.x) * 7 + inward * 1.5) * 1.1
+  gleam = floor * mix(1, pits, smoothstep(0.16, 0.06, light.pixel)) * depth * stroke.size * (0.12 + exp(-age / 16))
   if stroke.kind == :moon_follower {
     rgba(lean.x, lean.y, gleam, 0)
   } else {

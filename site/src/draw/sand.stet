@@ -34,11 +34,11 @@ fn dune_lean(at: Vec2) -> Vec2 {
 fn ripple_lean(at: Vec2) -> Vec2 {
   downwind = vec2(0.94, -0.34)
   wave = cos(at.dot(downwind) * 2.6 + noise(at * 0.11) * 11 + noise(at * 0.4) * 2.5)
-  downwind * (wave * 0.13 * smoothstep(0.2, 0.8, noise(at * 0.045 + 17)))
+  downwind * (wave * 0.2 * smoothstep(-0.2, 0.9, noise(at * 0.045 + 17)))
 }
 
 // The finest grains only show from close by.
 fn grain(at: Vec2, light: Light) -> F32 {
   fine = (noise(at.rotate(vec2(15, 9))) - 0.5) * smoothstep(0.15, 0.04, light.pixel)
-  1 + (noise(at.rotate(vec2(3, 4))) - 0.5) * 0.12 + fine * 0.3
+  1 + (noise(at.rotate(vec2(3, 4))) - 0.5) * 0.12 + fine * 0.5
 }
