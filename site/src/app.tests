@@ -100,7 +100,7 @@ test "seedlings are green, and fights raise red dust" {
   expect mostly(tab, beside, color => color.r > color.g + 40)
 }
 
-test "the first screen has the sand, the moon and the Milky Way in their places" {
+test "the first screen has the sand, the moon, the Milky Way and an elephant in their places" {
   set_time_limit(8m)
   tab = open_world()
   draw(tab)
@@ -108,6 +108,8 @@ test "the first screen has the sand, the moon and the Milky Way in their places"
   expect is_moon(color_of(tab, first_moon))
   expect is_night(color_of(tab, vec2(-150, -70)))
   expect color_of(tab, vec2(136, -38)).r > 80
+  expect color_of(tab, direction(3.83) * 106.3).b < 35
+    and color_of(tab, direction(3.83) * 116).b > 50
 }
 
 // It rests before it lets go, so that nothing is flicked.

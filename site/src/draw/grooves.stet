@@ -52,10 +52,11 @@ fn relief(stroke: Stroke, uv: Vec2, light: Light) -> Rgba {
   floor_width = stroke.size * 0.13
   spread = max(floor_width, light.pixel)
   floor = smoothstep(spread * 1.2, 0, abs(side) * half_width(stroke, light)) * floor_width / spread
-  
+
   // From close by, it's seen to be pitted by the beetle's feet.
   pits = noise(stroke.from.mix(stroke.to, uv.x) * 7 + inward * 1.5) * 1.1
-  gleam = floor * mix(1, pits, smoothstep(0.16, 0.06, light.pixel)) * depth * stroke.size * (0.12 + exp(-age / 16))
+  gleam = floor * mix(1, pits, smoothstep(0.16, 0.06, light.pixel)) * depth * stroke.size
+    * (0.12 + exp(-age / 16))
   if stroke.kind == :moon_follower {
     rgba(lean.x, lean.y, gleam, 0)
   } else {

@@ -11,6 +11,7 @@ import ../world { World }
 import ./figures { Figures }
 import ./grooves { Grooves }
 import ./heavens
+import ./horizon { Silhouette, all_silhouettes }
 import ./light { Light }
 import ./plants
 import ./sand
@@ -18,10 +19,20 @@ import ./stars { Line, Star, all_lines, all_stars }
 import ./vapor
 
 // This is all that's kept on the GPU, and it can be made again if that's lost.
-pub type Painter { stars: Buffer<Star>, lines: Buffer<Line>, grooves: Grooves }
+pub type Painter {
+  stars: Buffer<Star>,
+  lines: Buffer<Line>,
+  silhouettes: Buffer<Silhouette>,
+  grooves: Grooves,
+}
 
 pub fn Painter.new() -> Painter {
-  Painter { stars: Buffer.of(all_stars()), lines: Buffer.of(all_lines()), grooves: Grooves() }
+  Painter {
+    stars: Buffer.of(all_stars()),
+    lines: Buffer.of(all_lines()),
+    silhouettes: Buffer.of(all_silhouettes()),
+    grooves: Grooves(),
+  }
 }
 
 pub fn Painter.draw(
@@ -43,6 +54,7 @@ pub fn Painter.draw(
     pass.camera = camera
     draw_backdrop(edit pass, world.sky, relief, light)
     @draw_stars(edit pass, world.sky, light)
+    @draw_horizon(edit pass, light)
     draw_seedlings(edit pass, world.seedlings, light)
     Figures(world.colony, followed, light).draw(edit pass, light)
     vapor.draw(edit pass, world.sky, light)
@@ -53,11 +65,13 @@ fn draw_backdrop(edit pass: RenderPass, sky: Sky, relief: Texture, light: Light)
   (turn, moon) = (direction(sky.angle), sky.moon)
   pass.fill(pixel => {
     at = pixel.position_2d()
-    if at.length() < plain.radius {
+    color = if at.length() < plain.radius {
       sand.color_at(at, relief.load(pixel.column(), pixel.row()), light)
     } else {
       heavens.moon_over(heavens.color_at(at, turn, light), at - moon, light)
     }
+
+    horizon.grass_over(color, at, light)
   })
 }
 
@@ -74,6 +88,15 @@ fn Painter.draw_stars(self, edit pass: RenderPass, sky: Sky, light: Light) {
     :add,
     star => star.quad(turn, light),
     (pixel, star) => star.color_at(pixel.position_2d(), turn, moon, light),
+  )
+}
+
+fn Painter.draw_horizon(self, edit pass: RenderPass, light: Light) {
+  pass.draw_quads(
+    @silhouettes,
+    :alpha,
+    one => one.quad(light),
+    (pixel, one) => one.color_at(pixel.uv, light),
   )
 }
 
