@@ -47,20 +47,22 @@ pub fn Hand.press(edit self, edit world: World, camera: Camera, tool: Tool, pixe
 }
 
 // Call this on each frame, with the time since the last.
-pub fn Hand.act(edit self, edit sky: Sky, camera: Camera, seconds: F32) {
+pub fn Hand.act(edit self, edit world: World, camera: Camera, seconds: F32) {
+  edit sky = world.sky
   match @grip {
-    :nothing => {}
+    :nothing => return
     :stars => @turn_stars(edit sky, camera.unzoomed(@acted_at), camera.unzoomed(@at), seconds)
     :moon(offset) => sky.move_moon(camera.place_under(@at) + offset)
     :brush => wipe(edit sky, camera.place_under(@acted_at), camera.place_under(@at), seconds)
   }
 
   @acted_at = @at
+  world.weather.hold_off()
 }
 
-pub fn Hand.release(edit self, edit sky: Sky, camera: Camera) {
-  @act(edit sky, camera, 0)
-  if @grip == :stars { sky.spin = clamp(@spin, -fastest_coast, fastest_coast) }
+pub fn Hand.release(edit self, edit world: World, camera: Camera) {
+  @act(edit world, camera, 0)
+  if @grip == :stars { world.sky.spin = clamp(@spin, -fastest_coast, fastest_coast) }
   @grip = :nothing
 }
 

@@ -7,10 +7,10 @@ fn drag(edit world: World, path: [Vec2], tool: Tool = :sky) {
   hand.press(edit world, camera, tool, path[0] + camera.window / 2)
   for at in path[1..] {
     hand.at = at + camera.window / 2
-    hand.act(edit world.sky, camera, 0.1)
+    hand.act(edit world, camera, 0.1)
   }
 
-  hand.release(edit world.sky, camera)
+  hand.release(edit world, camera)
 }
 
 test "the stars follow a drag, and coast on if they're let go while moving" {
@@ -70,4 +70,13 @@ test "dung is dropped on the sand, and not in the sky" {
   drag(edit world, [vec2(130, 20)], tool: :dung)
   drag(edit world, [vec2(30, 20), vec2(60, 20)], tool: :dung)
   expect world.colony.heaps.map(heap => heap.at) == [vec2(30, 20)]
+}
+
+test "a sky that's been touched stays as it was left" {
+  var world = World(0, 1)
+  world.run_for(55)
+  drag(edit world, [vec2(130, 0)])
+  left_at = world.sky.angle
+  world.run_for(30)
+  expect world.sky.angle == left_at > 0
 }

@@ -47,7 +47,7 @@ pub fn play(canvas: HTMLCanvasElement) {
 
 fn advance(seconds: F32) {
   @world.sky.fit(@camera.whole_size())
-  @hand.act(edit @world.sky, @camera, seconds)
+  @hand.act(edit @world, @camera, seconds)
   @world.step(seconds)
   if not @can_zoom_out { @followed = none }
   @camera.step(@portrait?.beetle.at, seconds)
@@ -88,7 +88,7 @@ pub fn move(event: PointerEvent) {
 }
 
 pub fn lift(event: PointerEvent) {
-  @hand.release(edit @world.sky, @camera)
+  @hand.release(edit @world, @camera)
   was_tap = @pointers.lift(event)
   if was_tap and @tool == :look { follow_near(@camera.place_under(pixel(event.x, event.y))) }
 }

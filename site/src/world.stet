@@ -8,12 +8,14 @@ import ./herd { Herd }
 import ./seedlings { Seedling, tend }
 import ./sky { Sky }
 import ./tracks { Tracks }
+import ./weather { Weather }
 
 pub type World {
   pub sky: Sky,
   pub readonly colony: Colony,
   pub readonly tracks: Tracks,
   pub readonly seedlings: List<Seedling> = [],
+  pub weather: Weather = Weather(48),
   herd: Herd,
   pub readonly time: F64 = 0,
 }
@@ -30,6 +32,7 @@ pub fn World.new(beetle_count: Size, seed: Int) -> World {
 // A step should be no longer than a tenth of a second.
 pub fn World.step(edit self, seconds: F32) {
   @time += seconds
+  @weather.step(edit @sky, seconds)
   @sky.step(seconds)
   @herd.step(edit @colony, seconds)
   @colony.step(@sky, seconds)

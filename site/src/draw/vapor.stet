@@ -33,6 +33,6 @@ fn color_at(at: Vec2, here: F32, beside: F32, moon: Vec2) -> Rgba {
   color = rgb(0.045, 0.055, 0.13).mix(rgb(0.3, 0.31, 0.45), lit) + rgb(1.3, 0.95, 0.55) * lining
 
   // Over the plain it's only a veil, so that the viewer can watch the beetles lose their way.
-  opacity = mix(0.5, 0.98, smoothstep(-14, 4, at.length() - plain.radius))
+  opacity = mix(0.5, 1, smoothstep(-14, 4, at.length() - plain.radius))
   color.with_alpha(cover(here) * opacity)
 }
