@@ -10,8 +10,8 @@ canvas.tool-sky:active { cursor: grabbing; }
 .no-gpu { position: fixed; inset: 45% 1rem auto; text-align: center; }
 
 /* The words lie over the sky, and a drag that starts on them still turns it. */
-.title, .controls { position: fixed; pointer-events: none; user-select: none; text-shadow: 0 1px 5px #02030c; }
-.zoomed :is(.title, .hint) { border-radius: 2px; background: #0b1028cc; box-shadow: 0 0 0 7px #0b1028cc; }
+.title, .tally, .controls { position: fixed; pointer-events: none; user-select: none; text-shadow: 0 1px 2px #02030c, 0 0 8px #02030c; }
+.zoomed :is(.title, .tally, .hint) { border-radius: 2px; background: #0b1028cc; box-shadow: 0 0 0 7px #0b1028cc; }
 .title p, .hint { margin: 0; color: #c3c6de; }
 button { pointer-events: auto; }
 
@@ -19,6 +19,13 @@ button { pointer-events: auto; }
 h1 { margin: 0 0 0.3rem; font: italic 400 clamp(1.3rem, 3.6vmin, 2.2rem) / 1.1 Georgia, serif; color: #fbf1da; }
 .moon_follower { color: var(--gold); }
 .star_follower { color: var(--blue); }
+
+.tally { top: var(--margin); right: var(--margin); display: grid; justify-items: end; font-variant-numeric: tabular-nums; }
+.tally dl { display: block; width: 11rem; margin: 0; }
+.tally div { display: flex; justify-content: space-between; }
+.tally div:last-child { margin-top: 0.2rem; padding-top: 0.2rem; border-top: 1px solid #ffffff55; }
+.tally :is(dt, dd) { margin: 0; font: inherit; color: inherit; }
+.tally p { margin: 0.4rem 0 0; font-size: 0.8rem; color: #c3c6de; }
 
 .controls { bottom: var(--margin); left: var(--margin); display: grid; gap: 0.7rem; justify-items: start; }
 .hint { max-width: 17rem; }

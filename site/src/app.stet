@@ -5,6 +5,7 @@ import extra/zoomable/buttons
 import ./closeup { Closeup }
 import ./controls { Controls }
 import ./stage
+import ./tally { Tally }
 
 var screen: HTMLCanvasElement? = none
 var has_gpu: Bool? = none
@@ -49,6 +50,7 @@ view Page() {
     if @has_gpu == false {
       <p class="no-gpu" role="alert">"This page needs a browser with WebGPU."</p>
     } else {
+      if stage.census is some(census) { <Tally census={census}/> }
       <Controls/>
       <div class="zoom">
         <buttons.Buttons

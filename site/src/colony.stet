@@ -6,7 +6,7 @@ import shading { Vec2, clamp, direction }
 import ./beetle { Beetle }
 import ./chance
 import ./compass { Kind }
-import ./dung { BeetleId, Grams, HeapId, Ledger }
+import ./dung { BeetleId, Grams, HeapId, Ledger, Totals }
 import ./heaps { Heap, radius_of }
 import ./plain
 import ./sky { Sky }
@@ -46,6 +46,17 @@ pub fn Colony.drop_dung(edit self, near: Vec2, grams: Grams, favored_by: Kind) {
   id = @ledger.dropped
   @heaps.push(Heap { id, at, favored_by })
   @ledger.drop_on(id, grams)
+}
+
+pub data Census { dung: Totals, rolling: Int, confused: Int, thefts: Int }
+
+pub fn Colony.census(self) -> Census {
+  Census {
+    dung: @ledger.totals(),
+    rolling: @beetles.count(beetle => beetle.activity == :rolling),
+    confused: @beetles.count(beetle => beetle.activity == :dancing and beetle.is_confused()),
+    thefts: @thefts,
+  }
 }
 
 // The nearest beetle that has a ball.

@@ -4,6 +4,7 @@ import graphics
 import shading { Vec2, vec2 }
 import extra/gestures
 import ./camera { Camera }
+import ./colony { Census }
 import ./draw/painter { Painter }
 import ./dung { BeetleId }
 import ./hand { Hand, Tool }
@@ -17,6 +18,7 @@ var hand = Hand()
 var pointers = gestures.Pointers()
 var followed: BeetleId? = none
 pub var tool = Tool.sky
+pub var census: Census? = none
 
 pub live portrait = @followed.map(id => @world.portrait(id))
 pub live can_zoom_in = @camera.can_zoom_in()
@@ -27,6 +29,14 @@ pub fn opening_scene() -> World {
   var night = World(beetle_count, 1)
   night.run_for(40)
   night
+}
+
+// Figures that changed on every frame couldn't be read.
+task take_census {
+  loop {
+    @census = @world.colony.census()
+    await sleep(500ms)
+  }
 }
 
 // Moves the world and draws it, on every frame from now on.
