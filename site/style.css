@@ -29,10 +29,12 @@ h1 { margin: 0 0 0.3rem; font: italic 400 clamp(1.3rem, 3.6vmin, 2.2rem) / 1.1 G
 
 .controls { bottom: var(--margin); left: var(--margin); display: grid; gap: 0.7rem; justify-items: start; }
 .hint { max-width: 17rem; }
-.segmented { background: #0b1028cc; box-shadow: 0 0 0 1px #ffffff1f; }
-.segmented [aria-pressed="true"] { color: #1a1428; background: #f0dcae; }
+.segmented, .extras button { background: #0b1028cc; box-shadow: 0 0 0 1px #ffffff1f; }
+:is(.segmented, .extras) [aria-pressed="true"] { color: #1a1428; background: #f0dcae; }
 
-.zoom { position: fixed; right: calc(var(--margin) - 8px); bottom: calc(var(--margin) - 8px); }
+.extras { position: fixed; right: var(--margin); bottom: var(--margin); display: flex; gap: 5px; }
+.extras > div { display: contents; }
+.extras button { width: 34px; height: 34px; min-height: 0; border: 0; color: inherit; }
 
 .closeup {
   position: fixed; right: var(--margin); bottom: calc(var(--margin) + 3rem);
@@ -46,3 +48,15 @@ h1 { margin: 0 0 0.3rem; font: italic 400 clamp(1.3rem, 3.6vmin, 2.2rem) / 1.1 G
 .rim { fill: #141b3d; stroke: #ffffff22; }
 .remembered circle { fill: none; stroke: currentColor; }
 .seen circle { fill: currentColor; }
+
+dialog { background: #0e1430; }
+
+/* An upright window has its sky above and below the plain, so everything is stacked there. */
+@media (max-width: 620px) {
+  .controls { right: var(--margin); bottom: calc(var(--margin) + 44px); justify-items: center; text-align: center; }
+  .extras { left: var(--margin); justify-content: center; }
+  .title p, .tally { font-size: 0.75rem; }
+  .tally dl { width: 8.5rem; }
+  .tally p, .closeup small, :has(.closeup) > :is(.title, .tally) { display: none; }
+  .closeup { inset: var(--margin) var(--margin) auto; width: auto; grid-template-columns: 4.5rem 1fr auto; }
+}

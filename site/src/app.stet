@@ -1,8 +1,8 @@
-// The page: a canvas that fills the window.
+// The page: a canvas that fills the window, with words and buttons in its corners.
 import browser
 import gpu
-import extra/zoomable/buttons
 import ./closeup { Closeup }
+import ./commands { Help }
 import ./controls { Controls }
 import ./stage
 import ./tally { Tally }
@@ -30,7 +30,7 @@ task play {
 }
 
 view Page() {
-  <main class="dark" class.zoomed={stage.can_zoom_out}>
+  <main class="dark" class.zoomed={stage.can_zoom_out} on.keydown={commands.press(event)}>
     <canvas
       class="tool-{stage.tool.name}"
       role="img"
@@ -52,13 +52,7 @@ view Page() {
     } else {
       if stage.census is some(census) { <Tally census={census}/> }
       <Controls/>
-      <div class="zoom">
-        <buttons.Buttons
-          can_zoom_in={stage.can_zoom_in}
-          can_zoom_out={stage.can_zoom_out}
-          on.zoom={stage.zoom_by(value)}
-        />
-      </div>
+      <Help/>
       if stage.portrait is some(portrait) {
         <Closeup portrait={portrait} on.close={stage.stop_following()}/>
       }

@@ -187,6 +187,38 @@ fn amounts(tab: BrowserTab) -> List<Int> {
   tab.texts(css(".tally dd")).filter_map(text => text.replace(",", "").replace(" g", "").to_int())
 }
 
+// The grams that are buried in the next two seconds.
+fn buried_soon(tab: BrowserTab) -> Int {
+  wait(500ms)
+  before = amounts(tab)[2]
+  wait(2s)
+  amounts(tab)[2] - before
+}
+
+test "the night can be paused, and hurried" {
+  set_time_limit(8m)
+  tab = open_world()
+  tab.set_frame_rate(30)
+  usual = buried_soon(tab)
+  tab.click("Pause")
+  expect buried_soon(tab) == 0
+  tab.click("Fast forward")
+  expect buried_soon(tab) > usual * 2 > 0
+}
+
+test "the keys drop a heap, follow a beetle and open the help" {
+  set_time_limit(8m)
+  tab = open_world()
+  dropped = amounts(tab)[3]
+  for key in ["p", "d", "b"] { tab.press(key) }
+  wait(500ms)
+  expect amounts(tab)[3] >= dropped + 7000 and tab.is_visible("Stop following")
+  tab.press("?")
+  expect tab.is_visible("How a beetle finds its way") and tab.is_visible("Move the moon on")
+  tab.click("Close")
+  expect not tab.is_visible("How a beetle finds its way")
+}
+
 test "the picture comes back after the GPU is lost" {
   set_time_limit(8m)
   tab = open_world()

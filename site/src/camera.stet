@@ -6,7 +6,7 @@ const closest_zoom: F32 = 14
 // `window` is in CSS pixels. The zoom is 1 for the whole picture, and glides toward `wanted_zoom`.
 pub type Camera {
   pub window: Vec2,
-  center: Vec2 = vec2(0, 0),
+  pub readonly center: Vec2 = vec2(0, 0),
   zoom: F32 = 1,
   pub readonly wanted_zoom: F32 = 1,
 }

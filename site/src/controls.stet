@@ -1,5 +1,8 @@
-// The bar of tools.
+// The bar of tools, and the buttons for the pace, the help and the zoom.
 import icons { Icon }
+import extra/zoomable/buttons
+import widgets/tooltips { Tooltips }
+import ./commands { Action, perform }
 import ./hand { Tool }
 import ./stage
 
@@ -28,4 +31,28 @@ pub view Controls() {
       }
     </div>
   </div>
+  <div class="extras">
+    <ActionButton does={:pause} icon={icons.pause} aria-pressed={stage.pace == :paused}/>
+    <ActionButton does={:hurry} icon={icons.fast_forward} aria-pressed={stage.pace == :fast}/>
+    <ActionButton does={:help} icon={icons.info}/>
+    <buttons.Buttons
+      can_zoom_in={stage.can_zoom_in}
+      can_zoom_out={stage.can_zoom_out}
+      on.zoom={stage.zoom_by(value)}
+    />
+  </div>
+  <Tooltips/>
+}
+
+view ActionButton(does: Action, icon: icons.Drawing, ...button) {
+  <button
+    class="icon"
+    aria-label={does.label}
+    data-tip={does.label}
+    data-tip-keys={does.key}
+    on.click={perform(does)}
+    ...
+  >
+    <Icon name={icon}/>
+  </button>
 }

@@ -5,9 +5,6 @@ import ./plain
 import ./sky { Sky, moon_radius }
 import ./world { World }
 
-// A flick leaves the stars spinning no faster than this, which the beetles can just keep up with.
-const fastest_coast: F32 = 0.6
-
 const brush_radius: F32 = 28
 
 pub table Tool | label: Str {
@@ -62,7 +59,7 @@ pub fn Hand.act(edit self, edit world: World, camera: Camera, seconds: F32) {
 
 pub fn Hand.release(edit self, edit world: World, camera: Camera) {
   @act(edit world, camera, 0)
-  if @grip == :stars { world.sky.spin = clamp(@spin, -fastest_coast, fastest_coast) }
+  if @grip == :stars { world.sky.coast(@spin) }
   @grip = :nothing
 }
 

@@ -6,6 +6,10 @@ import ./compass { View }
 import ./plain
 
 pub const moon_radius: F32 = 9
+pub const moon_distance: F32 = 135  // This is where it rides unless it's dragged.
+
+// The stars coast no faster than this, which the beetles can just keep up with.
+const fastest_coast: F32 = 0.6
 
 // The parts of the starry sky that are bright enough for a beetle, and where they are before it has
 // been turned.
@@ -38,6 +42,8 @@ pub fn Sky.step(edit self, seconds: F32) {
 }
 
 pub fn Sky.turn(edit self, angle: F32) { @angle = modulo(@angle + angle, tau) }
+
+pub fn Sky.coast(edit self, spin: F32) { @spin = spin.clamp(-fastest_coast, fastest_coast) }
 
 // The moon stays in the picture, and sets no farther than just out of sight, so it can't be lost.
 pub fn Sky.move_moon(edit self, to: Vec2) {

@@ -1,16 +1,23 @@
 // The page's state: the world, the camera that looks at it, and the hand that meddles with it.
 import browser
 import graphics
-import shading { Vec2, vec2 }
+import shading { Vec2, direction, vec2 }
 import extra/gestures
 import ./camera { Camera }
 import ./colony { Census }
 import ./draw/painter { Painter }
 import ./dung { BeetleId }
 import ./hand { Hand, Tool }
-import ./world { World }
+import ./sky { moon_distance }
+import ./world { World, longest_step }
 
 const beetle_count = 2400
+
+pub table Pace | speed: F32 {
+  paused       | 0
+  normal       | 1
+  fast         | 3
+}
 
 var world = opening_scene()
 var camera = Camera(vec2(960, 600))
@@ -18,6 +25,7 @@ var hand = Hand()
 var pointers = gestures.Pointers()
 var followed: BeetleId? = none
 pub var tool = Tool.sky
+pub var pace = Pace.normal
 pub var census: Census? = none
 
 pub live portrait = @followed.map(id => @world.portrait(id))
@@ -58,10 +66,32 @@ pub fn play(canvas: HTMLCanvasElement) {
 fn advance(seconds: F32) {
   @world.sky.fit(@camera.whole_size())
   @hand.act(edit @world, @camera, seconds)
-  @world.step(seconds)
+  if @pace != :paused { @world.step(min(seconds * @pace.speed, longest_step)) }
   if not @can_zoom_out { @followed = none }
   @camera.step(@portrait?.beetle.at, seconds)
 }
+
+// ## Keys and buttons
+
+pub fn toggle_pace(chosen: Pace) {
+  @pace = if @pace == chosen { :normal } else { chosen }
+}
+
+pub fn spin_stars(change: F32) {
+  @world.sky.coast(@world.sky.spin + change)
+  @world.weather.hold_off()
+}
+
+pub fn swing_moon(angle: F32) {
+  @world.sky.move_moon(@world.sky.moon.normalize_or_zero().rotate(direction(angle)) * moon_distance)
+  @world.weather.hold_off()
+}
+
+pub fn cloud_over() { @world.sky.clouds.puff(@camera.center, 75, 1) }
+
+pub fn drop_heap() { @world.drop_dung(@camera.center) }
+
+pub fn follow_any() { follow_near(@camera.center) }
 
 pub fn choose(chosen: Tool) { @tool = chosen }
 

@@ -2,7 +2,7 @@
 // different pattern.
 import math { tau }
 import shading { direction, exp, mix, random, sin, smoothstep, vec2 }
-import ./sky { Sky }
+import ./sky { Sky, moon_distance }
 
 // The sky holds still for this many seconds between moods, and for longer after it's been touched.
 const lull: F32 = 16
@@ -58,6 +58,6 @@ fn turn_rate(mood: Mood, elapsed: F32) -> F32 {
 // Turns the stars and the moon together. The moon also drifts back to a middling height.
 fn wheel(edit sky: Sky, angle: F32, seconds: F32) {
   sky.turn(angle)
-  distance = mix(sky.moon.length(), 135, seconds * 0.5)
+  distance = mix(sky.moon.length(), moon_distance, seconds * 0.5)
   sky.move_moon(sky.moon.normalize_or_zero().rotate(direction(angle)) * distance)
 }

@@ -29,7 +29,9 @@ pub fn World.new(beetle_count: Size, seed: Int) -> World {
   }
 }
 
-// A step should be no longer than a tenth of a second.
+// With a step any longer than this, the beetles would oversteer.
+pub const longest_step: F32 = 0.1
+
 pub fn World.step(edit self, seconds: F32) {
   @time += seconds
   @weather.step(edit @sky, seconds)

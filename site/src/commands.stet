@@ -1,0 +1,59 @@
+// What the keys and the buttons can do, and the page of help that lists it.
+import widgets/dialog { Dialog }
+import widgets/shortcuts { Command, Keys }
+import ./stage
+
+pub table Action | label: Str                    | key: Str {
+  spin_left      | "Spin the stars to the left"  | "left"
+  spin_right     | "Spin the stars to the right" | "right"
+  moon_on        | "Move the moon on"            | "up"
+  moon_back      | "Move the moon back"          | "down"
+  cloud          | "Cloud over the plain"        | "c"
+  drop           | "Drop a heap"                 | "d"
+  follow         | "Follow a beetle"             | "b"
+  show_all       | "Show the whole plain"        | "escape"
+  pause          | "Pause"                       | "p"
+  hurry          | "Fast forward"                | "f"
+  help           | "Help"                        | "?"
+}
+
+const commands = Action.all.map(id => Command { id, label: id.label, keys: id.key })
+
+var listener = shortcuts.Listener()
+var shows_help = false
+
+pub fn press(event: KeyEvent) {
+  if @listener.press(event, commands) is some(chosen) { perform(chosen) }
+}
+
+pub fn perform(chosen: Action) {
+  match chosen {
+    :spin_left => stage.spin_stars(-0.1)
+    :spin_right => stage.spin_stars(0.1)
+    :moon_on => stage.swing_moon(0.3)
+    :moon_back => stage.swing_moon(-0.3)
+    :cloud => stage.cloud_over()
+    :drop => stage.drop_heap()
+    :follow => stage.follow_any()
+    :show_all => stage.stop_following()
+    :pause => stage.toggle_pace(:paused)
+    :hurry => stage.toggle_pace(:fast)
+    :help => @shows_help = true
+  }
+}
+
+pub view Help() {
+  if not @shows_help { return }
+  <Dialog aria-label="Help" on.close={@shows_help = false}>
+    <h2>"How a beetle finds its way"</h2>
+    <p>
+      "A heap is a crowded place, so a beetle rolls its ball away in a straight line. It has no idea where it is. It only remembers how the sky looked, and turns to keep it looking that way."
+    </p>
+    <p>
+      "Turn the sky slowly for pinwheels, suddenly for hooks, or flick it for spirals. Hide the lights, and beetles climb on their balls to take a new bearing, which is when thieves strike. Red dust marks a fight, and a seedling marks each buried ball."
+    </p>
+    <p>"Scroll or pinch to zoom. Left alone, the sky has moods of its own."</p>
+    <shortcuts.Sheet commands={commands}/>
+    <footer><button class="primary" on.click={@shows_help = false}>"Close"</button></footer>
+  </Dialog>
+}
