@@ -35,6 +35,7 @@ pub data Beetle {
   patience: F32 = 1,
   stamina: F32 = 0,
   traveled: F32 = 0,
+  sunk: F32 = 1,  // This runs from 0 in the open to 1 underground.
 }
 
 // Most beetles are small, and a few are giants.
@@ -96,7 +97,9 @@ pub fn Beetle.carry_on(edit self, sky: View, clearness: F32, seconds: F32) {
   if @activity is :seeking(_) | :shaping | :dancing | :rolling { @glance(sky, clearness, seconds) }
   @facing = modulo(@facing + @turning * seconds, tau)
   @at = plain.within(@at + direction(@facing) * (@speed() * seconds), plain.radius)
-  @traveled += @speed() * seconds
+  @traveled = modulo(@traveled + @speed() * seconds, 1000)
+  is_digging = @activity == :resting or (@activity == :burying and @progress() > 0.7)
+  @sunk = saturate(@sunk + (if is_digging { seconds } else { -seconds }) * 1.5)
 }
 
 // It looks up about ten times a second, and keeps turning at the same rate in between.

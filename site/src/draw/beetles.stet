@@ -24,11 +24,12 @@ pub table color_of(kind: Kind) -> Rgb {
 
 // A beetle that's underground has no pose. One with a ball is drawn beside it, or on top.
 pub fn pose_of(beetle: Beetle, ball_radius: F32) -> Pose? {
+  if beetle.sunk > 0.9 { return none }
   ahead = direction(beetle.facing)
   walking = Pose {
     at: beetle.at,
     heading: ahead,
-    size: beetle.size,
+    size: beetle.size * (1 - beetle.sunk),
     color: color_of(beetle.compass.kind),
     stride: beetle.elapsed * 13,
   }
@@ -37,7 +38,7 @@ pub fn pose_of(beetle: Beetle, ball_radius: F32) -> Pose? {
   behind = beetle.at - ahead * (ball_radius + beetle.size * 0.42)
   pushing = Pose { ..walking, at: behind, heading: -ahead }
   match beetle.activity {
-    :resting => none
+    :resting => walking
     :seeking(_) => Pose { ..walking, stride: beetle.traveled * 3, height: 2, flies: true }
     :shaping | :rolling => pushing
     :dancing => dancing(pushing, beetle)
@@ -48,10 +49,7 @@ pub fn pose_of(beetle: Beetle, ball_radius: F32) -> Pose? {
       color: walking.color * 0.3,
       stride: beetle.elapsed * 30,
     }
-    :burying => {
-      sunk = smoothstep(0.4, 1, beetle.progress())
-      Pose { ..pushing, at: behind.mix(beetle.at, sunk), size: beetle.size * (1 - sunk * 0.9) }
-    }
+    :burying => Pose { ..pushing, at: behind.mix(beetle.at, smoothstep(0.4, 1, beetle.progress())) }
   }
 }
 

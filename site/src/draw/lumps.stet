@@ -55,7 +55,7 @@ pub fn Mound.color_at(self, at: Vec2, light: Light) -> Rgba {
   outside = outward.length() - 0.7 - clods * 0.7
   color =
     dung_color(clods) * light.falling_on(outward * 0.6 + slope * 8) * smoothstep(0.2, -0.4, outside)
-  color.with_alpha(light.coverage(outside * @radius) * (1 - @height))
+  color.with_alpha(light.coverage(outside * @radius) * (1 - @height * 0.7))
 }
 
 // Dark dung, with paler bits of straw in it.

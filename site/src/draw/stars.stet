@@ -77,7 +77,7 @@ pub fn Star.color_at(self, at: Vec2, turn: Vec2, moon: Vec2, light: Light) -> Rg
   distance = (at - @at.rotate(turn)).length()
   width = max(light.pixel * 0.7, 0.14) + @brightness * 0.1
   twinkle = 0.85 + 0.2 * sin(light.time * (1.5 + @warmth * 3) + @at.x * 9)
-  point = exp(-(distance / width).powi(2))
+  point = exp(-(distance / width).powi(2)) * min(0.3 / light.pixel + @brightness * 0.3, 1)
   halo = smoothstep(0.3 + @brightness * 1.2, 0, distance).powi(4) * 0.05
   color = rgb(0.6, 0.8, 1.2).mix(rgb(1.2, 0.8, 0.5), @warmth)
   (color * ((point + halo) * @brightness * twinkle)).with_alpha(visibility(at, moon))
