@@ -141,6 +141,7 @@ test "a wiped cloud covers the moon, and a tap drops a heap" {
   drag(tab, vec2(-150, -70), first_moon)
   tab.click("Dung")
   drag(tab, vec2(-78, 30), vec2(-78, 30))
+  wait(500ms)
   draw(tab)
   expect color_of(tab, first_moon).r < 215 and color_of(tab, vec2(-150, -70)).r > 55
   expect is_dung(color_of(tab, vec2(-80, 31)))
@@ -217,6 +218,41 @@ test "the keys drop a heap, follow a beetle and open the help" {
   expect tab.is_visible("How a beetle finds its way") and tab.is_visible("Move the moon on")
   tab.click("Close")
   expect not tab.is_visible("How a beetle finds its way")
+}
+
+test "a pinch zooms in, and drops no dung" {
+  set_time_limit(8m)
+  (tab, canvas) = (open_world(), css("canvas"))
+  tab.click("Pause")
+  tab.click("Dung")
+  dropped = amounts(tab)[3]
+  expect tab.count(css(".zoomed")) == 0
+  tab.finger_down(canvas, 300, 236)
+  tab.finger_down(canvas, 360, 236, finger: 2)
+  tab.finger_move(canvas, 460, 236, finger: 2)
+  for finger in 1..=2 { tab.finger_up(finger) }
+  wait(500ms)
+  expect tab.count(css(".zoomed")) == 1 and amounts(tab)[3] == dropped
+}
+
+test "a flick carries the stars on after the pointer has let go" {
+  set_time_limit(8m)
+  tab = open_world()
+  tab.set_frame_rate(60)
+  tab.point_at(css("canvas"), 590, 236)
+  tab.pointer_down()
+  for k in 1..=3 {
+    wait(50ms)
+    tab.point_at(css("canvas"), 590, 236 + F64(k) * 8)
+  }
+
+  tab.pointer_up()
+  tab.set_frame_rate(10)
+  wait(3s)
+  draw(tab)
+
+  // This is as far as the drag itself took the core of the Milky Way.
+  expect color_of(tab, vec2(136, -38).rotate(direction(0.09))).r < 50
 }
 
 test "the picture comes back after the GPU is lost" {

@@ -116,3 +116,31 @@ test "more balls are stolen under a sky that keeps the beetles confused" {
 
   expect dizzy.thefts > calm.thefts * 2 > 0
 }
+
+type Meddling = turn(i8) | move_moon(i8, i8) | cloud(i8, i8) | drop(i8, i8, u8)
+
+test "whatever the viewer does, every gram is accounted for, and no beetle leaves the plain" (
+  meddlings: [Meddling; 8],
+  seed: u8,
+) {
+  set_time_limit(4m)
+  var colony = Colony(20, seed), night_sky = Sky(), dropped = 100, buried = 0
+  colony.drop_dung(heap_place, dropped, :star_follower)
+  for meddling in meddlings {
+    match meddling {
+      :turn(angle) => night_sky.turn(F32(angle))
+      :move_moon(x, y) => night_sky.move_moon(vec2(F32(x), F32(y)))
+      :cloud(x, y) => night_sky.clouds.puff(vec2(F32(x), F32(y)), 60, 1)
+      :drop(x, y, grams) => {
+        colony.drop_dung(vec2(F32(x), F32(y)), Int(grams) + 1, :moon_follower)
+        dropped += Int(grams) + 1
+      }
+    }
+
+    buried += run(edit colony, night_sky, 7).sum(burial => burial.grams)
+    in_heaps = colony.heaps.sum(heap => colony.ledger.in_heap(heap.id))
+    expect in_heaps + colony.ledger.totals().in_balls + buried == dropped
+    expect colony.beetles.all(one => one.at.length() < 100.01)
+    expect_in_order(colony)
+  }
+}

@@ -14,7 +14,7 @@ pub table Tool | label: Str {
   look         | "Follow"
 }
 
-type Grip = nothing | stars | moon(offset: Vec2) | brush
+type Grip = nothing | stars | moon(offset: Vec2) | brush | scoop
 
 // `at` is the pixel that the pointer is on, and `acted_at` is where it was when it last took
 // effect.
@@ -38,7 +38,7 @@ pub fn Hand.press(edit self, edit world: World, camera: Camera, tool: Tool, pixe
       @grip = :brush
       world.sky.clouds.puff(at, brush_radius, 0.5)
     }
-    :dung => if at.length() < plain.radius { world.drop_dung(at) }
+    :dung => @grip = :scoop
     :look => {}
   }
 }
@@ -47,7 +47,7 @@ pub fn Hand.press(edit self, edit world: World, camera: Camera, tool: Tool, pixe
 pub fn Hand.act(edit self, edit world: World, camera: Camera, seconds: F32) {
   edit sky = world.sky
   match @grip {
-    :nothing => return
+    :nothing | :scoop => return
     :stars => @turn_stars(edit sky, camera.unzoomed(@acted_at), camera.unzoomed(@at), seconds)
     :moon(offset) => sky.move_moon(camera.place_under(@at) + offset)
     :brush => wipe(edit sky, camera.place_under(@acted_at), camera.place_under(@at), seconds)
@@ -60,6 +60,8 @@ pub fn Hand.act(edit self, edit world: World, camera: Camera, seconds: F32) {
 pub fn Hand.release(edit self, edit world: World, camera: Camera) {
   @act(edit world, camera, 0)
   if @grip == :stars { world.sky.coast(@spin) }
+  at = camera.place_under(@at)
+  if @grip == :scoop and at.length() < plain.radius { world.drop_dung(at) }
   @grip = :nothing
 }
 
@@ -69,7 +71,10 @@ fn Hand.turn_stars(edit self, edit sky: Sky, from: Vec2, to: Vec2, seconds: F32)
   firmness = smoothstep(0, 40, min(to.length(), from.length()))
   angle = plain.angle_between(from, to) * firmness
   sky.turn(angle)
-  if seconds > 0 { @spin = mix(angle / seconds, @spin, exp(-seconds * 12)) }
+
+  // A move still counts toward a flick if the clock hasn't ticked since the last.
+  interval = max(seconds, 0.0001)
+  @spin = mix(angle / interval, @spin, exp(-interval * 12))
 }
 
 // Puffs are laid all along the stroke, so that a quick wipe leaves no gaps.

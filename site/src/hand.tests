@@ -65,11 +65,11 @@ test "a quick wipe leaves an unbroken bank of cloud, and turns nothing" {
   expect world.sky.clouds.clearness(vec2(0, -20)) == 1 and world.sky.angle == 0
 }
 
-test "dung is dropped on the sand, and not in the sky" {
+test "dung is dropped where it's let go on the sand, and not in the sky" {
   var world = World(0, 1)
   drag(edit world, [vec2(130, 20)], tool: :dung)
   drag(edit world, [vec2(30, 20), vec2(60, 20)], tool: :dung)
-  expect world.colony.heaps.map(heap => heap.at) == [vec2(30, 20)]
+  expect world.colony.heaps.map(heap => heap.at) == [vec2(60, 20)]
 }
 
 test "a sky that's been touched stays as it was left" {
