@@ -1,8 +1,9 @@
-import shading { Vec2, direction, vec2 }
+import shading { Vec2, direction, sin, vec2 }
 import test_tabs { BrowserTab, TestColor, css, open_blank_tab, open_tab, wait }
 
 import ./beetle { Beetle }
 import ./compass { Kind }
+import ./plain
 import ./world { World }
 
 with test_tabs
@@ -47,7 +48,7 @@ fn has_color_of(color: TestColor, kind: Kind) -> Bool {
 // The same steps always give the same world, so this says where things are in the first picture.
 fn first_drawn() -> World {
   var twin = stage.opening_scene()
-  for _ in 0..4 { twin.step(0.1) }
+  for _ in 0..5 { twin.step(0.1) }
   twin
 }
 
@@ -84,7 +85,7 @@ fn mostly(tab: BrowserTab, places: [Vec2], looks_right: fn(TestColor) -> Bool) -
   sample.count(place => looks_right(color_of(tab, place))) * 2 > sample.size
 }
 
-test "seedlings are green, and fights raise red dust" {
+test "seedlings, old tracks, beetles in flight and the dust of fights are all drawn" {
   set_time_limit(8m)
   (tab, twin) = (open_world(), first_drawn())
   draw(tab)
@@ -95,6 +96,13 @@ test "seedlings are green, and fights raise red dust" {
     grown.map(seedling => seedling.at),
     color => color.g > max(color.r, color.b) + 20,
   )
+  sheet = twin.tracks.sheets.last() else panic("no sheet is full yet")
+  blue = sheet.strokes.filter(one => one.kind == :star_follower and one.ended - one.began > 8)
+  deepest = blue.sorted_by(one => -one.size).map(one => one.from.mix(one.to, 0.9))
+  expect mostly(tab, deepest, color => color.b > 135 and color.b > color.r)
+  fliers = twin.colony.beetles.filter(one => one.activity is :seeking(_) and one.sunk == 0)
+  largest = fliers.filter(one => one.compass.kind == :star_follower).sorted_by(one => -one.size)
+  expect mostly(tab, largest.map(one => one.at), color => color.b > 170 and color.b > color.r)
   fights = twin.colony.beetles.filter(one => one.activity == :defending)
   beside = fights.map(one => one.at + direction(one.facing + 1.57) * (one.size * 0.7 + 0.6))
   expect mostly(tab, beside, color => color.r > color.g + 40)
@@ -164,6 +172,34 @@ test "a tapped beetle fills the middle of the picture, and its card says what it
   expect has_color_of(color_of(tab, ahead * (0.3 - roller.size * 1.35)), :star_follower)
   tab.click("Stop following")
   expect tab.count(css(".closeup")) == 0
+}
+
+test "a dancer is on top of its ball, and its dial parts sight from memory when the moon moves" {
+  set_time_limit(8m)
+  (tab, all) = (open_world(), first_drawn().colony.beetles)
+  dancers = all.filter(one => one.activity == :dancing and 0.35 < one.progress() < 0.7)
+  dancer = dancers.min_by(one => all.count(other => (other.at - one.at).length() < 2))
+    else panic("nobody is dancing")
+  tab.click("Pause")
+  tab.click("Follow")
+  drag(tab, dancer.at, dancer.at)
+  wait(2s)
+  draw(tab)
+  expect tab.texts(css(".closeup h2")) == ["Taking a bearing"]
+
+  // The very middle of a shell is a dark seam, so this looks just around it.
+  around = List.filled_by(5, k => direction(F32(k) * 1.26) * 1.2)
+  expect mostly(tab, around, color => color.b > 110)
+
+  rightward = sin(plain.angle_of(first_moon) - dancer.facing) * 37
+  moved_on = sin(plain.angle_of(first_moon) + 0.3 - dancer.facing) * 37
+  tab.press("up")
+  expect moon_on_dial(tab, "remembered").is_near(rightward, 0.1)
+  expect moon_on_dial(tab, "seen").is_near(moved_on, 0.1)
+}
+
+fn moon_on_dial(tab: BrowserTab, layer: Str) -> F64 {
+  tab.attribute(css(".{layer} .moon_follower circle"), "cx")?.to_float() else panic("no moon")
 }
 
 test "the tally shows where the dung is, and goes on adding up" {

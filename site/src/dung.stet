@@ -46,7 +46,8 @@ pub data Totals { in_heaps: Int, in_balls: Int, in_burrows: Int, dropped: Int }
 // These are the figures that the page shows.
 pub fn Ledger.totals(self) -> Totals {
   claim result.in_heaps + result.in_balls + result.in_burrows == result.dropped
-  claim result.dropped == @dropped
+  claim result.dropped == @dropped and result.in_burrows == @in_burrows
+  claim result.in_heaps == @heaps.values().sum()
 
   Totals {
     in_heaps: @heaps.values().sum(),

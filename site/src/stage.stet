@@ -66,7 +66,8 @@ pub fn play(canvas: HTMLCanvasElement) {
 fn advance(seconds: F32) {
   @world.sky.fit(@camera.whole_size())
   @hand.act(edit @world, @camera, seconds)
-  if @pace != :paused { @world.step(min(seconds * @pace.speed, longest_step)) }
+  step = min(seconds * @pace.speed, longest_step)
+  if step > 0 { @world.step(step) }
   if not @can_zoom_out { @followed = none }
   @camera.step(@portrait?.beetle.at, seconds)
 }

@@ -120,6 +120,9 @@ fn Pose.shell(self, own: Vec2, light: Light) -> Rgb {
   ribs = if own.x < 0.08 { sin(own.y * 75) * 0.12 } else { 0 }
   detail = (ribs - smoothstep(0.03, 0.008, seam) * 0.85) * smoothstep(0.16, 0.06, light.pixel)
   dome = smoothstep(1.25, 0.1, (lean - light.toward_moon * 0.2).length())
-  (@color * (0.03 + dome * dome * 0.7) + (@color + 0.6) * (glint * (0.25 + light.moonlight * 0.4)))
-    * (1 + detail)
+  polished =
+    @color * (0.03 + dome * dome * 0.7) + (@color + 0.6) * (glint * (0.25 + light.moonlight * 0.4))
+
+  // A shell that's only a few pixels wide would flicker between its glint and its dark rim.
+  (polished * (1 + detail)).mix(@color * 0.6 + 0.03, smoothstep(0.1, 0.5, light.pixel))
 }
