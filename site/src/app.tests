@@ -170,6 +170,8 @@ test "a tapped beetle fills the middle of the picture, and its card says what it
   ahead = direction(roller.facing) * 8
   expect is_dung(color_of(tab, ahead * 0.3))
   expect has_color_of(color_of(tab, ahead * (0.3 - roller.size * 1.35)), :star_follower)
+  in_front = List.filled_by(5, k => ahead * (0.3 + roller.size * (0.8 + F32(k) * 0.1)))
+  expect not in_front.any(place => has_color_of(color_of(tab, place), :star_follower))
   tab.click("Stop following")
   expect tab.count(css(".closeup")) == 0
 }
