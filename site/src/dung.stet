@@ -61,6 +61,10 @@ pub fn Ledger.totals(self) -> Totals {
 pub fn Ledger.drop_on(edit self, heap: HeapId, grams: Grams) {
   claim @dropped == old @dropped + grams
   claim @in_heap(heap) == old @in_heap(heap) + grams
+  claim every other: HeapId {
+    other == heap or @heaps.get(other) == (old @heaps).get(other)
+  }
+
   claim @held == old @held and @in_burrows == old @in_burrows
 
   @heaps[heap] = @in_heap(heap) + grams
@@ -75,6 +79,10 @@ pub fn Ledger.shape_ball(edit self, beetle: BeetleId, heap: HeapId, wanted: Gram
   claim if result { weight(@held[beetle]) == min(wanted, old @in_heap(heap)) }
   claim if result { @in_heap(heap) == old @in_heap(heap) - weight(@held[beetle]) }
   claim if not result { identical(self, old self) }
+  claim every other: HeapId {
+    other == heap or @heaps.get(other) == (old @heaps).get(other)
+  }
+
   claim every other in 0..@held.size { other == beetle or @held[other] == (old @held)[other] }
   claim @dropped == old @dropped and @in_burrows == old @in_burrows
 
@@ -93,7 +101,7 @@ pub fn Ledger.bury(edit self, beetle: BeetleId) {
   claim @held[beetle] is none
   claim @in_burrows == old @in_burrows + weight(old @held[beetle])
   claim every other in 0..@held.size { other == beetle or @held[other] == (old @held)[other] }
-  claim @dropped == old @dropped
+  claim @dropped == old @dropped and identical(@heaps, old @heaps)
 
   @in_burrows += weight(@held[beetle])
   @held[beetle] = none

@@ -21,6 +21,16 @@ test "the last ball is as large as what's left, and a latecomer gets none" {
   expect ledger.heaps.size == 0
 }
 
+test "dropping on one heap, and using it up, leaves the others as they were" {
+  var ledger = one_ball_made()
+  ledger.drop_on(3, 40)
+  ledger.drop_on(9, 50)
+  ledger.drop_on(7, 2)
+  expect [7, 3, 9].map(heap => ledger.in_heap(heap)) == [10, 40, 50]
+  expect ledger.shape_ball(1, 7, 12)
+  expect [7, 3, 9].map(heap => ledger.in_heap(heap)) == [0, 40, 50]
+}
+
 test "a contested ball goes whole to the winner" {
   var ledger = one_ball_made()
   expect ledger.settle(0, 2, false) == 0
