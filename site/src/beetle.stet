@@ -18,6 +18,10 @@ pub type Activity =
   | defending
   | tumbling  // It has lost a fight, and been thrown on its back.
 
+pub spec fn Activity.needs_ball(self) -> Bool {
+  self is :shaping | :dancing | :rolling | :burying | :defending
+}
+
 pub type Prize = heap(HeapId) | ball_of(BeetleId)
 
 // The activity has gone on for `elapsed` of its `duration`, in seconds. `stamina` is how much
@@ -92,6 +96,8 @@ pub fn Beetle.take_bearing(edit self, sky: View, clearness: F32) {
 
 // Goes on with its activity: it steers by its compass, and moves straight ahead.
 pub fn Beetle.carry_on(edit self, sky: View, clearness: F32, seconds: F32) {
+  claim @activity == old @activity
+
   @elapsed += seconds
   if @activity == :rolling { @stamina -= seconds }
   if @activity is :seeking(_) | :shaping | :dancing | :rolling { @glance(sky, clearness, seconds) }

@@ -28,6 +28,21 @@ pub type Colony {
   pub readonly thefts: Int = 0,
   rng: Rng,
 }
+  // A beetle acts as the owner of a ball just when the ledger says that it has one.
+  claim @beetles.size == @ledger.held.size
+  claim every id, beetle in @beetles {
+    beetle.activity.needs_ball() == (@ledger.held[id] is not none)
+  }
+  // Each fight has one defender and one thief.
+  claim every thief in @beetles {
+    if thief.activity is :attacking(owner) {
+      owner < @beetles.size and @beetles[owner].activity == :defending
+    }
+  }
+  claim every id, owner in @beetles {
+    @beetles.count(thief => thief.activity == :attacking(id))
+      == (if owner.activity == :defending { 1 } else { 0 })
+  }
 
 pub fn Colony.new(count: Size, seed: Int) -> Colony {
   var rng = random.new(seed), beetles = List<Beetle>()
@@ -104,6 +119,8 @@ fn Colony.decide(edit self, id: BeetleId) {
 
 // Unless a heap tempts it, the beetle stays underground, or goes back there.
 fn Colony.choose_heap(edit self, id: BeetleId) {
+  proved require id < @beetles.size and @beetles[id].activity is :resting | :tumbling | :seeking(_)
+
   edit beetle = @beetles[id]
   appeals = @heaps.map(heap => F64(heap.appeal(beetle.compass.kind, beetle.at)))
   if @rng.weighted(appeals + [1.0]) is some(choice) and choice < @heaps.size {
@@ -114,6 +131,8 @@ fn Colony.choose_heap(edit self, id: BeetleId) {
 }
 
 fn Colony.sniff_for_heap(edit self, id: BeetleId, wanted: HeapId) {
+  proved require id < @beetles.size and @beetles[id].activity is :seeking(_)
+
   if @notice_dancer(id) is some(owner) { return @beetles[id].begin(:seeking(:ball_of(owner)), 0) }
   heap = @heaps.first_where(other => other.id == wanted) else return @choose_heap(id)
   edit beetle = @beetles[id]
@@ -151,6 +170,8 @@ fn Colony.notice_dancer(edit self, id: BeetleId) -> BeetleId? {
 
 // A ball is safe once it's rolling again, or while another thief is at it.
 fn Colony.sniff_for_ball(edit self, thief: BeetleId, owner: BeetleId) {
+  proved require thief < @beetles.size and @beetles[thief].activity is :seeking(_)
+
   if @beetles[owner].activity != :dancing { return @choose_heap(thief) }
   (ball_at, owner_facing) = (@beetles[owner].at, @beetles[owner].facing)
   if (ball_at - @beetles[thief].at).length() > 1.5 { return @follow_scent(thief, ball_at) }
@@ -164,6 +185,8 @@ fn Colony.sniff_for_ball(edit self, thief: BeetleId, owner: BeetleId) {
 
 // The heavier beetle usually wins.
 fn Colony.end_fight(edit self, owner: BeetleId, thief: BeetleId) {
+  proved require thief < @beetles.size and @beetles[thief].activity == :attacking(owner)
+
   (defense, attack) = (@beetles[owner].size.powi(3), @beetles[thief].size.powi(3))
   winner = @ledger.settle(owner, thief, chance.between(edit @rng, 0, attack + defense) < attack)
   if winner == thief {
@@ -178,6 +201,8 @@ fn Colony.end_fight(edit self, owner: BeetleId, thief: BeetleId) {
 }
 
 fn Colony.bury(edit self, id: BeetleId) {
+  proved require id < @beetles.size and @beetles[id].activity == :burying
+
   ball = @ledger.held[id] else panic("only a beetle with a ball digs a burrow")
   @burials.push(Burial { at: @beetles[id].at, grams: ball.grams })
   @ledger.bury(id)

@@ -95,11 +95,20 @@ test "in a crowd, each fight leaves one dancing and one on its back" {
   expect kept > 10 and lost > 10 and colony.thefts == lost
 }
 
+// Beetle 0 has a ball of 12 g, and beetle 1 has just flown up to it.
+fn thief_at_ball(owner_is: Activity, seed: Int = 1) -> Colony {
+  var colony = Colony(2, seed)
+  colony.drop_dung(heap_place, 12, :star_follower)
+  _ = colony.ledger.shape_ball(0, colony.heaps[0].id, 12)
+  colony.beetles[0].begin(owner_is, 1)
+  colony.beetles[1].at = colony.beetles[0].at
+  colony.beetles[1].begin(:seeking(:ball_of(0)), 0)
+  colony
+}
+
 test "a thief that's within reach attacks a dancer, and gives up on a ball that's rolling" {
   for activity in [Activity.dancing, :rolling] {
-    var colony = Colony(2, 1)
-    colony.beetles[1].at = colony.beetles[0].at
-    colony.beetles[0].begin(activity, 1)
+    var colony = thief_at_ball(activity)
     colony.sniff_for_ball(1, 0)
     expect (colony.beetles[1].activity == :attacking(0)) == (activity == :dancing)
   }
