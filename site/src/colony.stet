@@ -43,6 +43,14 @@ pub type Colony {
     @beetles.count(thief => thief.activity == :attacking(id))
       == (if owner.activity == :defending { 1 } else { 0 })
   }
+  // Each of the ledger's heaps lies on the plain, in just one place.
+  claim every id, _ in @ledger.heaps {
+    any heap in @heaps { heap.id == id }
+  }
+  claim every later in 0..@heaps.size {
+    every earlier in 0..later { @heaps[earlier].id != @heaps[later].id }
+  }
+  claim every heap in @heaps { heap.id < @ledger.dropped }
 
 pub fn Colony.new(count: Size, seed: Int) -> Colony {
   var rng = random.new(seed), beetles = List<Beetle>()
@@ -51,6 +59,10 @@ pub fn Colony.new(count: Size, seed: Int) -> Colony {
 }
 
 pub fn Colony.drop_dung(edit self, near: Vec2, grams: Grams, favored_by: Kind) {
+  claim @ledger.dropped == old @ledger.dropped + grams
+  claim @heaps.size >= old @heaps.size and identical(@heaps[..old @heaps.size], (old @heaps)[..])
+  claim identical(@beetles, old @beetles) and @ledger.held == old @ledger.held
+
   at = plain.within(near, plain.sand_radius - heap_spacing)
   if @heaps.first_where(heap => (heap.at - at).length() < heap_spacing) is some(below) {
     @ledger.drop_on(below.id, grams)
@@ -66,6 +78,8 @@ pub fn Colony.drop_dung(edit self, near: Vec2, grams: Grams, favored_by: Kind) {
 pub data Census { dung: Totals, rolling: Int, confused: Int, thefts: Int }
 
 pub fn Colony.census(self) -> Census {
+  claim result.dung == @ledger.totals()
+
   Census {
     dung: @ledger.totals(),
     rolling: @beetles.count(beetle => beetle.activity == :rolling),
@@ -81,6 +95,10 @@ pub fn Colony.owner_nearest(self, place: Vec2) -> BeetleId? {
 }
 
 pub fn Colony.step(edit self, night_sky: Sky, seconds: F32) {
+  // No dung comes from nowhere, and a heap that's used up is gone.
+  claim @ledger.dropped == old @ledger.dropped
+  claim every heap in @heaps { @ledger.heaps.has(heap.id) }
+
   @burials.clear()
   for edit heap in @heaps { heap.age += seconds }
 
