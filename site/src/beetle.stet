@@ -60,8 +60,9 @@ pub fn Beetle.begin(edit self, activity: Activity, duration: F32) {
   (@turning, @since_glance) = (0, 0)
 }
 
-// Whether it's time to do something else.
+// Whether it's time to do something else. A defender has to wait for the thief to end the fight.
 pub fn Beetle.must_decide(self) -> Bool {
+  if @activity == :defending { return false }
   @elapsed >= @duration or (@activity == :rolling and (@is_confused() or @is_ready_to_dig()))
 }
 

@@ -114,6 +114,19 @@ test "a thief that's within reach attacks a dancer, and gives up on a ball that'
   }
 }
 
+test "a defender keeps its memory through a fight, however the frames fall" {
+  // After a very short frame, both fighters' time runs out in the same step.
+  first_frame: F32 = each(0.1, 0.001)
+  var colony = thief_at_ball(:dancing), turned = Sky()
+  colony.beetles[0].take_bearing(Sky().view(), 1)
+  memory = colony.beetles[0].compass.remembered
+  turned.turn(2)
+  colony.step(turned, first_frame)
+  expect colony.beetles[0].activity == :defending
+  while colony.beetles[0].activity == :defending { colony.step(turned, 0.1) }
+  expect colony.beetles[0].compass.remembered == memory
+}
+
 test "more balls are stolen under a sky that keeps the beetles confused" {
   var calm = fed_colony(300, 9000), dizzy = fed_colony(300, 9000), jerked = Sky()
   _ = run(edit calm, Sky(), 60)
