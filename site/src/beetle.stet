@@ -128,14 +128,19 @@ pub proof fn place_makes_no_difference(
   seconds: F32,
 ) {
   spec moved = Beetle { ..beetle, at: elsewhere }
-  spec here = after_step(beetle, sky, clearness, seconds)
-  spec there = after_step(moved, sky, clearness, seconds)
+  spec here = beetle.after_step(sky, clearness, seconds)
+  spec there = moved.after_step(sky, clearness, seconds)
   claim identical(here, Beetle { ..there, at: here.at })
   claim identical(bearing(beetle, sky, clearness), bearing(moved, sky, clearness))
 }
 
-spec fn after_step(beetle: Beetle, sky: View, clearness: F32, seconds: F32) -> Beetle {
-  var after = beetle
+pub spec fn Beetle.after_step(self, sky: View, clearness: F32, seconds: F32) -> Beetle {
+  opaque
+
+  claim result.activity == @activity and identical(result.duration, @duration)
+  claim @activity == :rolling or identical(result.stamina, @stamina)
+
+  var after = self
   after.carry_on(sky, clearness, seconds)
   after
 }

@@ -5,11 +5,13 @@ import random { Rng }
 import shading { Vec2, clamp, direction }
 import ./beetle { Beetle }
 import ./chance
-import ./compass { Kind }
+import ./compass { Kind, View }
+import ./course { Senses, all_steer_by }
 import ./dung { BeetleId, Grams, HeapId, Ledger, Totals }
 import ./heaps { Heap, radius_of }
 import ./plain
 import ./sky { Sky }
+import ./turns
 
 // Dung that falls this near to a heap's center lands on that heap.
 const heap_spacing: F32 = 9
@@ -95,6 +97,9 @@ pub fn Colony.owner_nearest(self, place: Vec2) -> BeetleId? {
 }
 
 pub fn Colony.step(edit self, night_sky: Sky, seconds: F32) {
+  // Every beetle steers by the sky, and not by its place.
+  claim all_steer_by(night_sky, old @beetles, @beetles, seconds)
+
   // No dung comes from nowhere, and a heap that's used up is gone.
   claim @ledger.dropped == old @ledger.dropped
   claim every heap in @heaps { @ledger.heaps.has(heap.id) }
@@ -104,22 +109,37 @@ pub fn Colony.step(edit self, night_sky: Sky, seconds: F32) {
 
   lights = night_sky.view()
   for id in 0..@beetles.size {
-    clearness = night_sky.clouds.clearness(@beetles[id].at)
-    if @beetles[id].must_decide() {
-      // A beetle keeps its old memory through a dance, so as to turn back to its old course if it
-      // can.
-      @decide(id)
-      if @beetles[id].activity != :dancing { @beetles[id].take_bearing(lights, clearness) }
-    }
+    invariant turns.is_partway(id, old @beetles, @beetles, night_sky, seconds)
 
-    @beetles[id].carry_on(lights, clearness, seconds)
+    spec before_turn = @beetles
+    @take_turn(id, lights, night_sky.clouds.clearness(@beetles[id].at), seconds)
+    proof turns.one_more(id, old @beetles, before_turn, @beetles, night_sky, seconds)
   }
 
   @heaps.retain(heap => @ledger.in_heap(heap.id) > 0)
 }
 
+fn Colony.take_turn(edit self, id: BeetleId, lights: View, clearness: F32, seconds: F32) {
+  proved require id < @beetles.size
+  claim course.takes_turn(Senses { lights, clearness, seconds }, old @beetles[id], @beetles[id])
+  claim turns.spares_others(id, old @beetles, @beetles)
+
+  if @beetles[id].must_decide() {
+    // A beetle keeps its old memory through a dance, so as to turn back to its old course if it
+    // can.
+    @decide(id)
+    if @beetles[id].activity != :dancing { @beetles[id].take_bearing(lights, clearness) }
+  }
+
+  @beetles[id].carry_on(lights, clearness, seconds)
+}
+
 // Starts the beetle on whatever comes after its present activity.
 fn Colony.decide(edit self, id: BeetleId) {
+  proved require id < @beetles.size and @beetles[id].activity != :defending
+  claim turns.decides(old @beetles[id], @beetles[id])
+  claim turns.spares_others(id, old @beetles, @beetles)
+
   edit beetle = @beetles[id]
   match beetle.activity {
     :resting | :tumbling => @choose_heap(id)
