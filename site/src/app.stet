@@ -2,10 +2,15 @@
 import browser
 import gpu
 import ./closeup { Closeup }
+import ./colony { Colony }
 import ./commands { Help }
+import ./compass { Compass }
 import ./controls { Controls }
 import ./stage
 import ./tally { Tally }
+
+// No handler can give a beetle a new memory except by stepping the colony.
+claim never uses Compass.take_bearing except [Colony.step]
 
 var screen: HTMLCanvasElement? = none
 var has_gpu: Bool? = none

@@ -1,6 +1,8 @@
 // What one step may do to a beetle's course. All of this is for claims, and never runs.
+import shading { Vec2 }
 import ./beetle { Activity, Beetle }
 import ./compass { View }
+import ./plain
 import ./sky { Sky }
 
 // All that a beetle gets from outside in one step.
@@ -38,15 +40,20 @@ pub spec fn takes_turn(senses: Senses, before: Beetle, after: Beetle) -> Bool {
   if not before.must_decide() {
     identical(after, carried_on(before, senses))
   } else if before.activity.needs_ball() {
-    var next = begun(before, next_with_ball(before), after.duration)
-    if next.activity != :dancing { next.take_bearing(senses.lights, senses.clearness) }
-    identical(after, carried_on(next, senses))
+    identical(after, carried_on(moved_on(before, after.duration, senses), senses))
   } else if before.activity is :attacking(_) {
     winner = Beetle { ..begun(before, :dancing, after.duration), stamina: after.stamina }
     after.activity == :tumbling or identical(after, carried_on(winner, senses))
   } else {
     after.activity is :resting | :seeking(_) | :shaping | :attacking(_)
   }
+}
+
+// It starts on the next thing that's done with a ball. Only a dance starts with the old memory.
+spec fn moved_on(beetle: Beetle, duration: F32, senses: Senses) -> Beetle {
+  var next = begun(beetle, next_with_ball(beetle), duration)
+  if next.activity != :dancing { next.take_bearing(senses.lights, senses.clearness) }
+  next
 }
 
 pub spec fn next_with_ball(beetle: Beetle) -> Activity {
@@ -86,4 +93,71 @@ pub spec fn begun(beetle: Beetle, activity: Activity, duration: F32) -> Beetle {
 
 spec fn carried_on(beetle: Beetle, senses: Senses) -> Beetle {
   beetle.after_step(senses.lights, senses.clearness, senses.seconds)
+}
+
+// ## What that rules out
+
+// A beetle that's making off with a ball gets a new memory only as it ends a dance. If it could get
+// one at other times, it would forget that the sky had turned, and its track wouldn't bend.
+pub proof fn memory_lasts(senses: Senses, before: Beetle, after: Beetle) {
+  require steers_by(senses, before, after)
+
+  spec memory = after.compass.remembered
+  claim match (before.activity, after.activity) {
+    (:dancing, :rolling) => identical(memory, senses.lights.turned(before.facing, senses.clearness))
+    (:shaping | :dancing | :rolling | :defending, :shaping | :dancing | :rolling | :defending) =>
+      identical(memory, before.compass.remembered)
+    else => true
+  }
+}
+
+// Two beetles with balls are alike but for their place on the sand, and see the same sky. Unless
+// one is in a fight, they do the same thing, turn the same way and remember the same.
+pub proof fn twins_steer_alike(
+  senses: Senses,
+  one: Beetle,
+  elsewhere: Vec2,
+  here: Beetle,
+  there: Beetle,
+) {
+  require steers_by(senses, one, here) and steers_by(senses, Beetle { ..one, at: elsewhere }, there)
+  require one.at.length() <= plain.sand_radius and elsewhere.length() <= plain.sand_radius
+  require one.activity is :shaping | :dancing | :rolling | :burying
+  require here.activity != :defending and there.activity != :defending
+  claim here.activity == there.activity and identical(here.compass, there.compass)
+  claim identical(here.facing, there.facing) and identical(here.turning, there.turning)
+
+  twin = Beetle { ..one, at: elsewhere }
+  prove one.is_ready_to_dig() == twin.is_ready_to_dig()
+  prove one.must_decide() == twin.must_decide()
+  prove takes_turn(senses, one, here) and takes_turn(senses, twin, there)
+  if one.must_decide() {
+    carry_on_alike(
+      senses,
+      moved_on(one, here.duration, senses),
+      moved_on(twin, there.duration, senses),
+    )
+  } else {
+    carry_on_alike(senses, one, twin)
+  }
+}
+
+proof fn carry_on_alike(senses: Senses, one: Beetle, twin: Beetle) {
+  require identical(twin, Beetle { ..one, at: twin.at, duration: twin.duration })
+
+  spec here = carried_on(one, senses)
+  spec there = carried_on(twin, senses)
+  claim identical(here.compass, there.compass)
+  claim identical(here.facing, there.facing) and identical(here.turning, there.turning)
+}
+
+// A confused beetle never rolls on. It climbs on its ball, unless it's ready to bury it.
+pub proof fn confusion_stops_it(senses: Senses, before: Beetle, after: Beetle) {
+  require steers_by(senses, before, after)
+  require before.activity == :rolling and before.compass.doubt > before.patience
+  claim if before.is_ready_to_dig() {
+    after.activity == :burying
+  } else {
+    after.activity is :dancing | :defending
+  }
 }

@@ -3,6 +3,7 @@ import shading { Vec2 }
 import ./beetle { Beetle }
 import ./colony { Colony }
 import ./compass { View }
+import ./course { all_steer_by }
 import ./dung { Ball, BeetleId }
 import ./herd { Herd }
 import ./seedlings { Seedling, tend }
@@ -33,6 +34,9 @@ pub fn World.new(beetle_count: Size, seed: Int) -> World {
 pub const longest_step: F32 = 0.1
 
 pub fn World.step(edit self, seconds: F32) {
+  // The beetles steer by the sky that's about to be drawn, and nothing else here moves them.
+  claim all_steer_by(@sky, old @colony.beetles, @colony.beetles, seconds)
+
   @time += seconds
   @weather.step(edit @sky, seconds)
   @sky.step(seconds)
@@ -46,7 +50,11 @@ pub fn World.run_for(edit self, seconds: Int) {
   for _ in 0..seconds * 10 { @step(0.1) }
 }
 
-pub fn World.drop_dung(edit self, at: Vec2) { @herd.drop_at(edit @colony, at) }
+pub fn World.drop_dung(edit self, at: Vec2) {
+  claim identical(@colony.beetles, old @colony.beetles)
+
+  @herd.drop_at(edit @colony, at)
+}
 
 // One beetle, with what it holds and what it sees just now.
 pub data Portrait { beetle: Beetle, ball: Ball?, seen: View }
