@@ -9,6 +9,7 @@ import ./compass { Kind, View }
 import ./course { Senses, all_steer_by }
 import ./dung { BeetleId, Grams, HeapId, Ledger, Totals }
 import ./heaps { Heap, radius_of }
+import ./owners
 import ./plain
 import ./sky { Sky }
 import ./turns
@@ -92,13 +93,17 @@ pub fn Colony.census(self) -> Census {
 
 // The nearest beetle that has a ball.
 pub fn Colony.owner_nearest(self, place: Vec2) -> BeetleId? {
-  owners = List.filled_by(@beetles.size, id => id).filter(id => @ledger.held[id] is not none)
-  owners.min_by(id => (@beetles[id].at - place).length())
+  holders = List.filled_by(@beetles.size, id => id).filter(id => @ledger.held[id] is not none)
+  holders.min_by(id => (@beetles[id].at - place).length())
 }
 
 pub fn Colony.step(edit self, night_sky: Sky, seconds: F32) {
   // Every beetle steers by the sky, and not by its place.
   claim all_steer_by(night_sky, old @beetles, @beetles, seconds)
+
+  // A ball changes hands only as a fight ends, and then it has exactly one owner.
+  claim owners.keep_their_balls(old self, self)
+  claim owners.settle_fights(old self, self, @beetles.size)
 
   // No dung comes from nowhere, and a heap that's used up is gone.
   claim @ledger.dropped == old @ledger.dropped
@@ -110,6 +115,8 @@ pub fn Colony.step(edit self, night_sky: Sky, seconds: F32) {
   lights = night_sky.view()
   for id in 0..@beetles.size {
     invariant turns.is_partway(id, old @beetles, @beetles, night_sky, seconds)
+    invariant owners.keep_their_balls(old self, self)
+    invariant owners.settle_fights(old self, self, id)
 
     spec before_turn = @beetles
     @take_turn(id, lights, night_sky.clouds.clearness(@beetles[id].at), seconds)
@@ -123,6 +130,7 @@ fn Colony.take_turn(edit self, id: BeetleId, lights: View, clearness: F32, secon
   proved require id < @beetles.size
   claim course.takes_turn(Senses { lights, clearness, seconds }, old @beetles[id], @beetles[id])
   claim turns.spares_others(id, old @beetles, @beetles)
+  claim owners.after_turn(id, old @beetles[id], old @ledger.held, @ledger.held)
 
   if @beetles[id].must_decide() {
     // A beetle keeps its old memory through a dance, so as to turn back to its old course if it
@@ -136,9 +144,10 @@ fn Colony.take_turn(edit self, id: BeetleId, lights: View, clearness: F32, secon
 
 // Starts the beetle on whatever comes after its present activity.
 fn Colony.decide(edit self, id: BeetleId) {
-  proved require id < @beetles.size and @beetles[id].activity != :defending
+  proved require id < @beetles.size and @beetles[id].must_decide()
   claim turns.decides(old @beetles[id], @beetles[id])
   claim turns.spares_others(id, old @beetles, @beetles)
+  claim owners.after_turn(id, old @beetles[id], old @ledger.held, @ledger.held)
 
   edit beetle = @beetles[id]
   match beetle.activity {

@@ -1,0 +1,52 @@
+// How balls may change hands in one step. All of this is for claims, and never runs.
+import ./beetle { Beetle }
+import ./colony { Colony }
+import ./dung { Ball, BeetleId }
+
+// A ball stays with its owner, and stays whole, unless it's being fought over or has been buried.
+pub spec fn keep_their_balls(before: Colony, after: Colony) -> Bool {
+  before.beetles.size == after.beetles.size and every id, beetle in before.beetles {
+    keeps_ball(beetle, before.ledger.held[id], after.ledger.held[id])
+  }
+}
+
+spec fn keeps_ball(beetle: Beetle, before: Ball?, after: Ball?) -> Bool {
+  before is none or after == before or beetle.activity == :defending or has_buried(beetle)
+}
+
+pub spec fn has_buried(beetle: Beetle) -> Bool {
+  beetle.activity == :burying and beetle.elapsed >= beetle.duration
+}
+
+// A contested ball is its defender's until the fight's time is up. The fight then ends at the
+// thief's turn, and one of the two has that very ball, while the other has none.
+pub spec fn settle_fights(before: Colony, after: Colony, turns_taken: Int) -> Bool {
+  before.beetles.size == after.beetles.size and every thief, beetle in before.beetles {
+    if beetle.activity is :attacking(owner) {
+      prize = before.ledger.held[owner]
+      outcome = (after.ledger.held[owner], after.ledger.held[thief])
+      if thief < turns_taken and beetle.elapsed >= beetle.duration {
+        after.beetles[thief].activity is not :attacking(_) and goes_to_one(prize, outcome)
+      } else {
+        outcome == (prize, none)
+      }
+    }
+  }
+}
+
+spec fn goes_to_one(prize: Ball?, outcome: (Ball?, Ball?)) -> Bool {
+  outcome == (prize, none) or outcome == (none, prize)
+}
+
+// What one beetle's turn does to the balls, from which the rules above are proved.
+pub spec fn after_turn(id: BeetleId, beetle: Beetle, before: [Ball?], after: [Ball?]) -> Bool {
+  if not beetle.must_decide() { return after == before }
+  if id >= before.size or after.size != before.size { return false }
+  keeps_ball(beetle, before[id], after[id]) and every other, ball in before {
+    if beetle.activity == :attacking(other) {
+      goes_to_one(ball, (after[other], after[id]))
+    } else {
+      other == id or after[other] == ball
+    }
+  }
+}
