@@ -109,6 +109,10 @@ pub fn Colony.step(edit self, night_sky: Sky, seconds: F32) {
   claim @ledger.dropped == old @ledger.dropped
   claim every heap in @heaps { @ledger.heaps.has(heap.id) }
 
+  // Each ball that goes into a burrow is reported once, with its place and its weight.
+  claim identical(@burials.map(burial => burial.at), owners.burrows(old @beetles))
+  claim @ledger.in_burrows == old @ledger.in_burrows + @burials.sum(burial => burial.grams)
+
   @burials.clear()
   for edit heap in @heaps { heap.age += seconds }
 
@@ -117,6 +121,8 @@ pub fn Colony.step(edit self, night_sky: Sky, seconds: F32) {
     invariant turns.is_partway(id, old @beetles, @beetles, night_sky, seconds)
     invariant owners.keep_their_balls(old self, self)
     invariant owners.settle_fights(old self, self, id)
+    invariant identical(@burials.map(burial => burial.at), owners.burrows((old @beetles)[..id]))
+    invariant @ledger.in_burrows == old @ledger.in_burrows + @burials.sum(burial => burial.grams)
 
     spec before_turn = @beetles
     @take_turn(id, lights, night_sky.clouds.clearness(@beetles[id].at), seconds)
@@ -131,6 +137,7 @@ fn Colony.take_turn(edit self, id: BeetleId, lights: View, clearness: F32, secon
   claim course.takes_turn(Senses { lights, clearness, seconds }, old @beetles[id], @beetles[id])
   claim turns.spares_others(id, old @beetles, @beetles)
   claim owners.after_turn(id, old @beetles[id], old @ledger.held, @ledger.held)
+  claim owners.reports_burial(old @beetles[id], old self, self)
 
   if @beetles[id].must_decide() {
     // A beetle keeps its old memory through a dance, so as to turn back to its old course if it
@@ -148,6 +155,7 @@ fn Colony.decide(edit self, id: BeetleId) {
   claim turns.decides(old @beetles[id], @beetles[id])
   claim turns.spares_others(id, old @beetles, @beetles)
   claim owners.after_turn(id, old @beetles[id], old @ledger.held, @ledger.held)
+  claim owners.reports_burial(old @beetles[id], old self, self)
 
   edit beetle = @beetles[id]
   match beetle.activity {

@@ -1,4 +1,5 @@
-// How balls may change hands in one step. All of this is for claims, and never runs.
+// How balls may change hands, or be buried, in one step. All of this is for claims, and never runs.
+import shading { Vec2 }
 import ./beetle { Beetle }
 import ./colony { Colony }
 import ./dung { Ball, BeetleId }
@@ -14,7 +15,12 @@ spec fn keeps_ball(beetle: Beetle, before: Ball?, after: Ball?) -> Bool {
   before is none or after == before or beetle.activity == :defending or has_buried(beetle)
 }
 
-pub spec fn has_buried(beetle: Beetle) -> Bool {
+// Where balls go down in the next step.
+pub spec fn burrows(beetles: [Beetle]) -> [Vec2] {
+  beetles.filter(has_buried).map(beetle => beetle.at)
+}
+
+spec fn has_buried(beetle: Beetle) -> Bool {
   beetle.activity == :burying and beetle.elapsed >= beetle.duration
 }
 
@@ -49,4 +55,16 @@ pub spec fn after_turn(id: BeetleId, beetle: Beetle, before: [Ball?], after: [Ba
       other == id or after[other] == ball
     }
   }
+}
+
+pub spec fn reports_burial(beetle: Beetle, before: Colony, after: Colony) -> Bool {
+  grams = after.ledger.in_burrows - before.ledger.in_burrows
+  if not has_buried(beetle) {
+    return grams == 0 and identical(after.burials, before.burials)
+  }
+
+  burial = after.burials.last() else return false
+  identical(after.burials, before.burials + [burial])
+    and identical(burial.at, beetle.at)
+    and burial.grams == grams
 }

@@ -9,6 +9,14 @@ pub data Seedling { at: Vec2, size: F32, sown: F32 }
 
 // Sows one for each new burial, and clears away the withered.
 pub fn tend(edit seedlings: List<Seedling>, burials: [Burial], time: F32) {
+  spec living = (old seedlings).filter(seedling => time - seedling.sown < lifetime)
+  claim seedlings.size == living.size + burials.size
+  claim identical(seedlings[..living.size], living)
+  claim every k, burial in burials {
+    identical(seedlings[living.size + k].at, burial.at)
+      and identical(seedlings[living.size + k].sown, time)
+  }
+
   seedlings.retain(seedling => time - seedling.sown < lifetime)
   for burial in burials {
     seedlings.push(Seedling {

@@ -69,6 +69,8 @@ pub proof fn one_more(
   require takes_turn(senses_of(now[id], sky, seconds), now[id], after[id])
   require if start[id].activity is :attacking(owner) { start.get(owner)?.activity == :defending }
   claim is_partway(id + 1, start, after, sky, seconds)
+  claim identical(now[id], start[id])
+    or (start[id].activity is :dancing | :defending and not now[id].must_decide())
 
   prove identical(now[id].at, start[id].at)
 

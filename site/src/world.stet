@@ -6,6 +6,7 @@ import ./compass { View }
 import ./course { all_steer_by }
 import ./dung { Ball, BeetleId }
 import ./herd { Herd }
+import ./owners
 import ./seedlings { Seedling, tend }
 import ./sky { Sky }
 import ./tracks { Tracks }
@@ -36,6 +37,13 @@ pub const longest_step: F32 = 0.1
 pub fn World.step(edit self, seconds: F32) {
   // The beetles steer by the sky that's about to be drawn, and nothing else here moves them.
   claim all_steer_by(@sky, old @colony.beetles, @colony.beetles, seconds)
+
+  // A seedling comes up wherever a ball is buried.
+  claim every burrow in owners.burrows(old @colony.beetles) {
+    any seedling in @seedlings {
+      identical(seedling.at, burrow) and identical(seedling.sown, F32(@time))
+    }
+  }
 
   @time += seconds
   @weather.step(edit @sky, seconds)
