@@ -63,6 +63,35 @@ test "when clouds come over, beetles stop to dance on their balls" {
   expect dancers(clouded) > dancers(clear) + 15
 }
 
+test "a beetle that strays under a cloud finds its old course as it dances, once the sky clears" {
+  var colony = fed_colony(1, 10), overcast = Sky()
+  clear = Sky()
+  overcast.clouds.puff(vec2(0, 0), 300, 1)
+  while colony.beetles[0].activity != :rolling { colony.step(clear, 0.1) }
+  first_course = direction(colony.beetles[0].facing)
+  while colony.beetles[0].activity == :rolling { colony.step(overcast, 0.1) }
+  expect colony.census().confused == 1 and colony.census().rolling == 0
+  expect direction(colony.beetles[0].facing).dot(first_course) < 0.95
+  _ = run(edit colony, clear, 4)
+  expect colony.census().confused == 0 and colony.census().rolling == 1
+  expect direction(colony.beetles[0].facing).dot(first_course) > 0.9999
+}
+
+test "between sniffs, a beetle in flight holds its course by the sky" {
+  angle: F32 = each(0, 0.2)
+  var colony = fed_colony(1, 10), night_sky = Sky()
+  colony.beetles[0].at = vec2(-60, 50)
+  while colony.beetles[0].duration != 0.7 { colony.step(night_sky, 0.1) }
+  chosen = direction(colony.beetles[0].facing)
+  night_sky.turn(angle)
+  night_sky.moon = night_sky.moon.rotate(direction(angle))
+  for _ in 0..5 { colony.step(night_sky, 0.1) }
+
+  // Each glance makes up three tenths of what's left, and 1 - 0.7^5 is 0.832.
+  expect plain.angle_between(chosen, direction(colony.beetles[0].facing))
+    .is_near(angle * 0.832, 0.001)
+}
+
 fn dancers(colony: Colony) -> Int { colony.beetles.count(one => one.activity == :dancing) }
 
 // A beetle has a ball in the ledger just when it acts as if it had, and fighters come in pairs.
@@ -112,6 +141,45 @@ test "a thief that's within reach attacks a dancer, and gives up on a ball that'
     colony.sniff_for_ball(1, 0)
     expect (colony.beetles[1].activity == :attacking(0)) == (activity == :dancing)
   }
+}
+
+// The odds go by weight, which is the cube of size: 1.4 to 0.7 is 8 to 1, and 1.26 to 1 is 2 to 1.
+test "the heavier beetle usually wins a fight, whether it's the thief or the defender" {
+  (thief, defender, share): (F32, F32, F64) = each(
+    (1.4, 0.7, 8.0 / 9),
+    (1.26, 1, 2.0 / 3),
+    (1, 1, 0.5),
+    (1, 1.26, 1.0 / 3),
+    (0.7, 1.4, 1.0 / 9),
+  )
+  night_sky = Sky()
+  var stolen = 0
+  for seed in 0..1000 {
+    var colony = thief_at_ball(:dancing, seed: seed)
+    (colony.beetles[0].size, colony.beetles[1].size) = (defender, thief)
+    _ = run(edit colony, night_sky, 4)
+    if colony.ledger.held[1] is not none { stolen += 1 }
+  }
+
+  // This is about three standard errors.
+  expect (F64(stolen) / 1000).is_near(share, 0.05)
+}
+
+test "the winner of a fight rolls the ball off and buries it, and the loser buries nothing" {
+  var colony = thief_at_ball(:dancing, seed: each(0..8)), diggers = Set<Int>()
+  for edit one in colony.beetles { one.at = heap_place }
+  colony.beetles[0].stamina = 8
+  night_sky = Sky()
+  for _ in 0..300 {
+    colony.step(night_sky, 0.1)
+    for id, one in colony.beetles {
+      if one.activity == :burying { diggers.add(id) }
+    }
+  }
+
+  winner = colony.thefts  // The thief is beetle 1.
+  expect diggers == Set.of([winner]) and colony.ledger.in_burrows == 12
+  expect (colony.beetles[winner].at - heap_place).length() > 8
 }
 
 test "a defender keeps its memory through a fight, however the frames fall" {
