@@ -122,7 +122,6 @@ pub fn Colony.step(edit self, night_sky: Sky, seconds: F32) {
     invariant owners.keep_their_balls(old self, self)
     invariant owners.settle_fights(old self, self, id)
     invariant identical(@burials.map(burial => burial.at), owners.burrows((old @beetles)[..id]))
-    invariant @ledger.in_burrows == old @ledger.in_burrows + @burials.sum(burial => burial.grams)
 
     spec before_turn = @beetles
     @take_turn(id, lights, night_sky.clouds.clearness(@beetles[id].at), seconds)

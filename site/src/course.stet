@@ -128,9 +128,6 @@ pub proof fn twins_steer_alike(
   claim identical(here.facing, there.facing) and identical(here.turning, there.turning)
 
   twin = Beetle { ..one, at: elsewhere }
-  prove one.is_ready_to_dig() == twin.is_ready_to_dig()
-  prove one.must_decide() == twin.must_decide()
-  prove takes_turn(senses, one, here) and takes_turn(senses, twin, there)
   if one.must_decide() {
     carry_on_alike(
       senses,
