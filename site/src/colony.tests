@@ -92,6 +92,52 @@ test "between sniffs, a beetle in flight holds its course by the sky" {
     .is_near(angle * 0.832, 0.001)
 }
 
+// The proof of steering leaves out how a course is chosen, so this covers that.
+test "a colony that's moved aside, heaps and all, makes just the same choices" {
+  shift = each(vec2(20, 0), vec2(0, -20))
+  var colony = Colony(100, 1)
+  colony.drop_dung(vec2(0, 0), 3000, :star_follower)
+  for edit one in colony.beetles { one.at *= 0.4 }  // This keeps them all clear of the grass.
+  night_sky = Sky()
+  for _ in 0..450 {
+    var moved = copy colony
+    for edit one in moved.beetles { one.at += shift }
+    for edit heap in moved.heaps { heap.at += shift }
+    colony.step(night_sky, 0.1)
+    moved.step(night_sky, 0.1)
+    for id, here in colony.beetles {
+      there = moved.beetles[id]
+      expect there.activity == here.activity and there.stamina == here.stamina
+      expect there.duration.is_near(here.duration, 0.001)
+      expect (direction(there.facing) - direction(here.facing)).length() < 0.001
+      expect (there.at - shift - here.at).length() < 0.001
+    }
+  }
+
+  expect colony.thefts > 0 and colony.ledger.in_burrows > 0
+}
+
+test "under a still sky, a beetle keeps one course from the heap to its burrow" {
+  var colony = Colony(1, each(0..8))
+  colony.drop_dung(heap_place, 3, :star_follower)
+  night_sky = Sky()
+  while colony.beetles[0].activity != :shaping { colony.step(night_sky, 0.1) }
+  (start, way) = (colony.beetles[0].at, direction(colony.beetles[0].facing))
+  [burial] = run(edit colony, night_sky, 60) else panic("it should bury one ball")
+  expect way.dot(burial.at - start) > 15 and way.cross(burial.at - start).is_near(0, 0.01)
+}
+
+test "a thief smells a dancer only from nearby" {
+  distance: F32 = each(21, 23)
+  var colony = thief_at_ball(:dancing), noticed = 0
+  colony.beetles[1].at += vec2(distance, 0)
+  for _ in 0..20 {
+    if colony.notice_dancer(1) == 0 { noticed += 1 }
+  }
+
+  expect (noticed > 0) == (distance == 21)
+}
+
 fn dancers(colony: Colony) -> Int { colony.beetles.count(one => one.activity == :dancing) }
 
 // A beetle has a ball in the ledger just when it acts as if it had, and fighters come in pairs.
