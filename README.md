@@ -15,15 +15,26 @@ Left alone, the sky goes through moods of its own. Press `?` for the keys.
 
 ## Its rules
 
-**Dung in heaps, balls and burrows always totals what was dropped.** This is proved of the ledger in `dung.stet`, which is the only place where dung is kept. It's also proved that dropping, shaping and burying each move just the amount that they should, and that the tally's figures add up. That the page prints those figures, and that the heaps on the plain are the ledger's, is only tested.
+**Dung in heaps, balls and burrows always totals what was dropped.**
+- Proved: that total, for the ledger in `dung.stet`, which is the only place where dung is kept. Dropping, shaping and burying each move just the amount that they should, and leave every other heap and ball as it was. Each of the ledger's heaps lies on the plain once, and after a step no other does. The beetles add no dung, and the tally's figures add up.
+- Only tested: which heap a dropping lands on, which one a beetle takes from, and that the page prints the figures.
 
-**A contested ball ends up with exactly one owner.** It's proved that no two beetles ever hold the same ball, and that settling a fight leaves the whole ball with the winner and moves no other. It's only tested that each fight has one thief and one defender, and that a beetle acts as an owner just when the ledger says it is one.
+**A contested ball ends up with exactly one owner.**
+- Proved: no two beetles ever hold the same ball, and a beetle shapes, dances on, rolls, defends or buries one just when the ledger says that it has one. Each fight has one defender and one thief, and only a beetle that's standing on its ball is attacked. In the step after a fight's time is up, the fight ends, and one of the two has that very ball while the other has none. Outside a fight, a ball stays whole with its owner until it's buried (`colony.stet`, `owners.stet`).
+- Only tested: that the heavier beetle usually wins, at odds that go by weight, that thieves come only from nearby, and that confusion brings more thefts.
 
-**A beetle steers from its remembered view of the sky, and never from its true position.** It's proved that a beetle that's put down anywhere else, and sees the same sky, turns just the same in a step, and takes the same bearing (`beetle.stet`). It's also proved that a bearing records exactly what's seen, and that steering leaves that memory alone. That the turn brings the sky back into line with the memory is only tested.
+**A beetle steers from its remembered view of the sky, and never from its true position.**
+- Proved, of every beetle in `World.step`, which the page calls on each frame (`course.stet`, `beetle.stet`):
+  - Only its own steering turns or moves it, apart from the cases below. Put down anywhere else, and seeing the same sky, it steers just the same.
+  - It sees the world's sky through the cloud that's over its own head.
+  - From shaping a ball until it digs or loses it, its memory is replaced only as it ends a dance, and then by exactly what it sees. So it keeps that memory through a fight.
+  - A confused beetle doesn't roll on.
+- That proof is about holding a course, and doesn't cover the step in which one is chosen. The spec doesn't say how a beetle finds dung, so a beetle with no ball sniffs now and then, turns roughly toward the smell, and holds that course by the sky. One with a new ball sets off at random, a thief faces its victim, and a loser is thrown backward. It's only tested that a colony makes the same choices when it's moved aside, heaps and all. Where a beetle is does decide what it smells, whether there's a cloud over it, and whether it has reached the grass, where it digs.
+- No angle or brightness is proved, since the claims use the code's own formulas for the sky, the clouds and the compass. So it's only tested that a beetle walks the way it faces, and that its turn brings the sky back into line with its memory. `course.tests` checks each roller of a whole colony: a still sky keeps it straight, the stars bend the blue courses and tracks, and the moon the gold courses, by angles worked out by hand. A jolt of the stars stops the blue beetles, and a cloud over the plain blinds just those below.
 
-That proof is about holding a course, and doesn't cover choosing one, or stopping. The spec doesn't say how a beetle finds dung, so a beetle with no ball sniffs now and then, turns roughly toward the smell, and holds that course by the sky. One with a new ball sets off at random. Where a beetle is does decide what it smells, whether there's a cloud over it, and whether it has reached the grass, where it digs.
+**A seedling comes up wherever a ball is buried.** It's proved that one is sown at that very place, in the same step. That there are no others, and that each lasts a minute, is only tested.
 
-Everything else is only tested, including confusion, who gets robbed, the seedlings, the tracks and the controls. `app.tests` draws the page on a software GPU, and looks in the picture for the sand, the lights, clouds, heaps, balls, beetles, tracks, fights and seedlings. Shadows, flowers, the rings around dancers and the layout for phones have only been looked at. The page hasn't been run on a real GPU.
+The proofs don't rule out a panic, since indexes and sums that aren't proved safe are checked at run time. Everything else is only tested, including how doubt builds up, the tracks, the weather and the controls. `app.tests` draws the page on a software GPU, and looks in the picture for the sand, the lights, clouds, heaps, balls, beetles, tracks, fights and seedlings. Shadows, flowers, the rings around dancers and the layout for phones have only been looked at. The page hasn't been run on a real GPU.
 
 ## The code
 
@@ -32,6 +43,7 @@ It's all in site/src. The world moves on the CPU, and the GPU only draws it. The
 | | |
 |-|-|
 | The rules | `dung`, `compass`, `beetle` |
+| For claims only | `course` and `owners` say what a step may do, and `turns` helps to prove it |
 | The world | `world` steps `sky`, `clouds`, `weather`, `herd`, `colony`, `tracks` and `seedlings` |
 | The picture | `draw/`, starting from `painter` |
 | The page | `app` has the views. `stage` has the state, with a `hand` and a `camera` |

@@ -109,7 +109,7 @@ pub fn Colony.step(edit self, night_sky: Sky, seconds: F32) {
   claim @ledger.dropped == old @ledger.dropped
   claim every heap in @heaps { @ledger.heaps.has(heap.id) }
 
-  // Each ball that goes into a burrow is reported once, with its place and its weight.
+  // Each ball that goes into a burrow is reported once, at its place, and their weights add up.
   claim identical(@burials.map(burial => burial.at), owners.burrows(old @beetles))
   claim @ledger.in_burrows == old @ledger.in_burrows + @burials.sum(burial => burial.grams)
 

@@ -19,8 +19,9 @@ pub spec fn all_steer_by(night_sky: Sky, before: [Beetle], after: [Beetle], seco
   }
 }
 
-// Only `carry_on` turns or moves the beetle, and `place_makes_no_difference` to that. This leaves
-// out a beetle with no ball as it chooses a new course, and the loser of a fight as it's thrown.
+// Only `carry_on` turns or moves the beetle, and beetle.stet proves that its place doesn't steer
+// that. This leaves out a beetle with no ball as it chooses a new course or takes hold of a ball,
+// and the loser of a fight as it's thrown.
 pub spec fn steers_by(senses: Senses, before: Beetle, after: Beetle) -> Bool {
   opaque
 
