@@ -302,6 +302,20 @@ test "the picture comes back after the GPU is lost" {
   expect is_moon(color_of(tab, first_moon))
 }
 
+test "the night doesn't start over when the GPU comes back" {
+  set_time_limit(8m)
+  tab = open_world()
+  at_first = amounts(tab)
+  for key in ["p", "d"] { tab.press(key) }
+  wait(500ms)
+  before = amounts(tab)
+  tab.lose_gpu(missing_for: 1s)
+  wait(3.5s)
+  expect amounts(tab) == before and before != at_first
+  tab.press("p")
+  expect buried_soon(tab) > 0
+}
+
 test "a browser with no GPU is told what it lacks" {
   expect open_tab("/").is_visible("This page needs a browser with WebGPU.")
 }

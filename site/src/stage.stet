@@ -19,7 +19,7 @@ pub table Pace | speed: F32 {
   fast         | 3
 }
 
-var world = opening_scene()
+var world = World(0, 1)  // It's empty until the first frame.
 var camera = Camera(vec2(960, 600))
 var hand = Hand()
 var pointers = gestures.Pointers()
@@ -28,6 +28,7 @@ pub var tool = Tool.sky
 pub var pace = Pace.normal
 pub var census: Census? = none
 
+live has_begun = @world.time > 0
 pub live portrait = @followed.map(id => @world.portrait(id))
 pub live can_zoom_in = @camera.can_zoom_in()
 pub live can_zoom_out = @camera.wanted_zoom > 1
@@ -41,6 +42,8 @@ pub fn opening_scene() -> World {
 
 // Figures that changed on every frame couldn't be read.
 task take_census {
+  run while @has_begun
+
   loop {
     @census = @world.colony.census()
     await sleep(500ms)
@@ -51,6 +54,9 @@ task take_census {
 pub fn play(canvas: HTMLCanvasElement) {
   var painter = Painter()
   var last_frame = await Window.next_frame()
+
+  // This takes a few seconds, so it waits until the page has loaded.
+  if not @has_begun { @world = opening_scene() }
   loop {
     now = await Window.next_frame()
     graphics.resize_to_display(canvas)
