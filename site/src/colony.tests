@@ -228,6 +228,14 @@ test "the winner of a fight rolls the ball off and buries it, and the loser buri
   expect (colony.beetles[winner].at - heap_place).length() > 8
 }
 
+test "a thief makes off away from the heap, and not back into its crowd" {
+  var colony = thief_at_ball(:dancing)
+  for edit one in colony.beetles { one.at = heap_place + vec2(15, 0) }
+  colony.beetles[0].size = 0.01
+  [burial] = run(edit colony, Sky(), 30) else panic("it should bury one ball")
+  expect colony.thefts == 1 and (burial.at - heap_place).length() > 20
+}
+
 test "a defender keeps its memory through a fight, however the frames fall" {
   // After a very short frame, both fighters' time runs out in the same step.
   first_frame: F32 = each(0.1, 0.001)
