@@ -127,6 +127,23 @@ test "under a still sky, a beetle keeps one course from the heap to its burrow" 
   expect way.dot(burial.at - start) > 15 and way.cross(burial.at - start).is_near(0, 0.01)
 }
 
+test "under a still sky, no ball ever turns back toward its heap, whoever has it" {
+  var colony = Colony(300, each(0..4)), made_at = Map<Int, Vec2>(), farthest = Map<Int, F32>()
+  colony.drop_dung(heap_place, 9000, :star_follower)
+  night_sky = Sky()
+  for _ in 0..600 {
+    colony.step(night_sky, 0.1)
+    for id, one in colony.beetles {
+      ball = colony.ledger.held[id] else continue
+      distance = (one.at - made_at.get_or_insert(ball.id, one.at)).length()
+      expect distance >= farthest.get_or_insert(ball.id, 0)
+      farthest[ball.id] = distance
+    }
+  }
+
+  expect colony.thefts > 10
+}
+
 test "a thief smells a dancer only from nearby" {
   distance: F32 = each(21, 23)
   var colony = thief_at_ball(:dancing), noticed = 0
