@@ -85,12 +85,15 @@ fn mostly(tab: BrowserTab, places: [Vec2], looks_right: fn(TestColor) -> Bool) -
   sample.count(place => looks_right(color_of(tab, place))) * 2 > sample.size
 }
 
-test "seedlings, old tracks, beetles in flight and the dust of fights are all drawn" {
+test "seedlings, old tracks and beetles in flight are all drawn" {
   set_time_limit(8m)
   (tab, twin) = (open_world(), first_drawn())
   draw(tab)
-  grown =
-    twin.seedlings.filter(seedling => seedling.sown < 36).sorted_by(seedling => -seedling.size)
+  walkers = twin.colony.beetles.filter(one => one.activity != :resting)
+  grown = twin.seedlings
+    .filter(seedling => seedling.sown < 36)
+    .filter(seedling => walkers.all(one => (one.at - seedling.at).length() > 2))
+    .sorted_by(seedling => -seedling.size)
   expect mostly(
     tab,
     grown.map(seedling => seedling.at),
@@ -103,9 +106,28 @@ test "seedlings, old tracks, beetles in flight and the dust of fights are all dr
   fliers = twin.colony.beetles.filter(one => one.activity is :seeking(_) and one.sunk == 0)
   largest = fliers.filter(one => one.compass.kind == :star_follower).sorted_by(one => -one.size)
   expect mostly(tab, largest.map(one => one.at), color => color.b > 170 and color.b > color.r)
-  fights = twin.colony.beetles.filter(one => one.activity == :defending)
-  beside = fights.map(one => one.at + direction(one.facing + 1.57) * (one.size * 0.7 + 0.6))
-  expect mostly(tab, beside, color => color.r > color.g + 40)
+}
+
+// A defender whose dust has had time to rise, and isn't hidden by a crowd.
+fn lone_defender(twin: World) -> Beetle? {
+  all = twin.colony.beetles.filter(one => one.activity != :resting)
+  fights = all.filter(one => one.activity == :defending and 0.15 < one.progress() < 0.85)
+  fights.first_where(one => all.count(other => (other.at - one.at).length() < 3) == 2)
+}
+
+test "a fight raises red dust" {
+  set_time_limit(8m)
+  tab = open_world()
+  var twin = first_drawn()
+  while lone_defender(twin) is none {
+    twin.step(0.1)
+    wait(100ms)
+  }
+
+  draw(tab)
+  one = lone_defender(twin) else panic("the loop found one")
+  beside = color_of(tab, one.at + direction(one.facing + 1.57) * (one.size * 0.7 + 0.6))
+  expect beside.r > beside.g + 40
 }
 
 test "the first screen has the sand, the moon, the Milky Way and an elephant in their places" {
@@ -226,6 +248,13 @@ fn amounts(tab: BrowserTab) -> List<Int> {
   tab.texts(css(".tally dd")).filter_map(text => text.replace(",", "").replace(" g", "").to_int())
 }
 
+// Stops the herd from dropping any more, and waits for the tally to catch up.
+fn dropped_at_pause(tab: BrowserTab) -> Int {
+  tab.press("p")
+  wait(500ms)
+  amounts(tab)[3]
+}
+
 // The grams that are buried in the next two seconds.
 fn buried_soon(tab: BrowserTab) -> Int {
   wait(500ms)
@@ -248,8 +277,8 @@ test "the night can be paused, and hurried" {
 test "the keys drop a heap, follow a beetle and open the help" {
   set_time_limit(8m)
   tab = open_world()
-  dropped = amounts(tab)[3]
-  for key in ["p", "d", "b"] { tab.press(key) }
+  dropped = dropped_at_pause(tab)
+  for key in ["d", "b"] { tab.press(key) }
   wait(500ms)
   expect amounts(tab)[3] >= dropped + 7000 and tab.is_visible("Stop following")
   tab.press("?")
@@ -261,9 +290,8 @@ test "the keys drop a heap, follow a beetle and open the help" {
 test "a pinch zooms in, and drops no dung" {
   set_time_limit(8m)
   (tab, canvas) = (open_world(), css("canvas"))
-  tab.click("Pause")
+  dropped = dropped_at_pause(tab)
   tab.click("Dung")
-  dropped = amounts(tab)[3]
   expect tab.count(css(".zoomed")) == 0
   tab.finger_down(canvas, 300, 236)
   tab.finger_down(canvas, 360, 236, finger: 2)

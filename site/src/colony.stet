@@ -230,9 +230,9 @@ fn Colony.sniff_for_ball(edit self, thief: BeetleId, owner: BeetleId) {
   (ball_at, owner_facing) = (@beetles[owner].at, @beetles[owner].facing)
   if (ball_at - @beetles[thief].at).length() > 1.5 { return @follow_scent(thief, ball_at) }
 
-  // The thief takes hold of the other side of the ball.
+  // The thief takes hold of the ball, and takes up its course, which leads away from the heap.
   duration = chance.between(edit @rng, 1.5, 3)
-  (@beetles[thief].at, @beetles[thief].facing) = (ball_at, owner_facing + tau / 2)
+  (@beetles[thief].at, @beetles[thief].facing) = (ball_at, owner_facing)
   @beetles[thief].begin(:attacking(owner), duration)
   @beetles[owner].begin(:defending, duration)
 }
@@ -248,8 +248,9 @@ fn Colony.end_fight(edit self, owner: BeetleId, thief: BeetleId) {
     @beetles[thief].stamina = chance.between(edit @rng, 5, 12)
   }
 
+  // The loser is thrown off its own side of the ball. That's the front for a thief.
   edit loser = @beetles[if winner == thief { owner } else { thief }]
-  loser.facing += tau / 2
+  if winner == thief { loser.facing += tau / 2 }
   loser.begin(:tumbling, 2)
   @beetles[winner].begin(:dancing, 1.2)
 }

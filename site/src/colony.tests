@@ -31,7 +31,7 @@ test "a heap is carried off in all directions, and buried to the last gram" {
   burials = run(edit colony, Sky(), 120)
   expect colony.heaps.is_empty() and burials.sum(burial => burial.grams) == 500
 
-  // Only a thief, which sets off on a course of its own, may end up near the heap.
+  // Only a thief, which soon tires, may end up near the heap.
   expect burials.count(burial => (burial.at - heap_place).length() <= 15) <= colony.thefts
   for quarter in 0..4 {
     way = direction(F32(quarter) * tau / 4)

@@ -42,7 +42,8 @@ pub fn pose_of(beetle: Beetle, ball_radius: F32) -> Pose? {
     :seeking(_) => Pose { ..walking, stride: beetle.traveled * 3, height: 2, flies: true }
     :shaping | :rolling => pushing
     :dancing => dancing(pushing, beetle)
-    :attacking(_) | :defending => wrestling(walking, ball_radius, beetle)
+    :attacking(_) => wrestling(Pose { ..walking, heading: -ahead }, ball_radius, beetle)
+    :defending => wrestling(walking, ball_radius, beetle)
     :tumbling => Pose {
       ..walking,
       heading: ahead.rotate(direction((1 - beetle.progress()).powi(4) * 9)),
