@@ -77,6 +77,16 @@ test "a beetle that strays under a cloud finds its old course as it dances, once
   expect direction(colony.beetles[0].facing).dot(first_course) > 0.9999
 }
 
+test "a beetle that gets confused while it's still shaping its ball climbs onto it" {
+  var colony = fed_colony(1, 10), overcast = Sky()
+  overcast.clouds.puff(vec2(0, 0), 300, 1)
+  colony.beetles[0].patience = 0.5
+  while colony.beetles[0].activity != :shaping { colony.step(overcast, 0.1) }
+  while not colony.beetles[0].is_confused() { colony.step(overcast, 0.1) }
+  colony.step(overcast, 0.1)
+  expect colony.beetles[0].activity == :dancing and colony.census().confused == 1
+}
+
 test "between sniffs, a beetle in flight holds its course by the sky" {
   angle: F32 = each(0, 0.2)
   var colony = fed_colony(1, 10), night_sky = Sky()
