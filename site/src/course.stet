@@ -159,3 +159,11 @@ pub proof fn confusion_stops_it(senses: Senses, before: Beetle, after: Beetle) {
     after.activity is :dancing | :defending
   }
 }
+
+// Whatever it's doing with a ball, a confused beetle doesn't push it until it has a new bearing.
+pub proof fn no_ball_is_pushed_in_confusion(senses: Senses, before: Beetle, after: Beetle) {
+  require steers_by(senses, before, after)
+  require before.activity.needs_ball() and after.activity.needs_ball()
+  require before.compass.doubt > before.patience
+  claim after.speed() == 0 or (before.activity, after.activity) is (:dancing, :rolling)
+}
