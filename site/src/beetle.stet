@@ -63,7 +63,9 @@ pub fn Beetle.begin(edit self, activity: Activity, duration: F32) {
 // Whether it's time to do something else. A defender has to wait for the thief to end the fight.
 pub fn Beetle.must_decide(self) -> Bool {
   if @activity == :defending { return false }
-  @elapsed >= @duration or (@activity == :rolling and (@is_confused() or @is_ready_to_dig()))
+  @elapsed >= @duration
+    or (@activity is :shaping | :rolling and @is_confused())
+    or (@activity == :rolling and @is_ready_to_dig())
 }
 
 // It digs when it's tired, or when it runs into the grass.

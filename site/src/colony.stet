@@ -20,6 +20,9 @@ const heap_spacing: F32 = 9
 // A hungry beetle can smell a standing ball from this far away.
 const thieving_range: F32 = 22
 
+// A confused beetle takes this many seconds over its new bearing.
+const lost_dance: F32 = 3.2
+
 pub data Burial { at: Vec2, grams: Grams }
 
 // A beetle's id is its place in the list, and in the ledger. `burials` are those of the last step.
@@ -161,10 +164,10 @@ fn Colony.decide(edit self, id: BeetleId) {
     :resting | :tumbling => @choose_heap(id)
     :seeking(:heap(heap)) => @sniff_for_heap(id, heap)
     :seeking(:ball_of(owner)) => @sniff_for_ball(id, owner)
-    :shaping => beetle.begin(:dancing, 1.2)
+    :shaping => beetle.begin(:dancing, if beetle.is_confused() { lost_dance } else { 1.2 })
     :dancing => beetle.begin(:rolling, chance.between(edit @rng, 6, 60))
     :rolling if beetle.is_ready_to_dig() => beetle.begin(:burying, 2.5)
-    :rolling => beetle.begin(:dancing, if beetle.is_confused() { 3.2 } else { 1.8 })
+    :rolling => beetle.begin(:dancing, if beetle.is_confused() { lost_dance } else { 1.8 })
     :burying => @bury(id)
     :attacking(owner) => @end_fight(owner, id)
     :defending => {}  // It's the thief that ends the fight.
