@@ -29,7 +29,7 @@ Left alone, the sky goes through moods of its own. Press `?` for the keys.
   - It sees the world's sky through the cloud that's over its own head.
   - From shaping a ball until it digs or loses it, its memory is replaced only as it ends a dance, and then by exactly what it sees. So it keeps that memory through a fight.
   - A confused beetle doesn't push its ball on, even one that it's still shaping, until it has danced.
-- That proof is about holding a course, and doesn't cover the step in which one is chosen. The spec doesn't say how a beetle finds dung, so a beetle with no ball sniffs now and then, turns roughly toward the smell, and holds that course by the sky. One with a new ball sets off at random, a thief takes up its victim's course, and a loser is thrown backward. It's only tested that a colony makes the same choices when it's moved aside, heaps and all. Where a beetle is does decide what it smells, whether there's a cloud over it, and whether it has reached the grass, where it digs.
+- That proof is about holding a course. Of the step in which one is chosen, it only says that the beetle sets off from where it was, and that a thief lunges no farther than about its own length. The spec doesn't say how a beetle finds dung, so a beetle with no ball sniffs now and then, turns roughly toward the smell, and holds that course by the sky. One with a new ball sets off at random, a thief takes up its victim's course, and a loser is thrown backward. It's only tested that a colony makes the same choices when it's moved aside, heaps and all. Where a beetle is does decide what it smells, whether there's a cloud over it, and whether it has reached the grass, where it digs.
 - No angle or brightness is proved, since the claims use the code's own formulas for the sky, the clouds and the compass. So it's only tested that a beetle walks the way it faces, and that its turn brings the sky back into line with its memory. `course.tests` checks each roller of a whole colony: a still sky keeps it straight, the stars bend the blue courses and tracks, and the moon the gold courses, by angles worked out by hand. A jolt of the stars stops the blue beetles, and a cloud over the plain blinds just those below.
 
 **A seedling comes up wherever a ball is buried.** It's proved that one is sown at that very place, in the same step. That there are no others, and that each lasts a minute, is only tested.

@@ -20,13 +20,13 @@ pub spec fn all_steer_by(night_sky: Sky, before: [Beetle], after: [Beetle], seco
 }
 
 // Only `carry_on` turns or moves the beetle, and beetle.stet proves that its place doesn't steer
-// that. This leaves out a beetle with no ball as it chooses a new course or takes hold of a ball,
-// and the loser of a fight as it's thrown.
+// that. But a beetle with no ball may face any way as it chooses a new course or takes hold of a
+// ball, and so may the loser of a fight as it's thrown.
 pub spec fn steers_by(senses: Senses, before: Beetle, after: Beetle) -> Bool {
   opaque
 
   if before.activity is :attacking(_) | :defending {
-    after.activity == :tumbling or holds_course_in_fight(senses, before, after)
+    is_thrown(senses, before, after) or holds_course_in_fight(senses, before, after)
   } else if after.activity == :defending {
     is_standing(before) and holds_course_in_fight(senses, before, after)
   } else {
@@ -44,10 +44,29 @@ pub spec fn takes_turn(senses: Senses, before: Beetle, after: Beetle) -> Bool {
     identical(after, carried_on(moved_on(before, after.duration, senses), senses))
   } else if before.activity is :attacking(_) {
     winner = Beetle { ..begun(before, :dancing, after.duration), stamina: after.stamina }
-    after.activity == :tumbling or identical(after, carried_on(winner, senses))
+    is_thrown(senses, before, after) or identical(after, carried_on(winner, senses))
   } else {
     after.activity is :resting | :seeking(_) | :shaping | :attacking(_)
+      and sets_off(senses, before, after)
   }
+}
+
+spec fn is_thrown(senses: Senses, before: Beetle, after: Beetle) -> Bool {
+  after.activity == :tumbling and sets_off(senses, before, after)
+}
+
+// Whichever way it has been turned, it's only one step from where it was.
+spec fn sets_off(senses: Senses, before: Beetle, after: Beetle) -> Bool {
+  any ready: Beetle {
+    identical(ready.size, before.size)
+      and stays_put(before.at, ready.at, after.activity)
+      and identical(after.at, carried_on(ready, senses).at)
+  }
+}
+
+// Only a thief is ever put in a new place, as it reaches for a ball that's right beside it.
+pub spec fn stays_put(from: Vec2, to: Vec2, next: Activity) -> Bool {
+  identical(to, from) or (next is :attacking(_) and not ((to - from).length() > 1.5))
 }
 
 // It starts on the next thing that's done with a ball. Only a dance starts with the old memory.

@@ -7,6 +7,8 @@ import ./sky { Sky }
 
 // What deciding does to the beetle that decides.
 pub spec fn decides(before: Beetle, after: Beetle) -> Bool {
+  if not identical(after.size, before.size) { return false }
+  if not course.stays_put(before.at, after.at, after.activity) { return false }
   if before.activity.needs_ball() {
     identical(after, begun(before, next_with_ball(before), after.duration))
   } else if before.activity is :attacking(_) {
@@ -34,7 +36,7 @@ spec fn is_interrupted(before: Beetle, after: Beetle) -> Bool {
 
 spec fn is_restarted(before: Beetle, after: Beetle) -> Bool {
   not after.must_decide()
-    and identical(after.at, before.at)
+    and identical((after.at, after.size), (before.at, before.size))
     and (after.activity == :tumbling
       or identical(after, begun(before, after.activity, after.duration)))
 }
