@@ -47,6 +47,31 @@ test "dung that falls on a heap joins it, and dung beyond the horizon lands on t
   expect colony.heaps[1].at == vec2(0, 87.5)
 }
 
+test "among several heaps, dung lands on the one below it, and a ball comes from the one beside it" {
+  var colony = Colony(100, each(0..3))
+  places = [vec2(-40, 0), vec2(0, 30), vec2(20, 30)]
+  for k, place in places[..] + places { colony.drop_dung(place, 100 + k * 20, :star_follower) }
+  expect colony.heaps.map(heap => colony.ledger.in_heap(heap.id)) == [260, 300, 340]
+
+  night_sky = Sky()
+  for _ in 0..900 {
+    before = copy colony
+    colony.step(night_sky, 0.1)
+    for heap in before.heaps {
+      var taken = 0
+      for id, one in before.beetles {
+        ball = colony.ledger.held[id] else continue
+        is_new = ball.id >= before.ledger.balls_made
+        if is_new and (one.at - heap.at).length() < 2 { taken += ball.grams }
+      }
+
+      expect colony.ledger.in_heap(heap.id) == before.ledger.in_heap(heap.id) - taken
+    }
+  }
+
+  expect colony.heaps.is_empty()
+}
+
 test "no ball is rolled off the sand" {
   var colony = Colony(40, 1)
   colony.drop_dung(vec2(85, 0), 400, :moon_follower)
