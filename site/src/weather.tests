@@ -13,6 +13,12 @@ test "after its lull, the sky wheels the stars and the moon together" {
   expect plain.angle_between(Sky().moon, sky.moon).is_near(sky.angle, 0.001)
 }
 
+test "the moon keeps its place among the stars as it wheels past the edge of the picture" {
+  var weather = Weather(0), sky = Sky()
+  run(edit weather, edit sky, 18)
+  expect plain.angle_between(Sky().moon, sky.moon).is_near(sky.angle, 0.001)
+}
+
 test "a touch stills the sky for forty seconds" {
   var weather = Weather(0), sky = Sky()
   weather.hold_off()
