@@ -23,6 +23,29 @@ test "a moon that has set can't be seen" {
   expect Sky { ..Sky(), moon: each(vec2(0, 90), vec2(0, 0)) }.view().moon.length() == 0
 }
 
+// The size of the picture in a window of any shape, up to six times as long as it's wide.
+fn picture(stretch: u8, is_upright: Bool) -> Vec2 {
+  long = 330 + F32(stretch) * 4
+  if is_upright { vec2(236, long) } else { vec2(long, 236) }
+}
+
+test "whatever the window does, the moon stays in the picture, and on the bearing that it was given" (
+  bearing: u8,
+  distance: u8,
+  windows: [(u8, Bool); 3],
+) {
+  var sky = Sky()
+  way = direction(F32(bearing))
+  sky.move_moon(way * (1 + F32(distance) * 2))
+  for (stretch, is_upright) in windows {
+    size = picture(stretch, is_upright)
+    sky.fit(size)
+    expect plain.angle_between(way, sky.moon).is_near(0, 0.001)
+    room = size / 2 - sky.moon.abs()
+    expect min(room.x, room.y) > 8.99
+  }
+}
+
 test "a cloud hides only the light that's behind it" {
   var sky = Sky()
   sky.clouds.puff(sky.place_of(:orion), 20, 1)
