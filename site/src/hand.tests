@@ -52,7 +52,7 @@ test "the moon can't be dragged out of the picture" {
   var world = World(0, 1)
   world.sky.fit(vec2(300, 240))
   drag(edit world, [Sky().moon, vec2(900, -900)])
-  expect world.sky.moon == vec2(141, -111)
+  expect (world.sky.moon - vec2(111, -111)).length() < 0.001
 }
 
 test "a quick wipe leaves an unbroken bank of cloud, and turns nothing" {

@@ -49,8 +49,14 @@ pub fn Sky.coast(edit self, spin: F32) { @spin = spin.clamp(-fastest_coast, fast
 pub fn Sky.move_moon(edit self, to: Vec2) {
   outward = to.normalize() else return
   lowest = plain.radius - moon_radius
-  corner = @size / 2 - moon_radius
-  @moon = (if to.length() < lowest { outward * lowest } else { to }).min(corner).max(-corner)
+  @moon = @in_picture(if to.length() < lowest { outward * lowest } else { to }, moon_radius)
+}
+
+// Lowers a place until it's this far inside the picture. Its bearing stays, since beetles steer by
+// that.
+fn Sky.in_picture(self, place: Vec2, margin: F32) -> Vec2 {
+  excess = place.abs() / (@size / 2 - margin)
+  place / max(1, max(excess.x, excess.y))
 }
 
 pub fn Sky.fit(edit self, size: Vec2) {
