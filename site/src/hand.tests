@@ -1,4 +1,5 @@
 import shading { direction }
+import ./sky { Landmark }
 
 // Presses at the first place, and moves to each of the others a tenth of a second apart.
 fn drag(edit world: World, path: [Vec2], tool: Tool = :sky) {
@@ -63,6 +64,13 @@ test "a quick wipe leaves an unbroken bank of cloud, and turns nothing" {
   }
 
   expect world.sky.clouds.clearness(vec2(0, -20)) == 1 and world.sky.angle == 0
+}
+
+test "on a phone, wiping the side of the window hides the Milky Way that lies beyond it" {
+  var world = World(0, 1)
+  world.sky.fit(vec2(236, 484))
+  drag(edit world, [vec2(110, -100), vec2(110, 20)], tool: :clouds)
+  expect world.sky.view().stars[Int(Landmark.milky_way)].length() == 0
 }
 
 test "dung is dropped where it's let go on the sand, and not in the sky" {
