@@ -55,3 +55,25 @@ test "a cloud hides only the light that's behind it" {
   sky.clouds.puff(sky.moon, 20, 1)
   expect sky.view().moon.length() == 0
 }
+
+test "in any window, clouding all the sky that can be seen leaves no light to steer by" (
+  angle: u8,
+  moon: (i8, i8),
+  stretch: u8,
+  is_upright: Bool,
+) {
+  var sky = Sky()
+  size = picture(stretch, is_upright)
+  sky.fit(size)
+  sky.turn(F32(angle))
+  sky.move_moon(vec2(F32(moon.0), F32(moon.1)) * 6)
+  (columns, rows) = ((size.x / 20).to_int_clamped(1, 100), (size.y / 20).to_int_clamped(1, 100))
+  for row in 0..=rows {
+    for column in 0..=columns {
+      share = vec2(F32(column) / F32(columns), F32(row) / F32(rows))
+      sky.clouds.puff((share - 0.5) * size, 28, 1)
+    }
+  }
+
+  expect sky.view() == compass.darkness
+}
