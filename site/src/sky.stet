@@ -75,12 +75,13 @@ pub fn Sky.moonlight(self) -> F32 {
 }
 
 // The lights as they look to someone facing along the x axis. They're so far away that they lie in
-// the same direction from everywhere on the plain.
+// the same direction from everywhere on the plain. A light that's out of the picture is hidden by
+// a cloud at the edge, since the viewer can put none farther out.
 pub fn Sky.view(self) -> View {
   var stars = compass.darkness.stars
   for landmark in Landmark.all {
     place = @place_of(landmark)
-    stars[Int(landmark)] = place.normalize_or_zero() * @clouds.clearness(place)
+    stars[Int(landmark)] = place.normalize_or_zero() * @clouds.clearness(@in_picture(place, 0))
   }
 
   View { moon: @moon.normalize_or_zero() * @moonlight(), stars }
