@@ -14,3 +14,9 @@ test "a cloud drifts downwind, and clears however thickly it was laid on" {
   clouds.step(14)
   expect clouds.clearness(wind * 26) == 1
 }
+
+test "in a very wide window, a cloud at the right doesn't also cover the left" {
+  var clouds = Clouds()
+  clouds.puff(vec2(400, 0), 28, 1)
+  expect clouds.clearness(vec2(400, 0)) == 0 and clouds.clearness(vec2(-272, 0)) == 1
+}
