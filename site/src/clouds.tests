@@ -20,3 +20,22 @@ test "in a very wide window, a cloud at the right doesn't also cover the left" {
   clouds.puff(vec2(400, 0), 28, 1)
   expect clouds.clearness(vec2(400, 0)) == 0 and clouds.clearness(vec2(-272, 0)) == 1
 }
+
+test "wherever a puff is put, there's never cloud except where the wind has carried it" (
+  place: (i8, i8),
+  earlier: u8,
+) {
+  var clouds = Clouds(), center = vec2(F32(place.0), F32(place.1)) * 5
+  clouds.step(F32(earlier))
+  clouds.puff(center, 28, 50)
+  for _ in 0..7 {
+    for k in -150..=150 {
+      if k.abs() < 4 { continue }
+      expect clouds.clearness(center + vec2(F32(k) * 10, 0)) == 1
+      expect clouds.clearness(center + vec2(0, F32(k) * 10)) == 1
+    }
+
+    clouds.step(4)
+    center += wind * 4
+  }
+}
