@@ -1,8 +1,13 @@
-// The clouds are a grid of vapor, which the wind slides over the world, and which repeats beyond
-// its edges.
+// The clouds are a grid of vapor, which the wind slides over the world.
 import shading { Vec2, floor, fract, mix, modulo, smoothstep, vec2 }
 
-const side = 96
+// Clouds reach this far from the middle along each axis, and then thin out to nothing.
+pub const extent: F32 = 420
+const fringe: F32 = 20
+
+// The grid wraps around. It's wider than the clouds' reach by more than one drifts in its lifetime,
+// so none comes back in at the other side.
+const side = 136
 const cell_size: F32 = 7
 const wind = vec2(2.2, -0.5)
 const thickest: F32 = 1.3
@@ -25,27 +30,33 @@ pub fn Clouds.puff(edit self, at: Vec2, radius: F32, amount: F32) {
   reach = whole(radius / cell_size) + 1
   for y in whole(center.y) - reach..=whole(center.y) + reach {
     for x in whole(center.x) - reach..=whole(center.x) + reach {
-      distance = (vec2(F32(x), F32(y)) - center).length() * cell_size
+      cell = vec2(F32(x), F32(y))
+      distance = (cell - center).length() * cell_size
+      share = smoothstep(radius, radius * 0.3, distance) * thinning(cell * cell_size + @drift)
       edit vapor = @vapor[cell_index(x, y)]
-      vapor = min(vapor + amount * smoothstep(radius, radius * 0.3, distance), thickest)
+      vapor = min(vapor + amount * share, thickest)
     }
   }
 }
 
 // How much of the light gets through at this place, from 0 to 1.
-pub fn Clouds.clearness(self, at: Vec2) -> F32 { 1 - cover(vapor_at(@vapor, at - @drift)) }
+pub fn Clouds.clearness(self, at: Vec2) -> F32 { 1 - cover(vapor_at(@vapor, @drift, at)) }
 
 // How much this much vapor hides, from 0 to 1.
 pub fn cover(vapor: F32) -> F32 { smoothstep(0.1, 0.6, vapor) }
 
-// Blends the four cells around a place on the grid. The shaders call this too, so the clouds that
-// the viewer sees are the ones that the beetles see.
-pub fn vapor_at(vapor: [F32], at: Vec2) -> F32 {
-  cell = at / cell_size
+// Blends the four cells around a place. The shaders call this too, so apart from their billows, the
+// clouds that the viewer sees are the ones that the beetles see.
+pub fn vapor_at(vapor: [F32], drift: Vec2, at: Vec2) -> F32 {
+  cell = (at - drift) / cell_size
   (x, y) = (whole(cell.x), whole(cell.y))
   top = mix(vapor[cell_index(x, y)], vapor[cell_index(x + 1, y)], fract(cell.x))
   bottom = mix(vapor[cell_index(x, y + 1)], vapor[cell_index(x + 1, y + 1)], fract(cell.x))
-  mix(top, bottom, fract(cell.y))
+  mix(top, bottom, fract(cell.y)) * thinning(at)
+}
+
+fn thinning(at: Vec2) -> F32 {
+  smoothstep(extent + fringe, extent, max(at.x.abs(), at.y.abs()))
 }
 
 inline fn cell_index(x: Int, y: Int) -> Int { y.floor_mod(side) * side + x.floor_mod(side) }

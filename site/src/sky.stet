@@ -59,8 +59,9 @@ fn Sky.in_picture(self, place: Vec2, margin: F32) -> Vec2 {
   place / max(1, max(excess.x, excess.y))
 }
 
+// However large the picture is, the moon stays where a cloud can cover it.
 pub fn Sky.fit(edit self, size: Vec2) {
-  @size = size
+  @size = size.map(length => min(length, clouds.extent * 2))
   @move_moon(@moon)
 }
 

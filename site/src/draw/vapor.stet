@@ -12,10 +12,10 @@ pub fn draw(edit pass: RenderPass, sky: Sky, light: Light) {
   (cells, drift, moon) = (Buffer.of(sky.clouds.vapor), sky.clouds.drift, sky.moon)
   pass.fill_with_alpha(:alpha, pixel => {
     at = pixel.position_2d()
-    here = vapor_at(cells.items(), at - drift)
+    here = vapor_at(cells.items(), drift, at)
     if here <= 0 { return transparent }
     moonward = at + (moon - at).normalize_or_zero() * 4
-    beside = ruffle(vapor_at(cells.items(), moonward - drift), moonward, light)
+    beside = ruffle(vapor_at(cells.items(), drift, moonward), moonward, light)
     color_at(at, ruffle(here, at, light), beside, moon)
   })
 }
