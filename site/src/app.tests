@@ -301,6 +301,24 @@ test "a pinch zooms in, and drops no dung" {
   expect tab.count(css(".zoomed")) == 1 and amounts(tab)[3] == dropped
 }
 
+test "a pinch over the moon leaves no cloud there" {
+  set_time_limit(8m)
+  (tab, canvas) = (open_world(), css("canvas"))
+  tab.click("Clouds")
+  (x, y) = pixel_of(first_moon)
+  tab.finger_down(canvas, x, y)
+  wait(100ms)
+  tab.finger_down(canvas, x + 60, y, finger: 2)
+  tab.finger_move(canvas, x + 90, y, finger: 2)
+  for finger in 1..=2 { tab.finger_up(finger) }
+  tab.press("b")
+  expect moonlight_on_dial(tab) > 0.99
+}
+
+fn moonlight_on_dial(tab: BrowserTab) -> F64 {
+  tab.attribute(css(".seen .moon_follower circle"), "opacity")?.to_float() else panic("no moon")
+}
+
 test "a flick carries the stars on after the pointer has let go" {
   set_time_limit(8m)
   tab = open_world()
