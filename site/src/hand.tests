@@ -88,3 +88,16 @@ test "a sky that's been touched stays as it was left" {
   world.run_for(30)
   expect world.sky.angle == left_at > 0
 }
+
+test "the first finger of a pinch leaves the world alone, whatever the tool" (pixel: (u8, u8)) {
+  camera = Camera(vec2(378, 236))
+  var untouched = World(0, 1), hand = Hand()
+  untouched.sky.coast(0.3)
+  var world = copy untouched
+  hand.press(edit world, camera, each(Tool.all), vec2(F32(pixel.0), F32(pixel.1)))
+
+  // The second finger lands a moment later, and the hand is never released.
+  for _ in 0..9 { hand.act(edit world, camera, 1.0 / 60) }
+  expect world.sky == untouched.sky and world.weather == untouched.weather
+  expect world.colony.ledger.dropped == 0
+}
