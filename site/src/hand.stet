@@ -7,6 +7,9 @@ import ./world { World }
 
 const brush_radius: F32 = 28
 
+// The second finger of a pinch lands within this many seconds of the first.
+const pinch_time: F32 = 0.2
+
 pub table Tool | label: Str {
   sky          | "Sky"
   clouds       | "Clouds"
@@ -17,52 +20,66 @@ pub table Tool | label: Str {
 type Grip = nothing | stars | moon(offset: Vec2) | brush | scoop
 
 // `at` is the pixel that the pointer is on, and `acted_at` is where it was when it last took
-// effect.
+// effect. A press may be the start of a pinch, so it takes none until it moves, is let go, or has
+// waited out its `hesitation`.
 pub type Hand {
   grip: Grip = :nothing,
   pub at: Vec2 = vec2(0, 0),
   acted_at: Vec2 = vec2(0, 0),
   spin: F32 = 0,
+  hesitation: F32 = 0,
 }
 
 pub fn Hand.new() -> Hand { Hand {} }
 
-pub fn Hand.press(edit self, edit world: World, camera: Camera, tool: Tool, pixel: Vec2) {
-  self = Hand { at: pixel, acted_at: pixel }
-  at = camera.place_under(pixel)
-  to_moon = world.sky.moon - at
-  match tool {
-    :sky if to_moon.length() < moon_radius * 1.7 => @grip = :moon(to_moon)
-    :sky => (@grip, world.sky.spin) = (:stars, 0)
-    :clouds => {
-      @grip = :brush
-      world.sky.clouds.puff(at, brush_radius, 0.5)
-    }
-    :dung => @grip = :scoop
-    :look => {}
+pub fn Hand.press(edit self, world: World, camera: Camera, tool: Tool, pixel: Vec2) {
+  to_moon = world.sky.moon - camera.place_under(pixel)
+  grip: Grip = match tool {
+    :sky if to_moon.length() < moon_radius * 1.7 => :moon(to_moon)
+    :sky => :stars
+    :clouds => :brush
+    :dung => :scoop
+    :look => :nothing
   }
+
+  self = Hand { grip, at: pixel, acted_at: pixel, hesitation: pinch_time }
 }
 
 // Call this on each frame, with the time since the last.
 pub fn Hand.act(edit self, edit world: World, camera: Camera, seconds: F32) {
-  edit sky = world.sky
-  match @grip {
-    :nothing | :scoop => return
-    :stars => @turn_stars(edit sky, camera.unzoomed(@acted_at), camera.unzoomed(@at), seconds)
-    :moon(offset) => sky.move_moon(camera.place_under(@at) + offset)
-    :brush => wipe(edit sky, camera.place_under(@acted_at), camera.place_under(@at), seconds)
+  if @hesitation > seconds and @at == @acted_at {
+    @hesitation -= seconds
+  } else {
+    @take_effect(edit world, camera, seconds)
   }
-
-  @acted_at = @at
-  world.weather.hold_off()
 }
 
 pub fn Hand.release(edit self, edit world: World, camera: Camera) {
-  @act(edit world, camera, 0)
+  @take_effect(edit world, camera, 0)
   if @grip == :stars { world.sky.coast(@spin) }
   at = camera.place_under(@at)
   if @grip == :scoop and at.length() < plain.radius { world.drop_dung(at) }
   @grip = :nothing
+}
+
+fn Hand.take_effect(edit self, edit world: World, camera: Camera, seconds: F32) {
+  edit sky = world.sky
+  match @grip {
+    :nothing | :scoop => return
+    :stars => {
+      if @hesitation > 0 { sky.spin = 0 }
+      @turn_stars(edit sky, camera.unzoomed(@acted_at), camera.unzoomed(@at), seconds)
+    }
+    :moon(offset) => sky.move_moon(camera.place_under(@at) + offset)
+    :brush => {
+      from = camera.place_under(@acted_at)
+      if @hesitation > 0 { sky.clouds.puff(from, brush_radius, 0.5) }
+      wipe(edit sky, from, camera.place_under(@at), seconds)
+    }
+  }
+
+  (@acted_at, @hesitation) = (@at, 0)
+  world.weather.hold_off()
 }
 
 // The drag goes around the middle of the window, so it feels the same at any zoom.

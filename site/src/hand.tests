@@ -5,7 +5,7 @@ import ./sky { Landmark }
 fn drag(edit world: World, path: [Vec2], tool: Tool = :sky) {
   camera = Camera(vec2(378, 236))  // Each pixel is one unit.
   var hand = Hand()
-  hand.press(edit world, camera, tool, path[0] + camera.window / 2)
+  hand.press(world, camera, tool, path[0] + camera.window / 2)
   for at in path[1..] {
     hand.at = at + camera.window / 2
     hand.act(edit world, camera, 0.1)
@@ -94,10 +94,26 @@ test "the first finger of a pinch leaves the world alone, whatever the tool" (pi
   var untouched = World(0, 1), hand = Hand()
   untouched.sky.coast(0.3)
   var world = copy untouched
-  hand.press(edit world, camera, each(Tool.all), vec2(F32(pixel.0), F32(pixel.1)))
+  hand.press(world, camera, each(Tool.all), vec2(F32(pixel.0), F32(pixel.1)))
 
   // The second finger lands a moment later, and the hand is never released.
   for _ in 0..9 { hand.act(edit world, camera, 1.0 / 60) }
   expect world.sky == untouched.sky and world.weather == untouched.weather
   expect world.colony.ledger.dropped == 0
+}
+
+test "a press that's held still stops the stars, or makes a cloud" {
+  (camera, tool) = (Camera(vec2(378, 236)), each(Tool.sky, Tool.clouds))
+  var world = World(0, 1), hand = Hand()
+  world.sky.coast(0.3)
+  hand.press(world, camera, tool, camera.window / 2)
+  for _ in 0..18 { hand.act(edit world, camera, 1.0 / 60) }
+  expect (world.sky.spin == 0) == (tool == :sky)
+  expect (world.sky.clouds.clearness(vec2(0, 0)) == 0) == (tool == :clouds)
+}
+
+test "a tap of the brush leaves one dab of cloud" {
+  var world = World(0, 1)
+  drag(edit world, [vec2(0, 0)], tool: :clouds)
+  expect world.sky.clouds.clearness(vec2(0, 0)).is_near(0.104, 0.001)
 }

@@ -116,7 +116,7 @@ pub fn press(event: PointerEvent) {
   if event.button != 0 { return }
   @pointers.press(event)
   if @pointers.count() == 1 {
-    @hand.press(edit @world, @camera, @tool, pixel(event.x, event.y))
+    @hand.press(@world, @camera, @tool, pixel(event.x, event.y))
   } else {
     @hand = Hand()
   }
