@@ -198,6 +198,18 @@ test "a tapped beetle fills the middle of the picture, and its card says what it
   expect tab.count(css(".closeup")) == 0
 }
 
+test "a tap on a beetle in flight follows that beetle" {
+  set_time_limit(8m)
+  (tab, all) = (open_world(), first_drawn().colony.beetles)
+  wait(200ms)
+  tab.click("Pause")
+  tab.click("Follow")
+  flier = all.first_where(one => one.activity is :seeking(:heap(_)) and one.at.length() < 30)
+    else panic("nobody is flying")
+  drag(tab, flier.at, flier.at)
+  expect tab.texts(css(".closeup h2")) == ["Flying to a heap"]
+}
+
 test "a dancer is on top of its ball, and its dial parts sight from memory when the moon moves" {
   set_time_limit(8m)
   (tab, all) = (open_world(), first_drawn().colony.beetles)
