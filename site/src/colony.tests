@@ -190,6 +190,19 @@ test "a thief smells a dancer only from nearby" {
   expect (noticed > 0) == (distance == 21)
 }
 
+test "a tap on any beetle in the open picks that one, or the defender whose ball it's at" {
+  var colony = fed_colony(300, 9000)
+  _ = run(edit colony, Sky(), each(5, 20, 30, 40))
+  for id, one in colony.beetles {
+    picked = colony.owner_nearest(one.at) else panic("some are in the open")
+    match one.activity {
+      :resting => expect colony.beetles[picked].activity != :resting
+      :attacking(owner) => expect picked == owner
+      else => expect picked == id
+    }
+  }
+}
+
 fn dancers(colony: Colony) -> Int { colony.beetles.count(one => one.activity == :dancing) }
 
 // A beetle has a ball in the ledger just when it acts as if it had, and fighters come in pairs.
