@@ -100,6 +100,18 @@ pub fn Colony.owner_nearest(self, place: Vec2) -> BeetleId? {
   holders.min_by(id => (@beetles[id].at - place).length())
 }
 
+// The beetle that a tap is right on, which in a fight is the defender. A tap that misses was
+// likelier meant for one with a ball than for one that's flying past.
+pub fn Colony.tapped_at(self, place: Vec2) -> BeetleId? {
+  touched = List.filled_by(@beetles.size, id => id).filter(id => {
+    one = @beetles[id]
+    one.activity is not :resting | :attacking(_) and (one.at - place).length() < one.size
+  })
+
+  if touched.is_empty() { return @owner_nearest(place) }
+  touched.min_by(id => (@beetles[id].at - place).length())
+}
+
 pub fn Colony.step(edit self, night_sky: Sky, seconds: F32) {
   // Every beetle steers by the sky, and not by its place.
   claim all_steer_by(night_sky, old @beetles, @beetles, seconds)

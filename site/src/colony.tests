@@ -194,7 +194,7 @@ test "a tap on any beetle in the open picks that one, or the defender whose ball
   var colony = fed_colony(300, 9000)
   _ = run(edit colony, Sky(), each(5, 20, 30, 40))
   for id, one in colony.beetles {
-    picked = colony.owner_nearest(one.at) else panic("some are in the open")
+    picked = colony.tapped_at(one.at) else panic("some are in the open")
     match one.activity {
       :resting => expect colony.beetles[picked].activity != :resting
       :attacking(owner) => expect picked == owner

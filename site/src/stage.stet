@@ -98,7 +98,7 @@ pub fn cloud_over() { @world.sky.clouds.puff(@camera.center, 75, 1) }
 
 pub fn drop_heap() { @world.drop_dung(@camera.center) }
 
-pub fn follow_any() { follow_near(@camera.center) }
+pub fn follow_any() { follow(@world.colony.owner_nearest(@camera.center)) }
 
 pub fn choose(chosen: Tool) { @tool = chosen }
 
@@ -137,7 +137,7 @@ pub fn move(event: PointerEvent) {
 pub fn lift(event: PointerEvent) {
   @hand.release(edit @world, @camera)
   was_tap = @pointers.lift(event)
-  if was_tap and @tool == :look { follow_near(@camera.place_under(pixel(event.x, event.y))) }
+  if was_tap and @tool == :look { follow_at(pixel(event.x, event.y)) }
 }
 
 pub fn cancel(event: PointerEvent) {
@@ -151,7 +151,9 @@ fn move_camera(motion: gestures.Motion) {
   @camera.adjust(pixel(motion.x, motion.y), pixel(motion.dx, motion.dy), F32(motion.scale))
 }
 
-fn follow_near(place: Vec2) {
-  @followed = @world.colony.owner_nearest(place)
+fn follow_at(tapped: Vec2) { follow(@world.colony.tapped_at(@camera.place_under(tapped))) }
+
+fn follow(beetle: BeetleId?) {
+  @followed = beetle
   if @followed is not none { @camera.glide_to_zoom(max(@camera.wanted_zoom, 8)) }
 }
