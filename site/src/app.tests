@@ -278,7 +278,7 @@ fn buried_soon(tab: BrowserTab) -> Int {
 test "the night can be paused, and hurried" {
   set_time_limit(8m)
   tab = open_world()
-  tab.set_frame_rate(30)
+  tab.set_frame_rate(each(10, 30))
   usual = buried_soon(tab)
   tab.click("Pause")
   expect buried_soon(tab) == 0
