@@ -286,6 +286,31 @@ test "the night can be paused, and hurried" {
   expect buried_soon(tab) > usual * 2 > 0
 }
 
+// How far the stars have turned past the moon, as the dial of a followed beetle shows it.
+fn turn_on_dial(tab: BrowserTab) -> F32 {
+  moon = light_on_dial(tab, ".moon_follower circle")
+  at_first = plain.angle_between(first_moon, direction(-0.35))
+  milky_way = light_on_dial(tab, ".star_follower circle:first-child")
+  plain.angle_between(moon.rotate(direction(at_first)), milky_way)
+}
+
+fn light_on_dial(tab: BrowserTab, light: Str) -> Vec2 {
+  [x, y] = ["cx", "cy"].filter_map(name => tab.attribute(css(".seen {light}"), name)?.to_float())
+    else panic("no such light")
+  vec2(F32(x), F32(y))
+}
+
+// In six seconds, a spin of 0.1 turns the stars by 1.6 (1 - exp(-6 / 16)), which is 0.5.
+test "fast forward is three times as fast, on slow screens and fast ones" {
+  set_time_limit(8m)
+  tab = open_world()
+  tab.set_frame_rate(each(12, 25, 60))
+  wait(200ms)
+  for key in ["right", "b", "f"] { tab.press(key) }
+  wait(2s)
+  expect turn_on_dial(tab).is_near(0.5, 0.02)
+}
+
 test "the keys drop a heap, follow a beetle and open the help" {
   set_time_limit(8m)
   tab = open_world()
