@@ -72,8 +72,9 @@ pub fn play(canvas: HTMLCanvasElement) {
 fn advance(seconds: F32) {
   @world.sky.fit(@camera.whole_size())
   @hand.act(edit @world, @camera, seconds)
-  step = min(seconds * @pace.speed, longest_step)
-  if step > 0 { @world.step(step) }
+  passing = seconds * @pace.speed
+  steps = (passing / longest_step).ceil().to_int() else panic("a frame's length is limited")
+  for _ in 0..steps { @world.step(passing / F32(steps)) }
   if not @can_zoom_out { @followed = none }
   @camera.step(@portrait?.beetle.at, seconds)
 }
