@@ -324,6 +324,15 @@ test "the keys drop a heap, follow a beetle and open the help" {
   expect not tab.is_visible("How a beetle finds its way")
 }
 
+test "a cloud from the keyboard holds off the sky's own moods" {
+  set_time_limit(8m)
+  tab = open_world()
+  tab.press("c")
+  wait(13s)
+  draw(tab)
+  expect is_moon(color_of(tab, first_moon))
+}
+
 test "a pinch zooms in, and drops no dung" {
   set_time_limit(8m)
   (tab, canvas) = (open_world(), css("canvas"))
