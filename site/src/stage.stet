@@ -95,7 +95,10 @@ pub fn swing_moon(angle: F32) {
   @world.weather.hold_off()
 }
 
-pub fn cloud_over() { @world.sky.clouds.puff(@camera.center, 75, 1) }
+pub fn cloud_over() {
+  @world.sky.clouds.puff(@camera.center, 75, 1)
+  @world.weather.hold_off()
+}
 
 pub fn drop_heap() { @world.drop_dung(@camera.center) }
 
