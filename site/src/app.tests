@@ -333,6 +333,27 @@ test "a cloud from the keyboard holds off the sky's own moods" {
   expect is_moon(color_of(tab, first_moon))
 }
 
+// Moves the keyboard's pointer by this many presses, each of which is 8 of the world's units.
+fn move_marker(tab: BrowserTab, across: Int, down: Int) {
+  for _ in 0..across.abs() {
+    tab.press(if across < 0 { "shift+left" } else { "shift+right" })
+  }
+
+  for _ in 0..down.abs() {
+    tab.press(if down < 0 { "shift+up" } else { "shift+down" })
+  }
+}
+
+test "the keys alone can pull the moon behind the horizon" {
+  set_time_limit(8m)
+  tab = open_world()
+  move_marker(tab, -16, -5)
+  tab.press("h")
+  move_marker(tab, 8, 0)
+  for key in ["h", "b"] { tab.press(key) }
+  expect moonlight_on_dial(tab) < 0.001
+}
+
 test "a pinch zooms in, and drops no dung" {
   set_time_limit(8m)
   (tab, canvas) = (open_world(), css("canvas"))
