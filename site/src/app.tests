@@ -3,6 +3,7 @@ import test_tabs { BrowserTab, TestColor, css, open_blank_tab, open_tab, wait }
 
 import ./beetle { Beetle }
 import ./compass { Kind }
+import ./hand { Tool }
 import ./plain
 import ./world { World }
 
@@ -352,6 +353,42 @@ test "the keys alone can pull the moon behind the horizon" {
   move_marker(tab, 8, 0)
   for key in ["h", "b"] { tab.press(key) }
   expect moonlight_on_dial(tab) < 0.001
+}
+
+// The dung that's been dropped, and the card and dial of the beetle in the middle of the picture.
+fn outcome(tab: BrowserTab) -> (Int, List<Text>, Vec2, Vec2) {
+  wait(500ms)
+  if tab.count(css(".closeup")) == 0 { tab.press("b") }
+  (
+    amounts(tab)[3],
+    tab.texts(css(".closeup p")),
+    light_on_dial(tab, ".moon_follower circle"),
+    light_on_dial(tab, ".star_follower circle:first-child"),
+  )
+}
+
+test "with every tool, a drag and a tap by the keys do just what they do by the mouse" {
+  set_time_limit(8m)
+  tool = each(Tool.all)
+  (mouse, keys, untouched) = (open_paused(tool), open_paused(tool), open_paused(tool))
+  drag(mouse, vec2(128, -48), vec2(64, 16))
+  drag(mouse, vec2(40, -32), vec2(40, -32))
+
+  move_marker(keys, 16, -6)
+  keys.press("h")
+  move_marker(keys, -8, 8)
+  wait(1s)
+  keys.press("h")
+  move_marker(keys, -3, -6)
+  keys.press("t")
+  expect outcome(keys) == outcome(mouse) and outcome(mouse) != outcome(untouched)
+}
+
+fn open_paused(tool: Tool) -> BrowserTab {
+  tab = open_world()
+  tab.press("p")
+  tab.click(tool.label)
+  tab
 }
 
 test "a pinch zooms in, and drops no dung" {
