@@ -7,7 +7,7 @@ A round plain at night, seen from above, with the sky spread all around its hori
 - **Wipe clouds** over a light, which hides it from everyone, or over the plain, which blinds those below. A confused beetle climbs on its ball to take a new bearing, and that's when thieves strike.
 - **Drop dung,** zoom in, or **follow one beetle,** with a dial of the sky that it remembers and the sky that it sees.
 
-Left alone, the sky goes through moods of its own. Press `?` for the keys.
+Left alone, the sky goes through moods of its own. Press `?` for the keys. Every tool works without a mouse: Shift and the arrows move a pointer, `T` taps with it, and `H` holds it down or lets go.
 
     stet run      # serves it at http://127.0.0.1:8080, for a browser that has WebGPU
     stet prove

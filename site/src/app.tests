@@ -350,6 +350,8 @@ test "the keys alone can pull the moon behind the horizon" {
   tab = open_world()
   move_marker(tab, -16, -5)
   tab.press("h")
+  ring = tab.bounding_box(css(".marker.holding"))
+  expect (ring.x + ring.width / 2, ring.y + ring.height / 2) == pixel_of(vec2(-128, -40))
   move_marker(tab, 8, 0)
   for key in ["h", "b"] { tab.press(key) }
   expect moonlight_on_dial(tab) < 0.001
@@ -370,10 +372,15 @@ fn outcome(tab: BrowserTab) -> (Int, List<Text>, Vec2, Vec2) {
 test "with every tool, a drag and a tap by the keys do just what they do by the mouse" {
   set_time_limit(8m)
   tool = each(Tool.all)
-  (mouse, keys, untouched) = (open_paused(tool), open_paused(tool), open_paused(tool))
+  mouse = open_paused(tool)
+  untouched = outcome(mouse)
+  mouse.press("escape")
   drag(mouse, vec2(128, -48), vec2(64, 16))
   drag(mouse, vec2(40, -32), vec2(40, -32))
+  by_mouse = outcome(mouse)
+  mouse.close()
 
+  keys = open_paused(tool)
   move_marker(keys, 16, -6)
   keys.press("h")
   move_marker(keys, -8, 8)
@@ -381,7 +388,7 @@ test "with every tool, a drag and a tap by the keys do just what they do by the 
   keys.press("h")
   move_marker(keys, -3, -6)
   keys.press("t")
-  expect outcome(keys) == outcome(mouse) and outcome(mouse) != outcome(untouched)
+  expect outcome(keys) == by_mouse and by_mouse != untouched
 }
 
 fn open_paused(tool: Tool) -> BrowserTab {

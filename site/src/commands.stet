@@ -1,4 +1,5 @@
 // What the keys and the buttons can do, and the page of help that lists it.
+import shading { vec2 }
 import widgets/dialog { Dialog }
 import widgets/shortcuts { Command, Keys }
 import ./stage
@@ -11,6 +12,12 @@ pub table Action | label: Str                    | key: Str {
   cloud          | "Cloud over the plain"        | "c"
   drop           | "Drop a heap"                 | "d"
   follow         | "Follow a beetle"             | "b"
+  aim_left | "Move the pointer left" | "shift+left"
+  aim_right | "Move the pointer right" | "shift+right"
+  aim_up | "Move the pointer up" | "shift+up"
+  aim_down | "Move the pointer down" | "shift+down"
+  tap | "Tap with the tool" | "t"
+  hold | "Hold to drag, or let go" | "h"
   show_all       | "Show the whole plain"        | "escape"
   pause          | "Pause"                       | "p"
   hurry          | "Fast forward"                | "f"
@@ -35,6 +42,12 @@ pub fn perform(chosen: Action) {
     :cloud => stage.cloud_over()
     :drop => stage.drop_heap()
     :follow => stage.follow_any()
+    :aim_left => stage.move_marker(vec2(-1, 0))
+    :aim_right => stage.move_marker(vec2(1, 0))
+    :aim_up => stage.move_marker(vec2(0, -1))
+    :aim_down => stage.move_marker(vec2(0, 1))
+    :tap => stage.tap_marker()
+    :hold => stage.toggle_hold()
     :show_all => stage.stop_following()
     :pause => stage.toggle_pace(:paused)
     :hurry => stage.toggle_pace(:fast)

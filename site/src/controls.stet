@@ -41,6 +41,9 @@ pub view Controls() {
       on.zoom={stage.zoom_by(value)}
     />
   </div>
+  if stage.marker is some(at) {
+    <div class="marker" class.holding={stage.is_holding} style.left="{at.x}px" style.top="{at.y}px"></div>
+  }
   <Tooltips/>
 }
 

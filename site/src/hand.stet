@@ -17,7 +17,7 @@ pub table Tool | label: Str {
   look         | "Follow"
 }
 
-type Grip = nothing | stars | moon(offset: Vec2) | brush | scoop
+type Grip = nothing | stars | moon(offset: Vec2) | brush | scoop | ground
 
 // `at` is the pixel that the pointer is on, and `acted_at` is where it was when it last took
 // effect. A press may be the start of a pinch, so it takes none until it moves, is let go, or has
@@ -32,6 +32,8 @@ pub type Hand {
 
 pub fn Hand.new() -> Hand { Hand {} }
 
+pub fn Hand.is_down(self) -> Bool { @grip != :nothing }
+
 pub fn Hand.press(edit self, world: World, camera: Camera, tool: Tool, pixel: Vec2) {
   to_moon = world.sky.moon - camera.place_under(pixel)
   grip: Grip = match tool {
@@ -39,7 +41,7 @@ pub fn Hand.press(edit self, world: World, camera: Camera, tool: Tool, pixel: Ve
     :sky => :stars
     :clouds => :brush
     :dung => :scoop
-    :look => :nothing
+    :look => :ground
   }
 
   self = Hand { grip, at: pixel, acted_at: pixel, hesitation: pinch_time }
@@ -65,7 +67,7 @@ pub fn Hand.release(edit self, edit world: World, camera: Camera) {
 fn Hand.take_effect(edit self, edit world: World, camera: Camera, seconds: F32) {
   edit sky = world.sky
   match @grip {
-    :nothing | :scoop => return
+    :nothing | :scoop | :ground => return
     :stars => {
       if @hesitation > 0 { sky.spin = 0 }
       @turn_stars(edit sky, camera.unzoomed(@acted_at), camera.unzoomed(@at), seconds)

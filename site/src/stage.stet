@@ -12,6 +12,7 @@ import ./sky { moon_distance }
 import ./world { World, longest_step }
 
 const beetle_count = 2400
+const marker_step: F32 = 16  // In pixels.
 
 pub table Pace | speed: F32 {
   paused       | 0
@@ -24,6 +25,7 @@ var camera = Camera(vec2(960, 600))
 var hand = Hand()
 var pointers = gestures.Pointers()
 var followed: BeetleId? = none
+var marker_at: Vec2? = none
 pub var tool = Tool.sky
 pub var pace = Pace.normal
 pub var census: Census? = none
@@ -32,6 +34,10 @@ live has_begun = @world.time > 0
 pub live portrait = @followed.map(id => @world.portrait(id))
 pub live can_zoom_in = @camera.can_zoom_in()
 pub live can_zoom_out = @camera.wanted_zoom > 1
+
+// The pixel that the keyboard's pointer is on, while that's in use.
+pub live marker = @marker_at.map(at => at.min(@camera.window).max(vec2(0, 0)))
+pub live is_holding = @hand.is_down()
 
 // The night is already under way when the viewer arrives.
 pub fn opening_scene() -> World {
@@ -104,12 +110,42 @@ pub fn drop_heap() { @world.drop_dung(@camera.center) }
 
 pub fn follow_any() { follow(@world.colony.owner_nearest(@camera.center)) }
 
-pub fn choose(chosen: Tool) { @tool = chosen }
+// This lets go of whatever the old tool held.
+pub fn choose(chosen: Tool) { (@tool, @hand) = (chosen, Hand()) }
 
 // A scale of 0 goes all the way out.
 pub fn zoom_by(scale: F64) { @camera.glide_to_zoom(@camera.wanted_zoom * F32(scale)) }
 
 pub fn stop_following() { zoom_by(0) }
+
+// ## The keyboard's pointer, which works the same hand as a mouse does
+
+// It starts in the middle of the window.
+fn show_marker() -> Vec2 {
+  at = @marker else (@camera.window / 2)
+  @marker_at = at
+  at
+}
+
+pub fn move_marker(way: Vec2) {
+  from = show_marker()
+  @marker_at = from + way * marker_step
+  to = show_marker()
+  if @is_holding { drag(to, to - from) }
+}
+
+pub fn tap_marker() {
+  at = show_marker()
+  @hand.press(@world, @camera, @tool, at)
+  @hand.release(edit @world, @camera)
+  if @tool == :look { follow_at(at) }
+}
+
+pub fn toggle_hold() {
+  at = show_marker()
+  if @is_holding { return @hand.release(edit @world, @camera) }
+  @hand.press(@world, @camera, @tool, at)
+}
 
 // ## The pointer
 
@@ -118,6 +154,7 @@ fn pixel(x: F64, y: F64) -> Vec2 { vec2(F32(x), F32(y)) }
 // A second finger lets go of the sky, and starts a pinch.
 pub fn press(event: PointerEvent) {
   if event.button != 0 { return }
+  @marker_at = none
   @pointers.press(event)
   if @pointers.count() == 1 {
     @hand.press(@world, @camera, @tool, pixel(event.x, event.y))
@@ -128,13 +165,15 @@ pub fn press(event: PointerEvent) {
 
 pub fn move(event: PointerEvent) {
   motion = @pointers.move(event) else return
-  if motion.pointer_count > 1 {
-    move_camera(motion)
-  } else if @tool == :look {
+  if motion.pointer_count > 1 { return move_camera(motion) }
+  drag(pixel(event.x, event.y), pixel(motion.dx, motion.dy))
+}
+
+fn drag(to: Vec2, slide: Vec2) {
+  @hand.at = to
+  if @tool == :look {
     @followed = none
-    move_camera(motion)
-  } else {
-    @hand.at = pixel(event.x, event.y)
+    @camera.adjust(to, slide, 1)
   }
 }
 
