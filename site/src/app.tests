@@ -1,5 +1,5 @@
 import shading { Vec2, direction, sin, vec2 }
-import test_tabs { BrowserTab, TestColor, css, open_blank_tab, open_tab, wait }
+import test_tabs { BoundingBox, BrowserTab, TestColor, css, open_blank_tab, open_tab, wait }
 
 import ./beetle { Beetle }
 import ./compass { Kind }
@@ -448,6 +448,20 @@ test "a flick carries the stars on after the pointer has let go" {
 
   // This is as far as the drag itself took the core of the Milky Way.
   expect color_of(tab, vec2(136, -38).rotate(direction(0.09))).r < 50
+}
+
+test "on a phone held sideways, the card doesn't cover its beetle, and the help opens at its top" {
+  set_time_limit(8m)
+  tab = open_world()
+  tab.resize(667, 320)
+  tab.press("b")
+  expect not tab.bounding_box(css(".closeup")).overlaps(middle_of(667, 320))
+  tab.press("?")
+  expect tab.bounding_box(css("dialog h2")).y > 0
+}
+
+fn middle_of(width: Int, height: Int) -> BoundingBox {
+  BoundingBox { x: F64(width) / 2 - 20, y: F64(height) / 2 - 20, width: 40, height: 40 }
 }
 
 test "the picture comes back after the GPU is lost" {
