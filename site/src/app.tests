@@ -460,6 +460,25 @@ test "on a phone held sideways, the card doesn't cover its beetle, and the help 
   expect tab.bounding_box(css("dialog h2")).y > 0
 }
 
+test "at any size, the words and buttons are on the screen, apart, and clear of the middle" {
+  set_time_limit(8m)
+  tab = open_world()
+  if each(false, true) { tab.press("b") }
+  for width in [320, 390, 568, 621, 667, 844, 1200] {
+    for height in [280, 320, 390, 441, 568, 800] {
+      if max(width, height) < 568 { continue }  // No phone is that small.
+      tab.resize(width, height)
+      parts = tab.bounding_boxes(css(".title, .tally, .hint, .segmented, .extras, .closeup"))
+      expect parts.size >= 3
+      for k, part in parts {
+        expect 0 <= part.x <= F64(width) - part.width and 0 <= part.y <= F64(height) - part.height
+        expect not part.overlaps(middle_of(width, height))
+        expect not parts[..k].any(other => other.overlaps(part))
+      }
+    }
+  }
+}
+
 fn middle_of(width: Int, height: Int) -> BoundingBox {
   BoundingBox { x: F64(width) / 2 - 20, y: F64(height) / 2 - 20, width: 40, height: 40 }
 }
