@@ -28,7 +28,7 @@ h1 { margin: 0 0 0.3rem; font: italic 400 clamp(1.3rem, 3.6vmin, 2.2rem) / 1.1 G
 .tally p { margin: 0.4rem 0 0; font-size: 0.8rem; color: #c3c6de; }
 
 .controls { bottom: var(--margin); left: var(--margin); display: grid; gap: 0.7rem; justify-items: start; }
-.hint { max-width: 17rem; }
+.hint { max-width: min(17rem, 100vw - 28rem); } /* That leaves room for the card. */
 .segmented, .extras button { background: #0b1028cc; box-shadow: 0 0 0 1px #ffffff1f; }
 :is(.segmented, .extras) [aria-pressed="true"] { color: #1a1428; background: #f0dcae; }
 
@@ -53,13 +53,27 @@ h1 { margin: 0 0 0.3rem; font: italic 400 clamp(1.3rem, 3.6vmin, 2.2rem) / 1.1 G
 .seen circle { fill: currentColor; }
 
 dialog { background: #0e1430; }
+dialog h2:focus-visible { outline: none; }
 
 /* An upright window has its sky above and below the plain, so everything is stacked there. */
 @media (max-width: 620px) {
   .controls { right: var(--margin); bottom: calc(var(--margin) + 44px); justify-items: center; text-align: center; }
   .extras { left: var(--margin); justify-content: center; }
+  .hint { max-width: 17rem; }
+  .segmented button { padding-inline: 0.35rem; }
+  .title { max-width: calc(100vw - 9rem - 2 * var(--margin)); }
   .title p, .tally { font-size: 0.75rem; }
   .tally dl { width: 8.5rem; }
   .tally p, .closeup small, :has(.closeup) > :is(.title, .tally) { display: none; }
   .closeup { inset: var(--margin) var(--margin) auto; width: auto; grid-template-columns: 4.5rem 1fr auto; }
+}
+
+/* In a low window the card goes in a corner, so as not to cover the beetle in the middle. */
+@media (max-height: 440px) {
+  .closeup small, :has(.closeup) > .tally { display: none; }
+  .closeup { inset: var(--margin) var(--margin) auto auto; width: min(25rem, 50vw - 3rem); grid-template-columns: 4rem 1fr auto; }
+}
+
+@media (max-height: 440px) and (max-width: 620px) {
+  .hint { display: none; }
 }

@@ -58,7 +58,7 @@ pub fn perform(chosen: Action) {
 pub view Help() {
   if not @shows_help { return }
   <Dialog aria-label="Help" on.close={@shows_help = false}>
-    <h2>"How a beetle finds its way"</h2>
+    <h2 tabindex="-1" autofocus>"How a beetle finds its way"</h2>
     <p>
       "A heap is a crowded place, so a beetle rolls its ball away in a straight line. It has no idea where it is. It only remembers how the sky looked, and turns to keep it looking that way."
     </p>
