@@ -4,7 +4,7 @@ A round plain at night, seen from above, with the sky spread all around its hori
 
 - **Turn the stars** by dragging: slowly for pinwheels, suddenly for hooks, or with a flick for spirals.
 - **Move the moon,** or pull it down behind the horizon.
-- **Wipe clouds** over a light, which hides it from everyone, or over the plain, which blinds those below. A confused beetle climbs on its ball to take a new bearing, and that's when thieves strike.
+- **Wipe clouds** over a light, which hides it from everyone, or over the plain, which blinds those below. A light that's outside the window is hidden by a cloud at the edge. A confused beetle climbs on its ball to take a new bearing, and that's when thieves strike.
 - **Drop dung,** zoom in, or **follow one beetle,** with a dial of the sky that it remembers and the sky that it sees.
 
 Left alone, the sky goes through moods of its own. Press `?` for the keys. Every tool works without a mouse: Shift and the arrows move a pointer, `T` taps with it, and `H` holds it down or lets go.
@@ -12,6 +12,13 @@ Left alone, the sky goes through moods of its own. Press `?` for the keys. Every
     stet run      # serves it at http://127.0.0.1:8080, for a browser that has WebGPU
     stet prove
     stet test
+
+## Questions for the owner
+
+The spec says that a beetle never steers from its true position. Two things here come close to that, and the spec doesn't settle either.
+
+- **May a beetle with no ball find dung by smell?** A sniff gives it the true way to a heap, or to a dancer, to within 20 degrees. A heap can be smelled from anywhere on the plain, and it sniffs at least every 0.7 seconds. So the sky hardly matters to fliers, and under a total overcast they still make nine tenths as many balls. They could fly by the sky until they pass near dung instead, but heaps would draw much thinner crowds.
+- **May a roller dig because it has reached the grass?** That's decided by where it is, though it doesn't bend its course. Otherwise balls would be rolled over the horizon, and their seedlings would be out of sight.
 
 ## Its rules
 
@@ -21,7 +28,7 @@ Left alone, the sky goes through moods of its own. Press `?` for the keys. Every
 
 **A contested ball ends up with exactly one owner.**
 - Proved: no two beetles ever hold the same ball, and a beetle shapes, dances on, rolls, defends or buries one just when the ledger says that it has one. Each fight has one defender and one thief, and only a beetle that's standing on its ball is attacked. In the step after a fight's time is up, the fight ends, and one of the two has that very ball while the other has none. Outside a fight, a ball stays whole with its owner until it's buried (`colony.stet`, `owners.stet`).
-- Only tested: that the heavier beetle usually wins, at odds that go by weight, that thieves come only from nearby, and that confusion brings more thefts.
+- Only tested: that the heavier beetle usually wins, at odds that go by weight, that a fight's time does run out, that thieves smell a dancer only from nearby, that under a still sky a stolen ball goes on away from its heap, and that confusion brings more thefts.
 
 **A beetle steers from its remembered view of the sky, and never from its true position.**
 - Proved, of every beetle in `World.step`, which the page calls on each frame (`course.stet`, `beetle.stet`):
@@ -34,7 +41,7 @@ Left alone, the sky goes through moods of its own. Press `?` for the keys. Every
 
 **A seedling comes up wherever a ball is buried.** It's proved that one is sown at that very place, in the same step. That there are no others, and that each lasts a minute, is only tested.
 
-The proofs don't rule out a panic, since indexes and sums that aren't proved safe are checked at run time. Everything else is only tested, including how doubt builds up, the tracks, the weather and the controls. `app.tests` draws the page on a software GPU, and looks in the picture for the sand, the lights, clouds, heaps, balls, beetles, tracks, fights and seedlings. Shadows, flowers, the rings around dancers and the layout for phones have only been looked at. The page hasn't been run on a real GPU.
+The proofs don't rule out a panic, since indexes and sums that aren't proved safe are checked at run time. Everything else is only tested, including how doubt builds up, the tracks, the weather and the controls. `app.tests` draws the page on a software GPU, and looks in the picture for the sand, the lights, clouds, heaps, balls, beetles, tracks, fights and seedlings. It also checks that no words or buttons overlap, in windows from 320 pixels wide. Shadows, flowers and the rings around dancers have only been looked at. The page hasn't been run on a real GPU.
 
 ## The code
 
