@@ -133,6 +133,7 @@ pub fn Colony.step(edit self, night_sky: Sky, seconds: F32) {
 
   lights = night_sky.view()
   for id in 0..@beetles.size {
+    // The claims above hold for the beetles that have had their turn.
     invariant turns.is_partway(id, old @beetles, @beetles, night_sky, seconds)
     invariant owners.keep_their_balls(old self, self)
     invariant owners.settle_fights(old self, self, id)

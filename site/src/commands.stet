@@ -12,12 +12,12 @@ pub table Action | label: Str                    | key: Str {
   cloud          | "Cloud over the plain"        | "c"
   drop           | "Drop a heap"                 | "d"
   follow         | "Follow a beetle"             | "b"
-  aim_left | "Move the pointer left" | "shift+left"
-  aim_right | "Move the pointer right" | "shift+right"
-  aim_up | "Move the pointer up" | "shift+up"
-  aim_down | "Move the pointer down" | "shift+down"
-  tap | "Tap with the tool" | "t"
-  hold | "Hold to drag, or let go" | "h"
+  aim_left       | "Move the pointer left"       | "shift+left"
+  aim_right      | "Move the pointer right"      | "shift+right"
+  aim_up         | "Move the pointer up"         | "shift+up"
+  aim_down       | "Move the pointer down"       | "shift+down"
+  tap            | "Tap with the tool"           | "t"
+  hold           | "Hold to drag, or let go"     | "h"
   show_all       | "Show the whole plain"        | "escape"
   pause          | "Pause"                       | "p"
   hurry          | "Fast forward"                | "f"

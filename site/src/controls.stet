@@ -42,7 +42,12 @@ pub view Controls() {
     />
   </div>
   if stage.marker is some(at) {
-    <div class="marker" class.holding={stage.is_holding} style.left="{at.x}px" style.top="{at.y}px"></div>
+    <div
+      class="marker"
+      class.holding={stage.is_holding}
+      style.left="{at.x}px"
+      style.top="{at.y}px"
+    ></div>
   }
   <Tooltips/>
 }
