@@ -13,13 +13,6 @@ Left alone, the sky goes through moods of its own. Press `?` for the keys. Every
     stet prove
     stet test
 
-## Questions for the owner
-
-The spec says that a beetle never steers from its true position. Two things here come close to that, and the spec doesn't settle either.
-
-- **May a beetle with no ball find dung by smell?** A sniff gives it the true way to a heap, or to a dancer, to within 20 degrees. A heap can be smelled from anywhere on the plain, and it sniffs at least every 0.7 seconds. So the sky hardly matters to fliers, and under a total overcast they still make nine tenths as many balls. They could fly by the sky until they pass near dung instead, but heaps would draw much thinner crowds.
-- **May a roller dig because it has reached the grass?** That's decided by where it is, though it doesn't bend its course. Otherwise balls would be rolled over the horizon, and their seedlings would be out of sight.
-
 ## Its rules
 
 **Dung in heaps, balls and burrows always totals what was dropped.**
@@ -30,13 +23,13 @@ The spec says that a beetle never steers from its true position. Two things here
 - Proved: no two beetles ever hold the same ball, and a beetle shapes, dances on, rolls, defends or buries one just when the ledger says that it has one. Each fight has one defender and one thief, and only a beetle that's standing on its ball is attacked. In the step after a fight's time is up, the fight ends, and one of the two has that very ball while the other has none. Outside a fight, a ball stays whole with its owner until it's buried (`colony.stet`, `owners.stet`).
 - Only tested: that the heavier beetle usually wins, at odds that go by weight, that a fight's time does run out, that thieves smell a dancer only from nearby, that under a still sky a stolen ball goes on away from its heap, and that confusion brings more thefts.
 
-**A beetle steers from its remembered view of the sky, and never from its true position.**
+**A beetle steers from its remembered view of the sky, and never from its true position.** A beetle with no ball may find dung by smell, so long as it holds each course by the sky, and a beetle with a ball never steers by smell. A roller may dig because it has reached the grass.
 - Proved, of every beetle in `World.step`, which the page calls on each frame (`course.stet`, `beetle.stet`):
   - Only its own steering turns or moves it, apart from the cases below. Put down anywhere else, and seeing the same sky, it steers just the same.
   - It sees the world's sky through the cloud that's over its own head.
   - From shaping a ball until it digs or loses it, its memory is replaced only as it ends a dance, and then by exactly what it sees. So it keeps that memory through a fight.
   - A confused beetle doesn't push its ball on, even one that it's still shaping, until it has danced.
-- That proof is about holding a course. Of the step in which one is chosen, it only says that the beetle sets off from where it was, and that a thief lunges no farther than about its own length. The spec doesn't say how a beetle finds dung, so a beetle with no ball sniffs now and then, turns roughly toward the smell, and holds that course by the sky. One with a new ball sets off at random, a thief takes up its victim's course, and a loser is thrown backward. It's only tested that a colony makes the same choices when it's moved aside, heaps and all. Where a beetle is does decide what it smells, whether there's a cloud over it, and whether it has reached the grass, where it digs.
+- That proof is about holding a course. Of the step in which one is chosen, it only says that the beetle sets off from where it was, and that a thief lunges no farther than about its own length. A beetle with no ball sniffs now and then, turns roughly toward the smell, and holds that course by the sky. One with a new ball sets off at random, a thief takes up its victim's course, and a loser is thrown backward. It's only tested that a colony makes the same choices when it's moved aside, heaps and all. Where a beetle is does decide what it smells, whether there's a cloud over it, and whether it has reached the grass, where it digs.
 - No angle or brightness is proved, since the claims use the code's own formulas for the sky, the clouds and the compass. So it's only tested that a beetle walks the way it faces, and that its turn brings the sky back into line with its memory. `course.tests` checks each roller of a whole colony: a still sky keeps it straight, the stars bend the blue courses and tracks, and the moon the gold courses, by angles worked out by hand. A jolt of the stars stops the blue beetles, and a cloud over the plain blinds just those below.
 
 **A seedling comes up wherever a ball is buried.** It's proved that one is sown at that very place, in the same step. That there are no others, and that each lasts a minute, is only tested.
