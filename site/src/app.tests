@@ -211,6 +211,14 @@ test "a tap on a beetle in flight follows that beetle" {
   expect tab.texts(css(".closeup h2")) == ["Flying to a heap"]
 }
 
+test "the beetle that B picks on opening is still rolling five seconds later" {
+  set_time_limit(8m)
+  tab = open_world()
+  tab.press("b")
+  wait(5s)
+  expect tab.texts(css(".closeup h2")) == ["Rolling its ball away"]
+}
+
 test "a dancer is on top of its ball, and its dial parts sight from memory when the moon moves" {
   set_time_limit(8m)
   (tab, all) = (open_world(), first_drawn().colony.beetles)
