@@ -219,6 +219,16 @@ test "the beetle that B picks on opening is still rolling five seconds later" {
   expect tab.texts(css(".closeup h2")) == ["Rolling its ball away"]
 }
 
+test "so is the one that it would pick on any frame of the first second" {
+  set_time_limit(8m)
+  var twin = stage.opening_scene(), picks = List<Size>()
+  for frame in 0..=60 {
+    if frame <= 10 { picks.push(twin.colony.worth_following(vec2(0, 0)) else panic("no balls")) }
+    if frame >= 50 { expect twin.colony.beetles[picks[frame - 50]].activity == :rolling }
+    twin.step(0.1)
+  }
+}
+
 test "a dancer is on top of its ball, and its dial parts sight from memory when the moon moves" {
   set_time_limit(8m)
   (tab, all) = (open_world(), first_drawn().colony.beetles)

@@ -100,6 +100,23 @@ pub fn Colony.owner_nearest(self, place: Vec2) -> BeetleId? {
   holders.min_by(id => (@beetles[id].at - place).length())
 }
 
+// The beetle to show a viewer who's looking at this place, and asks for any one.
+pub fn Colony.worth_following(self, place: Vec2) -> BeetleId? {
+  // It isn't one that's about to go underground, so long as there's another.
+  spec are_all_spent = every id in 0..@beetles.size { not @has_far_to_roll(id) }
+  claim if are_all_spent {
+    result == @owner_nearest(place)
+  } else {
+    result is some(id) and @has_far_to_roll(id)
+  }
+
+  @owner_nearest(place)
+}
+
+fn Colony.has_far_to_roll(self, id: BeetleId) -> Bool {
+  @ledger.held[id] is not none and @beetles[id].activity != :burying and @beetles[id].stamina >= 10
+}
+
 // The beetle that a tap is right on, which in a fight is the defender. A tap that misses was
 // likelier meant for one with a ball than for one that's flying past.
 pub fn Colony.tapped_at(self, place: Vec2) -> BeetleId? {

@@ -203,6 +203,36 @@ test "a tap on any beetle in the open picks that one, or the defender whose ball
   }
 }
 
+// Each beetle has a ball, is busy as given with that much strength left, and is farther from the
+// heap's place than the one before.
+fn in_a_row(owners_are: [(Activity, F32)]) -> Colony {
+  var colony = fed_colony(owners_are.size, 500)
+  for id, (activity, stamina) in owners_are {
+    _ = colony.ledger.shape_ball(id, colony.heaps[0].id, 12)
+    colony.beetles[id].begin(activity, 5)
+    (colony.beetles[id].at, colony.beetles[id].stamina) =
+      (heap_place + vec2(F32(id) * 5 + 2, 0), stamina)
+  }
+
+  colony
+}
+
+test "the beetle to follow is the nearest with ten seconds of rolling left, or else the nearest" {
+  expect in_a_row([(:burying, 15), (:rolling, 4), (:rolling, 12)]).worth_following(heap_place) == 2
+  expect in_a_row([(:burying, 15), (:rolling, 4)]).worth_following(heap_place) == 0
+  expect in_a_row([]).worth_following(heap_place) is none
+  row = in_a_row([
+    (:rolling, 9.9),
+    (each(Activity.shaping, :dancing, :rolling), 10),
+    (:rolling, 20),
+  ])
+  expect row.worth_following(heap_place) == 1 and row.worth_following(heap_place + vec2(20, 0)) == 2
+}
+
+test "a tap that misses picks the nearest beetle with a ball, however tired that is" {
+  expect in_a_row([(:burying, 0), (:rolling, 12)]).tapped_at(heap_place) == 0
+}
+
 fn dancers(colony: Colony) -> Int { colony.beetles.count(one => one.activity == :dancing) }
 
 // A beetle has a ball in the ledger just when it acts as if it had, and fighters come in pairs.

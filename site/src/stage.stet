@@ -108,7 +108,7 @@ pub fn cloud_over() {
 
 pub fn drop_heap() { @world.drop_dung(@camera.center) }
 
-pub fn follow_any() { follow(@world.colony.owner_nearest(@camera.center)) }
+pub fn follow_any() { follow(@world.colony.worth_following(@camera.center)) }
 
 // This lets go of whatever the old tool held.
 pub fn choose(chosen: Tool) { (@tool, @hand) = (chosen, Hand()) }
