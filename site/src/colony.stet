@@ -95,7 +95,7 @@ pub fn Colony.census(self) -> Census {
 }
 
 // The nearest beetle that has a ball.
-pub fn Colony.owner_nearest(self, place: Vec2) -> BeetleId? {
+fn Colony.owner_nearest(self, place: Vec2) -> BeetleId? {
   holders = List.filled_by(@beetles.size, id => id).filter(id => @ledger.held[id] is not none)
   holders.min_by(id => (@beetles[id].at - place).length())
 }
@@ -110,7 +110,9 @@ pub fn Colony.worth_following(self, place: Vec2) -> BeetleId? {
     result is some(id) and @has_far_to_roll(id)
   }
 
-  @owner_nearest(place)
+  fresh = List.filled_by(@beetles.size, id => id).filter(id => @has_far_to_roll(id))
+  if fresh.is_empty() { return @owner_nearest(place) }
+  fresh.min_by(id => (@beetles[id].at - place).length())
 }
 
 fn Colony.has_far_to_roll(self, id: BeetleId) -> Bool {
