@@ -1,5 +1,7 @@
 import shading { Vec2, direction, sin, vec2 }
-import test_tabs { BoundingBox, BrowserTab, TestColor, css, open_blank_tab, open_tab, wait }
+import test_tabs {
+  BoundingBox, BrowserTab, TestColor, becomes_true, css, open_blank_tab, open_tab, wait,
+}
 
 import ./beetle { Beetle }
 import ./compass { Kind }
@@ -223,8 +225,14 @@ test "so is the one that it would pick on any frame of the first second" {
   set_time_limit(8m)
   var twin = stage.opening_scene(), picks = List<Size>()
   for frame in 0..=60 {
-    if frame <= 10 { picks.push(twin.colony.worth_following(vec2(0, 0)) else panic("no balls")) }
-    if frame >= 50 { expect twin.colony.beetles[picks[frame - 50]].activity == :rolling }
+    if frame <= 10 {
+      picks.push(twin.colony.worth_following(vec2(0, 0)) else panic("no balls"))
+    }
+
+    if frame >= 50 {
+      expect twin.colony.beetles[picks[frame - 50]].activity == :rolling
+    }
+
     twin.step(0.1)
   }
 }
@@ -256,6 +264,22 @@ test "a dancer is on top of its ball, and its dial parts sight from memory when 
 fn moon_on_dial(tab: BrowserTab, layer: Str) -> F64 {
   tab.attribute(css(".{layer} .moon_follower circle"), "cx")?.to_float() else panic("no moon")
 }
+
+test "a beetle's dial has no dots while it rests underground, and has them again as it flies off" {
+  set_time_limit(8m)
+  (tab, all) = (open_world(), first_drawn().colony.beetles)
+  diggers = all.filter(one => one.activity == :burying and 0.3 < one.progress() < 0.6)
+  digger = diggers.min_by(one => all.count(other => (other.at - one.at).length() < 2))
+    else panic("nobody is digging")
+  tab.click("Follow")
+  drag(tab, digger.at, digger.at)
+  expect becomes_true(3s, () => tab.is_visible("Resting underground"))
+  expect dots_on_dial(tab) == 0
+  expect becomes_true(20s, () => tab.is_visible("Flying to a heap"))
+  expect dots_on_dial(tab) == 7
+}
+
+fn dots_on_dial(tab: BrowserTab) -> Int { tab.count(css(`.seen circle:not([opacity="0"])`)) }
 
 test "the tally shows where the dung is, and goes on adding up" {
   set_time_limit(8m)
