@@ -2,7 +2,7 @@
 import shading { Vec2 }
 import ./beetle { Beetle }
 import ./colony { Colony }
-import ./compass { View }
+import ./compass { View, darkness }
 import ./course { all_steer_by }
 import ./dung { Ball, BeetleId }
 import ./herd { Herd }
@@ -68,6 +68,15 @@ pub fn World.drop_dung(edit self, at: Vec2) {
 pub data Portrait { beetle: Beetle, ball: Ball?, seen: View }
 
 pub fn World.portrait(self, id: BeetleId) -> Portrait {
+  // It sees nothing underground, and otherwise just what it steers by.
+  spec senses = course.senses_of(@colony.beetles[id], @sky, 0)
+  claim identical(result.beetle, @colony.beetles[id])
+  claim if result.beetle.activity == :resting {
+    identical(result.seen, darkness)
+  } else {
+    identical(result.seen, result.beetle.sees(senses.lights, senses.clearness))
+  }
+
   beetle = @colony.beetles[id]
   seen = beetle.sees(@sky.view(), @sky.clouds.clearness(beetle.at))
   Portrait { beetle, ball: @colony.ledger.held[id], seen }
