@@ -36,6 +36,8 @@ Left alone, the sky goes through moods of its own. Press `?` for the keys. Every
 
 **`B` follows a beetle that has some way to go.** It picks the one nearest the middle of the view among those that have a ball, aren't burying it, and have the strength to roll it for ten seconds more. If there's none, it picks the nearest with a ball. It's proved that it picks such a beetle whenever there is one. That it's the nearest is only tested.
 
+**The dial has no dots while its beetle rests underground.** It's proved that the card is given darkness then, and otherwise the sky that the beetle steers by. Drawing the dots is only tested.
+
 The proofs don't rule out a panic, since indexes and sums that aren't proved safe are checked at run time. Everything else is only tested, including how doubt builds up, the tracks, the weather and the controls. `app.tests` draws the page on a software GPU, and looks in the picture for the sand, the lights, clouds, heaps, balls, beetles, tracks, fights and seedlings. It also checks that no words or buttons overlap, in windows from 320 pixels wide. Shadows, flowers and the rings around dancers have only been looked at. The page hasn't been run on a real GPU.
 
 ## The code

@@ -78,6 +78,7 @@ pub fn World.portrait(self, id: BeetleId) -> Portrait {
   }
 
   beetle = @colony.beetles[id]
-  seen = beetle.sees(@sky.view(), @sky.clouds.clearness(beetle.at))
+  overhead = beetle.sees(@sky.view(), @sky.clouds.clearness(beetle.at))
+  seen = if beetle.activity == :resting { darkness } else { overhead }
   Portrait { beetle, ball: @colony.ledger.held[id], seen }
 }
