@@ -1,0 +1,53 @@
+import shading { Vec2 }
+import ../stage
+import ../world { World }
+
+// Where each beetle in the open is drawn, and how large each ball is, by their ids.
+data Still { places: Map<BeetleId, Vec2>, radii: Map<Int, F32> }
+
+fn still_of(world: World) -> Still {
+  colony = world.colony
+  figures = Figures(colony, none, Light(world.sky, F32(world.time), 1))
+  in_open = List
+    .filled_by(colony.beetles.size, id => BeetleId(id))
+    .filter(id => colony.beetles[id].sunk <= 0.9)
+  balls = colony.ledger.held.filter_map(ball => ball)
+  expect figures.poses.size == in_open.size and figures.spheres.size == balls.size
+
+  var still = Still { places: Map(), radii: Map() }
+  for k, id in in_open { still.places[id] = figures.poses[k].at }
+  for k, ball in balls { still.radii[ball.id] = figures.spheres[k].radius }
+  still
+}
+
+// How many times a ball grew by over a tenth in a frame, or a beetle went farther than its size.
+data Snaps { swellings: Int = 0, jumps: Int = 0 }
+
+// Draws the world at 60 frames a second, and lets the viewer meddle before each frame.
+fn film(edit world: World, frames: Int, meddle: fn(edit World, Int)) -> Snaps {
+  var snaps = Snaps {}, before = still_of(world)
+  for frame in 0..frames {
+    meddle(edit world, frame)
+    world.step(1.0 / 60)
+    after = still_of(world)
+    for id, radius in after.radii {
+      if before.radii.get(id) is some(was) and radius > was * 1.1 { snaps.swellings += 1 }
+    }
+
+    for id, at in after.places {
+      was = before.places.get(id) else continue
+      if (at - was).length() > world.colony.beetles[id].size { snaps.jumps += 1 }
+    }
+
+    before = after
+  }
+
+  snaps
+}
+
+test "when the stars are jolted on opening, no ball swells and no beetle jumps" {
+  set_time_limit(4m)
+  var world = stage.opening_scene()
+  world.sky.turn(2)
+  expect film(edit world, 300, (edit _, _) => {}) == Snaps {}
+}
