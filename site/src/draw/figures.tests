@@ -1,4 +1,4 @@
-import shading { Vec2 }
+import shading { Vec2, vec2 }
 import ../stage
 import ../world { World }
 
@@ -50,4 +50,26 @@ test "when the stars are jolted on opening, no ball swells and no beetle jumps" 
   var world = stage.opening_scene()
   world.sky.turn(2)
   expect film(edit world, 300, (edit _, _) => {}) == Snaps {}
+}
+
+type Meddling = turn(i8) | move_moon(i8, i8) | cloud(i8, i8) | drop(i8, i8)
+
+test "whatever the viewer does, no ball swells and no beetle jumps" (
+  meddlings: [Meddling; 4],
+  seed: u8,
+) {
+  set_time_limit(4m)
+  var world = World(200, seed)
+  world.run_for(12)
+  snaps = film(edit world, 720, (edit night, frame) => {
+    if frame % 180 != 0 { return }
+    match meddlings[frame / 180] {
+      :turn(angle) => night.sky.turn(F32(angle))
+      :move_moon(x, y) => night.sky.move_moon(vec2(F32(x), F32(y)))
+      :cloud(x, y) => night.sky.clouds.puff(vec2(F32(x), F32(y)), 75, 1)
+      :drop(x, y) => night.drop_dung(vec2(F32(x), F32(y)))
+    }
+  })
+
+  expect snaps == Snaps {}
 }
