@@ -3,6 +3,7 @@ import math { tau }
 import shading { Quad, Rgb, Rgba, Vec2, abs, direction, exp, rgb, sign, sin, smoothstep, vec2 }
 import ../beetle { Beetle }
 import ../compass { Kind }
+import ../plain
 import ./light { Light }
 import ./shapes { ellipse, limb }
 
@@ -71,6 +72,11 @@ fn wrestling(walking: Pose, ball_radius: F32, beetle: Beetle) -> Pose {
   heading = walking.heading.rotate(direction(sin(beetle.elapsed * 4) * 0.7))
   reach = ball_radius * 0.5 + beetle.size * (0.5 + sin(beetle.elapsed * 15) * 0.1)
   Pose { ..walking, at: beetle.at - heading * reach, heading, stride: beetle.elapsed * 26 }
+}
+
+// On top of its own speed, a beetle can cover ten times its size in a second to get into place.
+pub fn Pose.scramble_from(edit self, from: Vec2, beetle: Beetle, seconds: F32) {
+  @at = from + plain.within(@at - from, (beetle.speed() + beetle.size * 10) * seconds)
 }
 
 pub fn Pose.quad(self) -> Quad { Quad.square(@at, @size * 1.4) }

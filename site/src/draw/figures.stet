@@ -1,17 +1,24 @@
 // Everything of the colony's that's above the ground in one frame.
 import gpu { Buffer }
 import graphics { RenderPass }
+import shading { Vec2 }
 import ../beetle { Beetle }
-import ../colony { Colony }
 import ../dung { Ball, BeetleId }
 import ../heaps { Heap, fall_time }
+import ../world { World }
 import ./beetles { Pose }
 import ./light { Light }
 import ./lumps { Mound, Sphere }
 import ./shadows { Shadow }
 import ./signs { Sign }
 
+// What a beetle is doing changes in an instant, but the picture mustn't. So the next frame goes on
+// from this one's `time`, its `places` for beetles and its `radii` for balls, which are by their
+// ids.
 pub type Figures {
+  time: F64 = 0,
+  places: Map<BeetleId, Vec2> = Map(),
+  radii: Map<Int, F32> = Map(),
   shadows: List<Shadow> = [],
   signs: List<Sign> = [],
   mounds: List<Mound> = [],
@@ -19,13 +26,19 @@ pub type Figures {
   poses: List<Pose> = [],
 }
 
-pub fn Figures.new(colony: Colony, followed: BeetleId?, light: Light) -> Figures {
-  var figures = Figures {}
+pub fn Figures.new() -> Figures { Figures {} }
+
+pub fn Figures.next(self, world: World, followed: BeetleId?, light: Light) -> Figures {
+  colony = world.colony
+  var figures = Figures { time: world.time }
   for heap in colony.heaps {
     figures.add_heap(heap, colony.ledger.in_heap(heap.id), light)
   }
 
-  for id, beetle in colony.beetles { figures.add_beetle(beetle, colony.ledger.held[id], light) }
+  for id, beetle in colony.beetles {
+    figures.add_beetle(id, beetle, colony.ledger.held[id], self, light)
+  }
+
   if followed is some(id) {
     figures.signs.push(Sign { event: :followed, at: colony.beetles[id].at, radius: 3, progress: 0 })
   }
@@ -45,16 +58,28 @@ fn Figures.add_heap(edit self, heap: Heap, grams: Int, light: Light) {
 }
 
 // Balls are drawn from the ledger, so there's one in the picture for each that it knows of.
-fn Figures.add_beetle(edit self, beetle: Beetle, held: Ball?, light: Light) {
+fn Figures.add_beetle(
+  edit self,
+  id: BeetleId,
+  beetle: Beetle,
+  held: Ball?,
+  before: Figures,
+  light: Light,
+) {
+  seconds = F32(@time - before.time)
   var ball_radius: F32 = 0
   if held is some(ball) {
-    sphere = lumps.sphere_of(ball, beetle)
+    var sphere = lumps.sphere_of(ball, beetle)
+    if before.radii.get(ball.id) is some(was) { sphere.grow_from(was, seconds) }
     ball_radius = sphere.radius
+    @radii[ball.id] = ball_radius
     @shadows.push(Shadow(sphere.at, ball_radius, 0, ball_radius * 1.2, light))
     @spheres.push(sphere)
   }
 
-  pose = beetles.pose_of(beetle, ball_radius) else return
+  var pose = beetles.pose_of(beetle, ball_radius) else return
+  if before.places.get(id) is some(was) { pose.scramble_from(was, beetle, seconds) }
+  @places[id] = pose.at
   @shadows.push(Shadow(pose.at, pose.size * 0.48, pose.height, pose.height, light))
   @poses.push(pose)
   (at, progress, facing) = (beetle.at, beetle.progress(), beetle.facing)

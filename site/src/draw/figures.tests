@@ -5,9 +5,10 @@ import ../world { World }
 // Where each beetle in the open is drawn, and how large each ball is, by their ids.
 data Still { places: Map<BeetleId, Vec2>, radii: Map<Int, F32> }
 
-fn still_of(world: World) -> Still {
+// Draws the next frame, and reads it from the lists that go to the GPU.
+fn shoot(edit figures: Figures, world: World) -> Still {
   colony = world.colony
-  figures = Figures(colony, none, Light(world.sky, F32(world.time), 1))
+  figures = figures.next(world, none, Light(world.sky, F32(world.time), 1))
   in_open = List
     .filled_by(colony.beetles.size, id => BeetleId(id))
     .filter(id => colony.beetles[id].sunk <= 0.9)
@@ -25,11 +26,12 @@ data Snaps { swellings: Int = 0, jumps: Int = 0 }
 
 // Draws the world at 60 frames a second, and lets the viewer meddle before each frame.
 fn film(edit world: World, frames: Int, meddle: fn(edit World, Int)) -> Snaps {
-  var snaps = Snaps {}, before = still_of(world)
+  var snaps = Snaps {}, figures = Figures()
+  var before = shoot(edit figures, world)
   for frame in 0..frames {
     meddle(edit world, frame)
     world.step(1.0 / 60)
-    after = still_of(world)
+    after = shoot(edit figures, world)
     for id, radius in after.radii {
       if before.radii.get(id) is some(was) and radius > was * 1.1 { snaps.swellings += 1 }
     }
@@ -72,4 +74,33 @@ test "whatever the viewer does, no ball swells and no beetle jumps" (
   })
 
   expect snaps == Snaps {}
+}
+
+// A picture that never changed wouldn't snap either.
+test "at any frame rate, the picture catches up within a second of a beetle's starting on something" {
+  rate = each(4, 10, 60, 144)
+  var world = World(200, 1), figures = Figures(), began = List.filled(200, 0)
+  world.run_for(12)
+  for frame in 0..rate * 8 {
+    if frame == rate { world.sky.turn(2) }
+    activities = world.colony.beetles.map(beetle => beetle.activity)
+    world.step(1 / F32(rate))
+    (eased, exact) = (shoot(edit figures, world), first_frame_of(world))
+    for id, beetle in world.colony.beetles {
+      if beetle.activity != activities[id] { began[id] = frame }
+
+      // A small beetle may lag again, as it climbs down from a large ball.
+      is_climbing_down = beetle.activity == :dancing and beetle.progress() > 0.8
+      if frame - began[id] < rate or is_climbing_down { continue }
+      if exact.places.get(id) is some(at) { expect (eased.places[id] - at).length() < 0.001 }
+      if world.colony.ledger.held[id] is some(ball) {
+        expect eased.radii[ball.id] == exact.radii[ball.id]
+      }
+    }
+  }
+}
+
+fn first_frame_of(world: World) -> Still {
+  var figures = Figures()
+  shoot(edit figures, world)
 }

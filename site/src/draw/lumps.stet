@@ -26,6 +26,11 @@ pub fn sphere_of(ball: Ball, owner: Beetle) -> Sphere {
   }
 }
 
+// At 60 frames a second this allows 3% a frame, which is just more than shaping ever needs.
+pub fn Sphere.grow_from(edit self, radius: F32, seconds: F32) {
+  @radius = min(@radius, radius * (1 + seconds * 1.8))
+}
+
 pub fn Sphere.quad(self, light: Light) -> Quad { Quad.square(@at, @radius * 1.1 + light.pixel) }
 
 pub fn Sphere.color_at(self, at: Vec2, light: Light) -> Rgba {

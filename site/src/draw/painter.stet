@@ -18,12 +18,13 @@ import ./sand
 import ./stars { Line, Star, all_lines, all_stars }
 import ./vapor
 
-// This is all that's kept on the GPU, and it can be made again if that's lost.
+// This has all that's kept on the GPU, and it can be made again if that's lost.
 pub type Painter {
   stars: Buffer<Star>,
   lines: Buffer<Line>,
   silhouettes: Buffer<Silhouette>,
   grooves: Grooves,
+  figures: Figures,
 }
 
 pub fn Painter.new() -> Painter {
@@ -32,6 +33,7 @@ pub fn Painter.new() -> Painter {
     lines: Buffer.of(all_lines()),
     silhouettes: Buffer.of(all_silhouettes()),
     grooves: Grooves(),
+    figures: Figures(),
   }
 }
 
@@ -45,6 +47,7 @@ pub fn Painter.draw(
   var frame = Frame.new(canvas)
   light = Light(world.sky, F32(world.time), camera.size.y / F32(frame.height))
   @grooves.update(world.tracks)
+  @figures = @figures.next(world, followed, light)
   relief = frame.render_to_texture(frame.width, frame.height, transparent, (edit pass) => {
     pass.camera = camera
     @grooves.draw(edit pass, world.tracks, light)
@@ -56,7 +59,7 @@ pub fn Painter.draw(
     @draw_stars(edit pass, world.sky, light)
     @draw_horizon(edit pass, light)
     draw_seedlings(edit pass, world.seedlings, light)
-    Figures(world.colony, followed, light).draw(edit pass, light)
+    @figures.draw(edit pass, light)
     vapor.draw(edit pass, world.sky, light)
   })
 }
