@@ -548,6 +548,19 @@ test "the night doesn't start over when the GPU comes back" {
   expect buried_soon(tab) > 0
 }
 
-test "a browser with no GPU is told what it lacks" {
-  expect open_tab("/").is_visible("This page needs a browser with WebGPU.")
+const waiting = "Waiting for the graphics to come back…"
+const lacking = "This page needs a browser with WebGPU."
+
+test "while the GPU is away, the page says that it's waiting, and not that it needs WebGPU" {
+  set_time_limit(8m)
+  tab = open_world()
+  _ = dropped_at_pause(tab)
+  before = tab.texts(css(".tally"))
+  tab.lose_gpu(missing_for: 10s)
+  wait(5s)
+  expect tab.is_visible(waiting) and not tab.is_visible(lacking)
+  wait(7.5s)
+  expect not tab.is_visible(waiting) and tab.texts(css(".tally")) == before
 }
+
+test "a browser with no GPU is told what it lacks" { expect open_tab("/").is_visible(lacking) }
