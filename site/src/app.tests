@@ -563,4 +563,27 @@ test "while the GPU is away, the page says that it's waiting, and not that it ne
   expect not tab.is_visible(waiting) and tab.texts(css(".tally")) == before
 }
 
-test "a browser with no GPU is told what it lacks" { expect open_tab("/").is_visible(lacking) }
+// The page asks for its GPU every two seconds.
+test "however long and often the GPU goes, the page says that it's waiting for just that time" {
+  set_time_limit(8m)
+  tab = open_world()
+  tab.press("p")
+  for seconds in [1, 3, 7, 1] {
+    tab.lose_gpu(missing_for: 1s * seconds)
+    for quarter in 1..=seconds * 4 + 10 {
+      wait(250ms)
+      expect not tab.is_visible(lacking)
+      if quarter < seconds * 4 { expect tab.is_visible(waiting) }
+    }
+
+    expect not tab.is_visible(waiting)
+  }
+}
+
+test "a browser with no GPU is told what it lacks" {
+  tab = open_tab("/")
+  for _ in 0..3 {
+    expect tab.is_visible(lacking) and not tab.is_visible(waiting)
+    wait(3s)
+  }
+}
