@@ -40,6 +40,8 @@ Left alone, the sky goes through moods of its own. Press `?` for the keys. Every
 
 **Nothing snaps.** At normal pace and 60 frames a second, a ball that's already shown grows by no more than a tenth in a frame, and a beetle in the open is drawn no farther than its `size` from where it last was. Only the picture is eased, and it catches up within a second. This is only tested, on generated nights (`draw/figures.tests`).
 
+**The night outlasts its GPU.** While a GPU that the page has had is away, it says "Waiting for the graphics to come back…", and then goes on with the same night. Only a browser that never had one is told that it needs WebGPU. This is only tested.
+
 The proofs don't rule out a panic, since indexes and sums that aren't proved safe are checked at run time. Everything else is only tested, including how doubt builds up, the tracks, the weather and the controls. `app.tests` draws the page on a software GPU, and looks in the picture for the sand, the lights, clouds, heaps, balls, beetles, tracks, fights and seedlings. It also checks that no words or buttons overlap, in windows from 320 pixels wide. Shadows, flowers and the rings around dancers have only been looked at. The page hasn't been run on a real GPU.
 
 ## The code

@@ -7,7 +7,8 @@ html, body { margin: 0; height: 100%; overflow: hidden; color: #e6e4f0; backgrou
 canvas { position: fixed; inset: 0; width: 100%; height: 100%; touch-action: none; cursor: crosshair; }
 canvas.tool-sky { cursor: grab; }
 canvas.tool-sky:active { cursor: grabbing; }
-.no-gpu { position: fixed; inset: 45% 1rem auto; text-align: center; }
+.notices { position: fixed; inset: 50% 1rem auto; translate: 0 -50%; display: grid; justify-items: center; text-align: center; pointer-events: none; }
+.notices p { margin: 0; padding: 0.3rem 0.7rem; border-radius: 8px; background: #0b1028e6; }
 
 /* The words lie over the sky, and a drag that starts on them still turns it. */
 .title, .tally, .controls { position: fixed; pointer-events: none; user-select: none; text-shadow: 0 1px 2px #02030c, 0 0 8px #02030c; }

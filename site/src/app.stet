@@ -12,16 +12,21 @@ import ./tally { Tally }
 // No handler can give a beetle a new memory except by stepping the colony.
 claim never uses Compass.take_bearing except [Colony.step]
 
+// A GPU is `lacking` only in a browser that has never had one.
+type Graphics = unknown | lacking | present | away
+
 var screen: HTMLCanvasElement? = none
-var has_gpu: Bool? = none
+var graphics = Graphics.unknown
 
 // A browser may take its GPU away, as after a long sleep, and then have none for a while.
 task find_gpu {
   loop {
-    @has_gpu = await gpu.start()
-    if @has_gpu == true {
+    if await gpu.start() {
+      @graphics = :present
       await gpu.lost()
-      @has_gpu = none
+      @graphics = :away
+    } else if @graphics == :unknown {
+      @graphics = :lacking
     }
 
     await sleep(2s)
@@ -29,7 +34,7 @@ task find_gpu {
 }
 
 task play {
-  run while @has_gpu == true and @screen is some(canvas)
+  run while @graphics == :present and @screen is some(canvas)
 
   await stage.play(canvas)
 }
@@ -52,9 +57,12 @@ view Page() {
       <p><span class="star_follower">"Blue beetles"</span>" steer by the stars."</p>
       <p><span class="moon_follower">"Gold beetles"</span>" steer by the moon."</p>
     </header>
-    if @has_gpu == false {
-      <p class="no-gpu" role="alert">"This page needs a browser with WebGPU."</p>
+    if @graphics == :lacking {
+      <div class="notices" role="alert"><p>"This page needs a browser with WebGPU."</p></div>
     } else {
+      <div class="notices" role="status">
+        if @graphics == :away { <p>"Waiting for the graphics to come back…"</p> }
+      </div>
       if stage.census is some(census) { <Tally census={census}/> }
       <Controls/>
       <Help/>
