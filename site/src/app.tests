@@ -14,13 +14,18 @@ with test_tabs
 const first_moon = vec2(-128, -38)
 
 // In a window of this size, each of the world's units is two pixels.
-fn open_world() -> BrowserTab {
+fn open_at_dusk() -> BrowserTab {
   tab = open_blank_tab()
   tab.add_gpu()
   tab.resize(660, 472)
   tab.set_frame_rate(10)
   tab.set_gpu_drawing(false)
   tab.visit("/")
+  tab
+}
+
+fn open_world() -> BrowserTab {
+  tab = open_at_dusk()
   wait(300ms)
   tab
 }
@@ -523,6 +528,27 @@ test "at any size, the words and buttons are on the screen, apart, and clear of 
 
 fn middle_of(width: Int, height: Int) -> BoundingBox {
   BoundingBox { x: F64(width) / 2 - 20, y: F64(height) / 2 - 20, width: 40, height: 40 }
+}
+
+const falling = "Night is falling…"
+
+test "while night is falling, the help opens and closes, and D and C do nothing" {
+  set_time_limit(8m)
+  tab = open_at_dusk()
+  expect tab.is_visible(falling)
+  for key in ["d", "c", "?"] { tab.press(key) }
+  expect tab.is_visible("How a beetle finds its way")
+  tab.click("Close")
+  expect not tab.is_visible("How a beetle finds its way")
+  tab.click("Help")
+  expect tab.is_visible("How a beetle finds its way") and tab.is_visible(falling)
+
+  // This is before the first frame that moves the night on.
+  wait(50ms)
+  expect not tab.is_visible(falling) and amounts(tab) == [15_709, 13_694, 8777, 38_180]
+  tab.click("Close")
+  tab.press("b")
+  expect moonlight_on_dial(tab) > 0.99
 }
 
 test "the picture comes back after the GPU is lost" {
