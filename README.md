@@ -42,6 +42,8 @@ Left alone, the sky goes through moods of its own. Press `?` for the keys. Every
 
 **The night outlasts its GPU.** While a GPU that the page has had is away, it says "Waiting for the graphics to come back…", and then goes on with the same night. Only a browser that never had one is told that it needs WebGPU. This is only tested.
 
+**The page isn't frozen while night falls.** The night gets a head start of 40 seconds, in a worker, and the page says "Night is falling…" until that's done. Help works meanwhile, and a tool can be chosen, but every other key, button and gesture is ignored, so the night always opens on the same scene. This is only tested.
+
 The proofs don't rule out a panic, since indexes and sums that aren't proved safe are checked at run time. Everything else is only tested, including how doubt builds up, the tracks, the weather and the controls. `app.tests` draws the page on a software GPU, and looks in the picture for the sand, the lights, clouds, heaps, balls, beetles, tracks, fights and seedlings. It also checks that no words or buttons overlap, in windows from 320 pixels wide. Shadows, flowers and the rings around dancers have only been looked at. The page hasn't been run on a real GPU.
 
 ## The code

@@ -61,6 +61,7 @@ view Page() {
       <div class="notices" role="alert"><p>"This page needs a browser with WebGPU."</p></div>
     } else {
       <div class="notices" role="status">
+        if not stage.has_begun { <p>"Night is falling…"</p> }
         if @graphics == :away { <p>"Waiting for the graphics to come back…"</p> }
       </div>
       if stage.census is some(census) { <Tally census={census}/> }

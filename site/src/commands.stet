@@ -33,7 +33,10 @@ pub fn press(event: KeyEvent) {
   if @listener.press(event, commands) is some(chosen) { perform(chosen) }
 }
 
+pub fn is_offered(one: Action) -> Bool { stage.has_begun or one == :help }
+
 pub fn perform(chosen: Action) {
+  if not is_offered(chosen) { return }
   match chosen {
     :spin_left => stage.spin_stars(-0.1)
     :spin_right => stage.spin_stars(0.1)

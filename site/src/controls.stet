@@ -2,7 +2,7 @@
 import icons { Icon }
 import extra/zoomable/buttons
 import widgets/tooltips { Tooltips }
-import ./commands { Action, perform }
+import ./commands { Action, is_offered, perform }
 import ./hand { Tool }
 import ./stage
 
@@ -58,6 +58,7 @@ view ActionButton(does: Action, icon: icons.Drawing, ...button) {
     aria-label={does.label}
     data-tip={does.label}
     data-tip-keys={does.key}
+    disabled={not is_offered(does)}
     on.click={perform(does)}
     ...
   >

@@ -2,6 +2,7 @@
 import browser
 import graphics
 import shading { Vec2, direction, vec2 }
+import worker
 import extra/gestures
 import ./camera { Camera }
 import ./colony { Census }
@@ -20,7 +21,7 @@ pub table Pace | speed: F32 {
   fast         | 3
 }
 
-var world = World(0, 1)  // It's empty until the first frame.
+var world = World(0, 1)  // It's empty until night has fallen.
 var camera = Camera(vec2(960, 600))
 var hand = Hand()
 var pointers = gestures.Pointers()
@@ -30,9 +31,10 @@ pub var tool = Tool.sky
 pub var pace = Pace.normal
 pub var census: Census? = none
 
-live has_begun = @world.time > 0
+// Until the night has begun, the viewer can't touch the world or the camera.
+pub live has_begun = @world.time > 0
 pub live portrait = @followed.map(id => @world.portrait(id))
-pub live can_zoom_in = @camera.can_zoom_in()
+pub live can_zoom_in = @has_begun and @camera.can_zoom_in()
 pub live can_zoom_out = @camera.wanted_zoom > 1
 
 // The pixel that the keyboard's pointer is on, while that's in use.
@@ -61,8 +63,8 @@ pub fn play(canvas: HTMLCanvasElement) {
   var painter = Painter()
   var last_frame = await Window.next_frame()
 
-  // This takes a few seconds, so it waits until the page has loaded.
-  if not @has_begun { @world = opening_scene() }
+  // This takes a few seconds, so it's only done on the page's own thread if no worker will load.
+  if not @has_begun { @world = await worker.run(() => opening_scene()) else opening_scene() }
   loop {
     now = await Window.next_frame()
     graphics.resize_to_display(canvas)
@@ -153,7 +155,7 @@ fn pixel(x: F64, y: F64) -> Vec2 { vec2(F32(x), F32(y)) }
 
 // A second finger lets go of the sky, and starts a pinch.
 pub fn press(event: PointerEvent) {
-  if event.button != 0 { return }
+  if event.button != 0 or not @has_begun { return }
   @marker_at = none
   @pointers.press(event)
   if @pointers.count() == 1 {
@@ -188,7 +190,9 @@ pub fn cancel(event: PointerEvent) {
   @pointers.cancel(event)
 }
 
-pub fn turn_wheel(event: PointerEvent) { move_camera(gestures.wheel(event, always_zooms: true)) }
+pub fn turn_wheel(event: PointerEvent) {
+  if @has_begun { move_camera(gestures.wheel(event, always_zooms: true)) }
+}
 
 fn move_camera(motion: gestures.Motion) {
   @camera.adjust(pixel(motion.x, motion.y), pixel(motion.dx, motion.dy), F32(motion.scale))
