@@ -508,6 +508,23 @@ test "on a phone held sideways, the card doesn't cover its beetle, and the help 
   expect tab.bounding_box(css("dialog h2")).y > 0
 }
 
+test "on an upright phone, the hint says how to move the moon, and the three counts can be read" {
+  set_time_limit(8m)
+  tab = open_world()
+  for (width, height) in [(390, 800), (320, 568)] {
+    tab.resize(width, height)
+    expect counts(tab) == ["876 rolling", "0 confused", "127 robbed"]
+    expect tab.texts(css(".hint"))
+      == ["Drag to turn the stars, or flick them for spirals. Drag the moon to move it."]
+  }
+}
+
+// The counts that show in the tally, whether they're in a row or a column.
+fn counts(tab: BrowserTab) -> List<Text> {
+  words = tab.texts(css(".tally p")).join(" ").replace("·", " ").words().list()
+  words.chunks(2).map(pair => pair.join(" "))
+}
+
 test "at any size, the words and buttons are on the screen, apart, and clear of the middle" {
   set_time_limit(8m)
   tab = open_world()
