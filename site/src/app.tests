@@ -529,12 +529,21 @@ test "at any size, the words and buttons are on the screen, apart, and clear of 
   set_time_limit(8m)
   tab = open_world()
   if each(false, true) { tab.press("b") }
+  tab.lose_gpu(missing_for: 1m)  // This brings up the longest notice too.
+  wait(100ms)
   for width in [320, 390, 568, 621, 667, 844, 1200] {
     for height in [280, 320, 390, 441, 568, 800] {
       if max(width, height) < 568 { continue }  // No phone is that small.
       tab.resize(width, height)
       parts = tab.bounding_boxes(css(".title, .tally, .hint, .segmented, .extras, .closeup"))
       expect parts.size >= 3
+      notice = tab.bounding_box(css(".notices p"))
+      expect not parts.any(part => part.overlaps(notice))
+      if tab.is_visible("In heaps") {
+        expect counts(tab) == ["876 rolling", "0 confused", "127 robbed"]
+        expect not tab.overflows_horizontally(css(".tally"))
+      }
+
       for k, part in parts {
         expect 0 <= part.x <= F64(width) - part.width and 0 <= part.y <= F64(height) - part.height
         expect not part.overlaps(middle_of(width, height))
