@@ -44,7 +44,7 @@ Left alone, the sky goes through moods of its own. Press `?` for the keys. Every
 
 **The page isn't frozen while night falls.** The night gets a head start of 40 seconds, in a worker, and the page says "Night is falling…" until that's done. Help works meanwhile, and a tool can be chosen, but every other key, button and gesture is ignored, so the night always opens on the same scene. This is only tested.
 
-The proofs don't rule out a panic, since indexes and sums that aren't proved safe are checked at run time. Everything else is only tested, including how doubt builds up, the tracks, the weather and the controls. `app.tests` draws the page on a software GPU, and looks in the picture for the sand, the lights, clouds, heaps, balls, beetles, tracks, fights and seedlings. It also checks that no words or buttons overlap, in windows from 320 pixels wide. Shadows, flowers and the rings around dancers have only been looked at. The page hasn't been run on a real GPU.
+The proofs don't rule out a panic, since indexes and sums that aren't proved safe are checked at run time. Everything else is only tested, including how doubt builds up, the tracks, the weather and the controls. `app.tests` draws the page on a software GPU, and looks in the picture for the sand, the lights, clouds, heaps, balls, beetles, tracks, fights and seedlings. It also checks that no words or buttons overlap, and that the counts show wherever the tally does, in windows from 320 pixels wide. Shadows, flowers and the rings around dancers have only been looked at. The page hasn't been run on a real GPU.
 
 ## The code
 

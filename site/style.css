@@ -65,7 +65,8 @@ dialog h2:focus-visible { outline: none; }
   .title { max-width: calc(100vw - 9rem - 2 * var(--margin)); }
   .title p, .tally { font-size: 0.75rem; }
   .tally dl { width: 8.5rem; }
-  .tally p, .closeup small, :has(.closeup) > :is(.title, .tally) { display: none; }
+  .tally p { display: grid; justify-items: end; line-height: 1.25; }
+  .tally .dot, .closeup small, :has(.closeup) > :is(.title, .tally) { display: none; }
   .closeup { inset: var(--margin) var(--margin) auto; width: auto; grid-template-columns: 4.5rem 1fr auto; }
 }
 

@@ -14,7 +14,7 @@ table icon_of(tool: Tool) -> icons.Drawing {
 }
 
 table hint_for(tool: Tool) -> Str {
-  :sky    => "Drag to turn the stars, or flick them for spirals. The moon moves too."
+  :sky    => "Drag to turn the stars, or flick them for spirals. Drag the moon to move it."
   :clouds => "Wipe clouds over the lights, or over the beetles themselves."
   :dung   => "Tap the sand to drop a fresh heap."
   :look   => "Tap a beetle to follow it, or drag to look around."

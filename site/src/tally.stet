@@ -12,7 +12,11 @@ pub view Tally(census: Census) {
       <Amount label="Dropped" grams={dung.dropped}/>
     </dl>
     <p>
-      "{census.rolling.with_commas()} rolling · {census.confused.with_commas()} confused · {census.thefts.with_commas()} robbed"
+      <span>"{census.rolling.with_commas()} rolling"</span>
+      <span class="dot">" · "</span>
+      <span>"{census.confused.with_commas()} confused"</span>
+      <span class="dot">" · "</span>
+      <span>"{census.thefts.with_commas()} robbed"</span>
     </p>
   </section>
 }
