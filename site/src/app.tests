@@ -4,10 +4,13 @@ import test_tabs {
 }
 
 import ./beetle { Beetle }
+import ./camera { Camera }
 import ./commands { Action }
 import ./compass { Kind }
-import ./hand { Tool }
+import ./draw/shapes
+import ./hand { Hand, Tool }
 import ./plain
+import ./tracks { Stroke }
 import ./world { World }
 
 with test_tabs
@@ -184,6 +187,104 @@ test "a wiped cloud covers the moon, and a tap drops a heap" {
   draw(tab)
   expect color_of(tab, first_moon).r < 215 and color_of(tab, vec2(-150, -70)).r > 55
   expect is_dung(color_of(tab, vec2(-80, 31)))
+}
+
+const large_window = vec2(1280, 800)
+
+fn in_large_window(place: Vec2) -> Vec2 { large_window / 2 + place / 0.295 }
+
+// Lets this many frames pass, on the page and in its twin, and draws the last of them.
+fn pass_frames(tab: BrowserTab, edit twin: World, frames: Int) {
+  tab.set_gpu_drawing(false)
+  wait(100ms * (frames - 1))
+  tab.set_gpu_drawing(true)
+  wait(100ms)
+  for _ in 0..frames { twin.step(0.1) }
+}
+
+fn large_color_of(tab: BrowserTab, place: Vec2) -> TestColor {
+  pixel = in_large_window(place)
+  tab.color_at(css("canvas"), F64(pixel.x), F64(pixel.y))
+}
+
+fn strokes_of(twin: World) -> List<Stroke> {
+  twin.tracks.sheets.flat_map(sheet => sheet.strokes) + twin.tracks.newest()
+}
+
+// The places where there's nothing but sand, which would look the same all night but for clouds.
+fn bare(twin: World, places: [Vec2]) -> List<Vec2> {
+  strokes = strokes_of(twin)
+  places.filter(at => {
+    twin.colony.heaps.all(heap => (heap.at - at).length() > 14)
+      and twin.colony.beetles.all(one => one.sunk > 0.9 or (one.at - at).length() > 3)
+      and twin.seedlings.all(seedling => (seedling.at - at).length() > 2)
+      and strokes.all(stroke => shapes.limb(at, stroke.from, stroke.to, 0, 0) > 0.8)
+  })
+}
+
+fn difference(a: TestColor, b: TestColor) -> Int {
+  max((a.r - b.r).abs(), max((a.g - b.g).abs(), (a.b - b.b).abs()))
+}
+
+test "C's cloud is plain to see wherever it blinds, shows the tracks through it, and then goes" {
+  set_time_limit(12m)
+  tab = open_at_dusk()
+  tab.resize(1280, 800)
+  wait(100ms)
+  var twin = stage.opening_scene()
+  twin.step(0.1)
+  if each(false, true) { set_moon(tab, edit twin) }
+  pass_frames(tab, edit twin, 1)
+  grid = List.filled_by(1600, k => vec2(F32(k % 40) * 3 - 50, F32(k / 40) * 3 - 60))
+  var places = bare(twin, grid)
+  sand = Map.of(places, at => ("{at}", large_color_of(tab, at)))
+
+  tab.press("c")
+  twin.sky.clouds.puff(vec2(0, 0), 75, 1)
+  twin.weather.hold_off()
+  for frames in [30, 30, 30, 110] {
+    pass_frames(tab, edit twin, frames)
+    places = bare(twin, places)
+    for at in places {
+      change = difference(large_color_of(tab, at), sand["{at}"])
+      clearness = twin.sky.clouds.clearness(at)
+      if clearness < 0.25 { expect change >= 40 }
+      if clearness > 0.75 { expect change <= 20 }
+      if frames == 110 { expect clearness == 1 and change <= 2 }
+    }
+
+    expect places.size > 10
+    if frames == 110 { break }
+    expect places.count(at => twin.sky.clouds.clearness(at) < 0.25) > 10
+    for kind in Kind.all { expect shows_tracks_under_cloud(tab, twin, kind) }
+  }
+}
+
+fn set_moon(tab: BrowserTab, edit twin: World) {
+  (camera, from, to) = (Camera(large_window), vec2(206, 271), vec2(500, 400))
+  tab.point_at(css("canvas"), F64(from.x), F64(from.y))
+  tab.pointer_down()
+  tab.point_at(css("canvas"), F64(to.x), F64(to.y))
+  tab.pointer_up()
+
+  var hand = Hand()
+  hand.press(twin, camera, :sky, from)
+  hand.at = to
+  hand.release(edit twin, camera)
+  expect twin.sky.moonlight() == 0
+}
+
+fn shows_tracks_under_cloud(tab: BrowserTab, twin: World, kind: Kind) -> Bool {
+  deepest = strokes_of(twin)
+    .filter(
+      one => one.kind == kind
+        and one.ended > F32(twin.time) - 15
+        and (one.to - one.from).length() > 3
+    )
+    .sorted_by(one => -one.size)
+    .map(one => one.from.mix(one.to, 0.7))
+    .filter(at => twin.sky.clouds.clearness(at) < 0.25)
+  deepest[..5].count(at => has_color_of(large_color_of(tab, at), kind)) >= 3
 }
 
 test "a tapped beetle fills the middle of the picture, and its card says what it's doing" {
