@@ -10,14 +10,18 @@ import ./shapes { billows }
 
 pub fn draw(edit pass: RenderPass, sky: Sky, light: Light) {
   (cells, drift, moon) = (Buffer.of(sky.clouds.vapor), sky.clouds.drift, sky.moon)
-  pass.fill_with_alpha(:alpha, pixel => {
-    at = pixel.position_2d()
-    here = vapor_at(cells.items(), drift, at)
-    if here <= 0 { return transparent }
-    moonward = at + (moon - at).normalize_or_zero() * 4
-    beside = ruffle(vapor_at(cells.items(), drift, moonward), moonward, light)
-    color_at(at, ruffle(here, at, light), beside, moon)
-  })
+  pass.fill_with_alpha(
+    :alpha,
+    pixel => cloud_at(cells.items(), drift, moon, pixel.position_2d(), light),
+  )
+}
+
+fn cloud_at(cells: [F32], drift: Vec2, moon: Vec2, at: Vec2, light: Light) -> Rgba {
+  here = vapor_at(cells, drift, at)
+  if here <= 0 { return transparent }
+  moonward = at + (moon - at).normalize_or_zero() * 4
+  beside = ruffle(vapor_at(cells, drift, moonward), moonward, light)
+  color_at(at, ruffle(here, at, light), beside, moon)
 }
 
 // The grid is smooth, so billows are added to it, which roll along with the wind.
