@@ -32,6 +32,8 @@ Left alone, the sky goes through moods of its own. Press `?` for the keys. Every
 - That proof is about holding a course. Of the step in which one is chosen, it only says that the beetle sets off from where it was, and that a thief lunges no farther than about its own length. A beetle with no ball sniffs now and then, turns roughly toward the smell, and holds that course by the sky. One with a new ball sets off at random, a thief takes up its victim's course, and a loser is thrown backward. It's only tested that a colony makes the same choices when it's moved aside, heaps and all. Where a beetle is does decide what it smells, whether there's a cloud over it, and whether it has reached the grass, where it digs.
 - No angle or brightness is proved, since the claims use the code's own formulas for the sky, the clouds and the compass. So it's only tested that a beetle walks the way it faces, and that its turn brings the sky back into line with its memory. `course.tests` checks each roller of a whole colony: a still sky keeps it straight, the stars bend the blue courses and tracks, and the moon the gold courses, by angles worked out by hand. A jolt of the stars stops the blue beetles, and a cloud over the plain blinds just those below.
 
+**Wherever beetles are blinded by a cloud, the viewer can see that cloud.** Where one takes over three quarters of the light it's plain to see, by moonlight or without, and on the plain tracks and beetles show through it. Where it takes under a quarter it's thin or absent. This is only tested, on generated clouds (`draw/vapor.tests`) and in the picture. Out of 255, it changes the sand's color by at least 40, and by at most 20 where it's thin. In the sky it has a solid middle, and a fringe that changes the color by at least 25, unless it's thick and happens to match a bright glow behind it. That it looks like a cloud has only been looked at.
+
 **A seedling comes up wherever a ball is buried.** It's proved that one is sown at that very place, in the same step. That there are no others, and that each lasts a minute, is only tested.
 
 **`B` follows a beetle that has some way to go.** It picks the one nearest the middle of the view among those that have a ball, aren't burying it, and have the strength to roll it for ten seconds more. If there's none, it picks the nearest with a ball. It's proved that it picks such a beetle whenever there is one. That it's the nearest is only tested.

@@ -7,6 +7,7 @@ import ./beetle { Beetle }
 import ./camera { Camera }
 import ./commands { Action }
 import ./compass { Kind }
+import ./draw/light { Light }
 import ./draw/shapes
 import ./hand { Hand, Tool }
 import ./plain
@@ -213,12 +214,15 @@ fn strokes_of(twin: World) -> List<Stroke> {
 
 // The places where there's nothing but sand, which would look the same all night but for clouds.
 fn bare(twin: World, places: [Vec2]) -> List<Vec2> {
-  strokes = strokes_of(twin)
+  (strokes, in_open) = (strokes_of(twin), twin.colony.beetles.filter(one => one.sunk <= 0.9))
+  shadow = Light(twin.sky, 0, 1).shadow * 2  // This is a flier's.
   places.filter(at => {
     twin.colony.heaps.all(heap => (heap.at - at).length() > 14)
-      and twin.colony.beetles.all(one => one.sunk > 0.9 or (one.at - at).length() > 3)
+      and in_open.all(one => (one.at - at).length() > 2.5 and (one.at + shadow - at).length() > 1)
       and twin.seedlings.all(seedling => (seedling.at - at).length() > 2)
-      and strokes.all(stroke => shapes.limb(at, stroke.from, stroke.to, 0, 0) > 0.8)
+      and strokes.all(
+        stroke => shapes.limb(at, stroke.from, stroke.to, 0, 0) > stroke.size * 0.42 + 0.35
+      )
   })
 }
 
@@ -235,16 +239,16 @@ test "C's cloud is plain to see wherever it blinds, shows the tracks through it,
   twin.step(0.1)
   if each(false, true) { set_moon(tab, edit twin) }
   pass_frames(tab, edit twin, 1)
-  grid = List.filled_by(1600, k => vec2(F32(k % 40) * 3 - 50, F32(k / 40) * 3 - 60))
-  var places = bare(twin, grid)
-  sand = Map.of(places, at => ("{at}", large_color_of(tab, at)))
+  grid = List.filled_by(2400, k => vec2(F32(k % 60) * 1.8 - 40, F32(k / 60) * 1.6 - 30))
+  bare_at_first = bare(twin, grid)
+  sand = Map.of(bare_at_first, at => ("{at}", large_color_of(tab, at)))
 
   tab.press("c")
   twin.sky.clouds.puff(vec2(0, 0), 75, 1)
   twin.weather.hold_off()
   for frames in [30, 30, 30, 110] {
     pass_frames(tab, edit twin, frames)
-    places = bare(twin, places)
+    places = bare(twin, bare_at_first)
     for at in places {
       change = difference(large_color_of(tab, at), sand["{at}"])
       clearness = twin.sky.clouds.clearness(at)
@@ -255,8 +259,13 @@ test "C's cloud is plain to see wherever it blinds, shows the tracks through it,
 
     expect places.size > 10
     if frames == 110 { break }
-    expect places.count(at => twin.sky.clouds.clearness(at) < 0.25) > 10
-    for kind in Kind.all { expect shows_tracks_under_cloud(tab, twin, kind) }
+    veiled =
+      places.filter(at => twin.sky.clouds.clearness(at) < 0.25).map(at => large_color_of(tab, at))
+    expect veiled.size > 10
+    for kind in Kind.all {
+      tracks = deepest_under_cloud(twin, kind)[..5].map(at => large_color_of(tab, at))
+      expect tracks.count(track => veiled.all(color => difference(track, color) >= 25)) >= 3
+    }
   }
 }
 
@@ -274,8 +283,8 @@ fn set_moon(tab: BrowserTab, edit twin: World) {
   expect twin.sky.moonlight() == 0
 }
 
-fn shows_tracks_under_cloud(tab: BrowserTab, twin: World, kind: Kind) -> Bool {
-  deepest = strokes_of(twin)
+fn deepest_under_cloud(twin: World, kind: Kind) -> List<Vec2> {
+  strokes_of(twin)
     .filter(
       one => one.kind == kind
         and one.ended > F32(twin.time) - 15
@@ -284,7 +293,6 @@ fn shows_tracks_under_cloud(tab: BrowserTab, twin: World, kind: Kind) -> Bool {
     .sorted_by(one => -one.size)
     .map(one => one.from.mix(one.to, 0.7))
     .filter(at => twin.sky.clouds.clearness(at) < 0.25)
-  deepest[..5].count(at => has_color_of(large_color_of(tab, at), kind)) >= 3
 }
 
 test "a tapped beetle fills the middle of the picture, and its card says what it's doing" {

@@ -45,8 +45,8 @@ pub fn Clouds.clearness(self, at: Vec2) -> F32 { 1 - cover(vapor_at(@vapor, @dri
 // How much this much vapor hides, from 0 to 1.
 pub fn cover(vapor: F32) -> F32 { smoothstep(0.1, 0.6, vapor) }
 
-// Blends the four cells around a place. The shaders call this too, so apart from their billows, the
-// clouds that the viewer sees are the ones that the beetles see.
+// Blends the four cells around a place. The shaders call this too, so the clouds that the viewer
+// sees are the ones that the beetles see.
 pub fn vapor_at(vapor: [F32], drift: Vec2, at: Vec2) -> F32 {
   cell = (at - drift) / cell_size
   (x, y) = (whole(cell.x), whole(cell.y))

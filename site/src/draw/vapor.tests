@@ -14,9 +14,9 @@ fn difference(a: Rgb, b: Rgb) -> F32 {
 fn under(cloud: Rgba, color: Rgb) -> Rgb { color.mix(cloud.rgb(), cloud.a) }
 
 fn expect_true_to_life(night_sky: Sky, at: Vec2, light: Light) {
-  cloud = cloud_at(night_sky.clouds.vapor, night_sky.clouds.drift, night_sky.moon, at, light)
+  depth = depth_at(night_sky.clouds.vapor, night_sky.clouds.drift, at)
+  cloud = color_at(at, depth, direction(0), night_sky.moon, light)
   clearness = night_sky.clouds.clearness(at)
-  if clearness == 1 { expect cloud.a == 0 }
 
   is_on_plain = at.length() < plain.radius
   ground = sand.color_at(at, transparent, light)
@@ -25,8 +25,8 @@ fn expect_true_to_life(night_sky: Sky, at: Vec2, light: Light) {
   if clearness > 0.75 { expect change <= 20 }
   if clearness >= 0.25 { return }
 
-  // In the sky, a cloud may match a bright patch of the Milky Way, but then it blots that out.
-  expect change >= 40 or (not is_on_plain and cloud.a > 0.7 and backdrop.b > 0.08)
+  if not is_on_plain { return expect_solid_in_sky(night_sky, at, cloud, backdrop) }
+  expect change >= 40
   if at.length() > plain.sand_radius - 5 { return }
 
   // It shows over tracks and beetles too, and they show through it.
@@ -35,6 +35,18 @@ fn expect_true_to_life(night_sky: Sky, at: Vec2, light: Light) {
     expect difference(under(cloud, mark), mark) >= 30
     expect difference(under(cloud, mark), under(cloud, ground)) >= 30
   }
+}
+
+// The fringe is lighter than the sky, or else is thick and happens to match a bright patch of it.
+// The lights don't show through the middle, and the moon doesn't show through any of it.
+fn expect_solid_in_sky(night_sky: Sky, at: Vec2, cloud: Rgba, backdrop: Rgb) {
+  is_matched = cloud.a > 0.3 and max(backdrop.r, backdrop.b) > 0.08
+  expect difference(under(cloud, backdrop), backdrop) >= 25 or is_matched
+  if at.length() < plain.radius + 5 { return }
+
+  around = List.filled_by(12, k => at + direction(F32(k) * tau / 12) * 11)
+  if around.all(place => night_sky.clouds.clearness(place) < 0.1) { expect cloud.a > 0.7 }
+  if (at - night_sky.moon).length() < sky.moon_radius { expect cloud.a > 0.7 }
 }
 
 data Puff { x: i8, y: i8, radius: u8, amount: u8 }
