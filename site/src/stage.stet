@@ -64,7 +64,10 @@ pub fn play(canvas: HTMLCanvasElement) {
   var last_frame = await Window.next_frame()
 
   // This takes a few seconds, so it's only done on the page's own thread if no worker will load.
-  if not @has_begun { @world = await worker.run(() => opening_scene()) else opening_scene() }
+  if not @has_begun {
+    @world = await worker.run(() => opening_scene()) else opening_scene()
+  }
+
   loop {
     now = await Window.next_frame()
     graphics.resize_to_display(canvas)
