@@ -36,15 +36,15 @@ Left alone, the sky goes through moods of its own. Press `?` for the keys. Every
 
 **A seedling comes up wherever a ball is buried.** It's proved that one is sown at that very place, in the same step. That there are no others, and that each lasts a minute, is only tested.
 
-**`B` follows a beetle that has some way to go.** It picks the one nearest the middle of the view among those that have a ball, aren't burying it, and have the strength to roll it for ten seconds more. If there's none, it picks the nearest with a ball. It's proved that it picks such a beetle whenever there is one. That it's the nearest is only tested.
+**`B` follows a beetle that has some way to go.** It picks the one nearest the middle of the view among those that have a ball, aren't burying it, and have the strength to roll it for ten seconds more. If there's none, it picks the nearest with a ball. It's proved that it picks such a beetle whenever there is one. Which beetles count as such, and that it picks the nearest, are only tested.
 
 **The dial has no dots while its beetle rests underground.** It's proved that the card is given darkness then, and otherwise the sky that the beetle steers by. Drawing the dots is only tested.
 
-**Nothing snaps.** At normal pace and 60 frames a second, a ball that's already shown grows by no more than a tenth in a frame, and a beetle in the open is drawn no farther than its `size` from where it last was. Only the picture is eased, and it catches up within a second. This is only tested, on generated nights (`draw/figures.tests`).
+**Nothing snaps.** At normal pace and 60 frames a second, a ball that's already shown grows by no more than a tenth in a frame, and a beetle in the open is drawn no farther than its `size` from where it last was. Only the picture is eased, and it catches up within a second. Which way a beetle faces isn't eased. This is only tested, on generated nights (`draw/figures.tests`).
 
 **The night outlasts its GPU.** While a GPU that the page has had is away, it says "Waiting for the graphics to come back…", and then goes on with the same night. Only a browser that never had one is told that it needs WebGPU. This is only tested.
 
-**The page isn't frozen while night falls.** The night gets a head start of 40 seconds, in a worker, and the page says "Night is falling…" until that's done. Help works meanwhile, and a tool can be chosen, but every other key, button and gesture is ignored, so the night always opens on the same scene. This is only tested.
+**The page isn't frozen while night falls.** The night gets a head start of 40 seconds, in a worker, and the page says "Night is falling…" until that's done. Help works meanwhile, and a tool can be chosen, but every other key, button and gesture is ignored, so the night always opens on the same scene. This is only tested. If the worker's script won't load, the page does the work itself, and is frozen until it's done.
 
 The proofs don't rule out a panic, since indexes and sums that aren't proved safe are checked at run time. Everything else is only tested, including how doubt builds up, the tracks, the weather and the controls. `app.tests` draws the page on a software GPU, and looks in the picture for the sand, the lights, clouds, heaps, balls, beetles, tracks, fights and seedlings. It also checks that no words or buttons overlap, and that the counts show wherever the tally does, in windows from 320 pixels wide. Shadows, flowers and the rings around dancers have only been looked at. The page hasn't been run on a real GPU.
 
