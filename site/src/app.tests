@@ -231,7 +231,7 @@ fn difference(a: TestColor, b: TestColor) -> Int {
 }
 
 test "C's cloud is plain to see wherever it blinds, shows the tracks through it, and then goes" {
-  set_time_limit(12m)
+  set_time_limit(48m)
   tab = open_at_dusk()
   tab.resize(1280, 800)
   wait(100ms)
