@@ -6,8 +6,10 @@ A round plain at night, seen from above, with the sky spread all around its hori
 - **Move the moon,** or pull it down behind the horizon.
 - **Wipe clouds** over a light, which hides it from everyone, or over the plain, which blinds those below. A light that's outside the window is hidden by a cloud at the edge. A confused beetle climbs on its ball to take a new bearing, and that's when thieves strike.
 - **Drop dung,** zoom in, or **follow one beetle,** with a dial of the sky that it remembers and the sky that it sees.
+- **Engrave** (`E`) on a second plain, where nothing fades and only you drop dung. You get eight heaps, each for the blue beetles or the gold (`G`), and can **undo** them (`U`).
+- **Save a picture** (`S`) of either plain.
 
-Left alone, the sky goes through moods of its own. Press `?` for the keys. Every tool works without a mouse: Shift and the arrows move a pointer, `T` taps with it, and `H` holds it down or lets go.
+Left alone, the night's sky goes through moods of its own. Press `?` for the keys. Every tool works without a mouse: Shift and the arrows move a pointer, `T` taps with it, and `H` holds it down or lets go.
 
     stet run      # serves it at http://127.0.0.1:8080, for a browser that has WebGPU
     stet prove
@@ -34,15 +36,23 @@ Left alone, the sky goes through moods of its own. Press `?` for the keys. Every
 
 **Wherever beetles are blinded by a cloud, the viewer can see that cloud.** Where one takes over three quarters of the light it's plain to see, by moonlight or without, and on the plain tracks and beetles show through it. Where it takes under a quarter it's thin or absent. This is only tested, on generated clouds (`draw/vapor.tests`) and in the picture. Out of 255, it changes the sand's color by at least 40, and by at most 20 where it's thin. In the sky it has a solid middle, and a fringe that changes the color by at least 25, unless it's thick and happens to match a bright glow behind it. That it looks like a cloud has only been looked at.
 
-**A seedling comes up wherever a ball is buried.** It's proved that one is sown at that very place, in the same step. That there are no others, and that each lasts a minute, is only tested.
+**A seedling comes up wherever a ball is buried.** It's proved that one is sown at that very place, in the same step. That there are no others, and that each of the night's lasts a minute, is only tested.
+
+**The engraving is a second plain, where only the viewer decides what's drawn.** It has 2,400 beetles and a tally of its own, and the rules above hold there too, before and after any Undo. The herd drops nothing there, and the sky has no moods. Each heap weighs 8,000 g and suits the kind that the switch shows, unless it lands on another heap, which it joins. There are eight drops, counting those. Reloading the page forgets it all.
+
+**Nothing that's engraved fades or is lost, except by Undo, which gives back exactly the earlier moment.** Tracks stay as bright as the night's are at ten seconds old, and seedlings never wither. Undo goes back to just before the latest heap fell, as often as there are heaps, and there's no redo. It stops following and lets go of any drag, but leaves the pace, the zoom, the tool and the switch alone.
+
+**Neither engraving nor saving a picture changes the night.** The plain that isn't showing stands still, and comes back just as it was left. Switching shows the whole plain, stops following and lets go of any drag. Going to an engraving in which no heap has been dropped chooses the Dung tool.
+
+**A saved picture is 1,600 pixels square, whatever the window and the zoom.** It has the whole plain with sky all around it, and no words, buttons, pointer or ring around a followed beetle. Saving is disabled while the graphics are away.
 
 **`B` follows a beetle that has some way to go.** It picks the one nearest the middle of the view among those that have a ball, aren't burying it, and have the strength to roll it for ten seconds more. If there's none, it picks the nearest with a ball. It's proved that it picks such a beetle whenever there is one. Which beetles count as such, and that it picks the nearest, are only tested.
 
 **The dial has no dots while its beetle rests underground.** It's proved that the card is given darkness then, and otherwise the sky that the beetle steers by. Drawing the dots is only tested.
 
-**Nothing snaps.** At normal pace and 60 frames a second, a ball that's already shown grows by no more than a tenth in a frame, and a beetle in the open is drawn no farther than its `size` from where it last was. Only the picture is eased, and it catches up within a second. Which way a beetle faces isn't eased. This is only tested, on generated nights (`draw/figures.tests`).
+**Nothing snaps.** At normal pace and 60 frames a second, a ball that's already shown grows by no more than a tenth in a frame, and a beetle in the open is drawn no farther than its `size` from where it last was. Only the picture is eased, and it catches up within a second. Which way a beetle faces isn't eased, and switching plains and Undo are clean cuts. This is only tested, on generated nights (`draw/figures.tests`).
 
-**The night outlasts its GPU.** While a GPU that the page has had is away, it says "Waiting for the graphics to come back…", and then goes on with the same night. Only a browser that never had one is told that it needs WebGPU. This is only tested.
+**The night, the engraving and what can be undone outlast the GPU.** While a GPU that the page has had is away, it says "Waiting for the graphics to come back…", and then goes on where it was. Only a browser that never had one is told that it needs WebGPU. This is only tested.
 
 **The page isn't frozen while night falls.** The night gets a head start of 40 seconds, in a worker, and the page says "Night is falling…" until that's done. Help works meanwhile, and a tool can be chosen, but every other key, button and gesture is ignored, so the night always opens on the same scene. This is only tested. If the worker's script won't load, the page does the work itself, and is frozen until it's done.
 
