@@ -1,5 +1,5 @@
-// A seedling comes up wherever a ball is buried. It flowers if the ball was large, and in the end
-// it withers.
+// A seedling comes up wherever a ball is buried. It flowers if the ball was large, and in the
+// night it withers in the end.
 import shading { Vec2 }
 import ./colony { Burial }
 
@@ -7,9 +7,15 @@ pub const lifetime: F32 = 60
 
 pub data Seedling { at: Vec2, size: F32, sown: F32 }
 
-// Sows one for each new burial, and clears away the withered.
-pub fn tend(edit seedlings: List<Seedling>, burials: [Burial], time: F32) {
-  spec living = (old seedlings).filter(seedling => time - seedling.sown < lifetime)
+pub fn clear_withered(edit seedlings: List<Seedling>, time: F32) {
+  claim identical(seedlings, (old seedlings).filter(seedling => time - seedling.sown < lifetime))
+
+  seedlings.retain(seedling => time - seedling.sown < lifetime)
+}
+
+// Sows one for each new burial.
+pub fn sow(edit seedlings: List<Seedling>, burials: [Burial], time: F32) {
+  spec living = old seedlings
   claim seedlings.size == living.size + burials.size
   claim identical(seedlings[..living.size], living)
   claim every k, burial in burials {
@@ -17,7 +23,6 @@ pub fn tend(edit seedlings: List<Seedling>, burials: [Burial], time: F32) {
       and identical(seedlings[living.size + k].sown, time)
   }
 
-  seedlings.retain(seedling => time - seedling.sown < lifetime)
   for burial in burials {
     seedlings.push(Seedling {
       at: burial.at,

@@ -4,7 +4,7 @@ import shading { Vec2, abs, direction }
 import ./beetle { Beetle }
 import ./compass { Kind }
 
-// The wind fills a track in after this many seconds.
+// In the night, the wind fills a track in after this many seconds.
 pub const lifetime: F32 = 70
 const strokes_per_sheet = 2048
 
@@ -35,7 +35,9 @@ pub fn Tracks.follow(edit self, beetles: [Beetle], time: F32) {
     @sheets.push(Sheet { number: @sheets_made, strokes: replace(edit @loose, []), filled_at: time })
     @sheets_made += 1
   }
+}
 
+pub fn Tracks.clear_faded(edit self, time: F32) {
   @sheets.retain(sheet => time - sheet.filled_at < lifetime)
 }
 

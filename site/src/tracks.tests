@@ -33,9 +33,9 @@ test "a full sheet is kept until its last stroke has faded" {
   tracks.follow(List.filled(3000, roller(vec2(0, 0), 0)), 0)
   stopped = List.filled(3000, Beetle { ..roller(vec2(1, 0), 0), activity: :dancing })
   tracks.follow(stopped, 1)
-  tracks.follow(stopped, lifetime)
+  tracks.clear_faded(lifetime)
   expect tracks.newest().is_empty() and tracks.sheets.map(sheet => sheet.strokes.size) == [3000]
-  tracks.follow(stopped, lifetime + 1)
+  tracks.clear_faded(lifetime + 1)
   expect tracks.sheets.is_empty()
 }
 

@@ -2,16 +2,17 @@
 import shading { Vec2 }
 import ./beetle { Beetle }
 import ./colony { Colony }
-import ./compass { View, darkness }
+import ./compass { Kind, View, darkness }
 import ./course { all_steer_by }
-import ./dung { Ball, BeetleId }
+import ./dung { Ball, BeetleId, Grams }
 import ./herd { Herd }
 import ./owners
-import ./seedlings { Seedling, tend }
+import ./seedlings { Seedling, clear_withered, sow }
 import ./sky { Sky }
 import ./tracks { Tracks }
 import ./weather { Weather }
 
+// In an engraving the herd drops nothing, the sky has no moods, and nothing fades.
 pub type World {
   pub sky: Sky,
   pub readonly colony: Colony,
@@ -20,14 +21,16 @@ pub type World {
   pub weather: Weather = Weather(48),
   herd: Herd,
   pub readonly time: F64 = 0,
+  pub readonly is_engraving: Bool,
 }
 
-pub fn World.new(beetle_count: Size, seed: Int) -> World {
+pub fn World.new(beetle_count: Size, seed: Int, is_engraving: Bool = false) -> World {
   World {
     sky: Sky(),
     colony: Colony(beetle_count, seed),
     tracks: Tracks(beetle_count),
     herd: Herd(seed),
+    is_engraving,
   }
 }
 
@@ -46,12 +49,17 @@ pub fn World.step(edit self, seconds: F32) {
   }
 
   @time += seconds
-  @weather.step(edit @sky, seconds)
+  if not @is_engraving {
+    @weather.step(edit @sky, seconds)
+    @herd.step(edit @colony, seconds)
+    @tracks.clear_faded(F32(@time))
+    clear_withered(edit @seedlings, F32(@time))
+  }
+
   @sky.step(seconds)
-  @herd.step(edit @colony, seconds)
   @colony.step(@sky, seconds)
   @tracks.follow(@colony.beetles, F32(@time))
-  tend(edit @seedlings, @colony.burials, F32(@time))
+  sow(edit @seedlings, @colony.burials, F32(@time))
 }
 
 pub fn World.run_for(edit self, seconds: Int) {
@@ -62,6 +70,13 @@ pub fn World.drop_dung(edit self, at: Vec2) {
   claim identical(@colony.beetles, old @colony.beetles)
 
   @herd.drop_at(edit @colony, at)
+}
+
+// Drops a heap whose weight and kind aren't left to the herd.
+pub fn World.drop_chosen(edit self, at: Vec2, grams: Grams, favored_by: Kind) {
+  claim identical(@colony.beetles, old @colony.beetles)
+
+  @colony.drop_dung(at, grams, favored_by)
 }
 
 // One beetle, with what it holds and what it sees just now.
