@@ -6,6 +6,9 @@ import shading { Quad, Rgba, Vec2, abs, exp, mix, noise, rgba, smoothstep }
 import ../tracks { Stroke, Tracks, lifetime }
 import ./light { Light }
 
+// A track that never fades always looks this many seconds old.
+const lasting_age: F32 = 10
+
 pub type Grooves { sheets: Map<Int, Buffer<Stroke>> }
 
 pub fn Grooves.new() -> Grooves { Grooves { sheets: Map() } }
@@ -42,7 +45,7 @@ fn quad(stroke: Stroke, light: Light) -> Quad {
 }
 
 fn relief(stroke: Stroke, uv: Vec2, light: Light) -> Rgba {
-  age = light.time - mix(stroke.began, stroke.ended, uv.x)
+  age = if light.fades { light.time - mix(stroke.began, stroke.ended, uv.x) } else { lasting_age }
   depth = smoothstep(lifetime, 0, age) * stroke.size
   side = uv.y * 2 - 1
   inward = (stroke.to - stroke.from).normalize_or_zero().perpendicular() * -side

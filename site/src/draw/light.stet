@@ -4,13 +4,14 @@ import shading { Rgb, Vec2, mix, rgb, saturate, smoothstep }
 import ../sky { Sky }
 
 // `shadow` is where the shadow of a point falls for each unit of its height, and `pixel` is the
-// width of one pixel in the world's units.
-pub data Light { toward_moon: Vec2, moonlight: F32, shadow: Vec2, time: F32, pixel: F32 }
+// width of one pixel in the world's units. Tracks and seedlings dim with `time` only if it `fades`.
+pub data Light { toward_moon: Vec2, moonlight: F32, shadow: Vec2, time: F32, pixel: F32, fades: Bool }
 
-pub fn Light.new(sky: Sky, time: F32, pixel: F32) -> Light {
+pub fn Light.new(sky: Sky, time: F32, pixel: F32, fades: Bool = true) -> Light {
   toward_moon = sky.moon.normalize_or_zero()
   length = mix(1.7, 0.7, smoothstep(100, 170, sky.moon.length()))
-  Light { toward_moon, moonlight: sky.moonlight(), shadow: toward_moon * -length, time, pixel }
+  shadow = toward_moon * -length
+  Light { toward_moon, moonlight: sky.moonlight(), shadow, time, pixel, fades }
 }
 
 // The light on a surface that leans this way. A level one has no lean.

@@ -45,7 +45,8 @@ pub fn Painter.draw(
   followed: BeetleId?,
 ) {
   var frame = Frame.new(canvas)
-  light = Light(world.sky, F32(world.time), camera.size.y / F32(frame.height))
+  pixel = camera.size.y / F32(frame.height)
+  light = Light(world.sky, F32(world.time), pixel, fades: not world.is_engraving)
   @grooves.update(world.tracks)
   @figures = @figures.next(world, followed, light)
   relief = frame.render_to_texture(frame.width, frame.height, transparent, (edit pass) => {

@@ -18,7 +18,7 @@ pub fn color_at(seedling: Seedling, at: Vec2, light: Light) -> Rgba {
   first = leaves(own, seedling.size * (0.15 + smoothstep(0, 4, age) * 0.85))
   second = leaves(own.perpendicular(), seedling.size * (0.05 + smoothstep(5, 14, age) * 0.7))
 
-  withered = smoothstep(lifetime * 0.4, lifetime, age)
+  withered = if light.fades { smoothstep(lifetime * 0.4, lifetime, age) } else { 0 }
   green = rgb(0.02, 0.2, 0.11).mix(rgb(0.13, 0.4, 0.11), quirk * 0.5 + light.coverage(second) * 0.5)
   midrib = smoothstep(0.05, 0, min(abs(own.x), abs(own.y))) * smoothstep(0.16, 0.06, light.pixel)
   leaf = green.mix(rgb(0.1, 0.11, 0.08), withered) * (1 + midrib * 0.6)
