@@ -11,8 +11,9 @@ const strokes_per_sheet = 2048
 // `began` and `ended` are the times at its two ends.
 pub data Stroke { from: Vec2, to: Vec2, began: F32, ended: F32, size: F32, kind: Kind }
 
-// A full sheet never changes, so it only has to be sent to the GPU once.
-pub data Sheet { number: Int, strokes: List<Stroke>, filled_at: F32 }
+// A full sheet never changes, so it only has to be sent to the GPU once, and copies of the world
+// can share its strokes.
+pub data Sheet { number: Int, strokes: Frozen<List<Stroke>>, filled_at: F32 }
 
 // A stroke that's still growing, and the way that its beetle faced when it began.
 data Pen { stroke: Stroke, aim: Vec2 }
@@ -32,7 +33,8 @@ pub fn Tracks.newest(self) -> List<Stroke> { @loose + @pens.filter_map(pen => pe
 pub fn Tracks.follow(edit self, beetles: [Beetle], time: F32) {
   for id, beetle in beetles { @move_pen(id, beetle, time) }
   if @loose.size >= strokes_per_sheet {
-    @sheets.push(Sheet { number: @sheets_made, strokes: replace(edit @loose, []), filled_at: time })
+    strokes = Frozen.of(replace(edit @loose, []))
+    @sheets.push(Sheet { number: @sheets_made, strokes, filled_at: time })
     @sheets_made += 1
   }
 }

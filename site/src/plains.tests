@@ -1,0 +1,131 @@
+import shading { vec2 }
+import ./dung { Totals }
+import ./world { strokes_of }
+
+fn engraving_of(beetle_count: Size) -> Plains {
+  var plains = Plains(World(beetle_count, 1))
+  plains.switch()
+  plains
+}
+
+// Waits for this many seconds, and returns the kind of each beetle that buried a ball meanwhile.
+fn buriers(edit world: World, seconds: Int) -> List<Kind> {
+  var kinds = List<Kind>()
+  for _ in 0..seconds * 10 {
+    diggers = world.colony.beetles.filter(one => one.activity == :burying and one.must_decide())
+    kinds.extend(diggers.map(one => one.compass.kind))
+    world.step(0.1)
+  }
+
+  kinds
+}
+
+// This leaves out only the random numbers to come, which can't be compared.
+fn are_alike(a: World, b: World) -> Bool {
+  (a.time, a.sky, a.weather, a.tracks, a.seedlings)
+      == (b.time, b.sky, b.weather, b.tracks, b.seedlings)
+    and (a.colony.beetles, a.colony.heaps) == (b.colony.beetles, b.colony.heaps)
+    and (a.colony.ledger, a.colony.thefts) == (b.colony.ledger, b.colony.thefts)
+}
+
+fn all_buried(grams: Int) -> Totals {
+  Totals { in_heaps: 0, in_balls: 0, in_burrows: grams, dropped: grams }
+}
+
+test "a blue heap makes a blue sunburst, a gold one adds a gold, and Undo takes that away" {
+  set_time_limit(8m)
+  var plains = engraving_of(2400)
+  plains.drop_dung(vec2(0, 0), :star_follower)
+  first = buriers(edit plains.shown.world, 120)
+  blue = copy plains.shown.world
+  expect blue.colony.ledger.totals() == all_buried(8000) and plains.heaps_left() == 7
+  expect first.count(kind => kind == :star_follower) * 4 > first.size * 3
+  expect blue.seedlings.size == first.size == blue.colony.ledger.balls_made
+
+  // Each long stroke lies on a line that passes through the heap.
+  rays = strokes_of(blue).filter(one => (one.to - one.from).length() > 5)
+  expect rays.size >= first.size
+  expect rays.all(one => (one.to - one.from).normalize_or_zero().cross(one.from).abs() < 3)
+
+  plains.drop_dung(vec2(50, 0), :moon_follower)
+  second = buriers(edit plains.shown.world, 120)
+  expect second.count(kind => kind == :moon_follower) * 4 > second.size * 3
+  expect plains.shown.world.colony.ledger.totals() == all_buried(16_000)
+  expect strokes_of(plains.shown.world)[..strokes_of(blue).size] == strokes_of(blue)
+  plains.undo()
+  expect are_alike(plains.shown.world, blue) and plains.heaps_left() == 7
+}
+
+test "dung that lands on a heap joins it and leaves its kind, and the ninth drop does nothing" {
+  var plains = engraving_of(1)
+  plains.drop_dung(vec2(0, 0), :star_follower)
+  for k in 0..8 { plains.drop_dung(vec2(F32(k), 0), :moon_follower) }
+  expect plains.shown.world.colony.heaps.map(heap => heap.favored_by) == [:star_follower]
+  for left in 0..=8 {
+    expect plains.heaps_left() == left and plains.can_undo() == (left < 8)
+    expect plains.shown.world.colony.ledger.totals().in_heaps == 64_000 - left * 8000
+    plains.undo()
+  }
+
+  expect are_alike(plains.shown.world, engraving_of(1).shown.world)
+}
+
+type Touch = wait | spin(i8) | move_moon(i8, i8) | cloud(i8, i8) | drop(i8, i8, Kind)
+type Move = touch(Touch) | switch | undo
+
+fn meddle(edit world: World, touch: Touch) {
+  match touch {
+    :wait => world.run_for(3)
+    :spin(rate) => world.sky.coast(F32(rate) / 100)
+    :move_moon(x, y) => world.sky.move_moon(vec2(F32(x), F32(y)))
+    :cloud(x, y) => world.sky.clouds.puff(vec2(F32(x), F32(y)), 75, 1)
+    :drop(x, y, kind) => {
+      at = vec2(F32(x), F32(y))
+      if world.is_engraving { world.drop_chosen(at, 8000, kind) } else { world.drop_dung(at) }
+    }
+  }
+
+  world.run_for(1)
+}
+
+// The model keeps no earlier moments. It lists what was done to each plain, strikes out what's
+// undone, and in the end does the rest to a new world.
+test "each plain is as if nothing had been done but what was done to it, and not undone" (
+  moves: [Move; 24],
+) {
+  set_time_limit(4m)
+  var plains = Plains(World(40, 1)), is_engraving = false
+  var to_night = List<Touch>(), to_engraving = List<Touch>()
+  for move in [Move.switch, :touch(:drop(0, 0, :star_follower)), :touch(:wait)][..] + moves {
+    match move {
+      :switch => {
+        plains.switch()
+        is_engraving = not is_engraving
+      }
+      :undo => {
+        plains.undo()
+        if is_engraving and to_engraving.find_last_where(done => done is :drop(..)) is some(k) {
+          to_engraving.truncate(k)
+        }
+      }
+      :touch(touch) => {
+        if touch is :drop(x, y, kind) {
+          plains.drop_dung(vec2(F32(x), F32(y)), kind)
+          if is_engraving and to_engraving.count(done => done is :drop(..)) == 8 { continue }
+          plains.shown.world.run_for(1)
+        } else {
+          meddle(edit plains.shown.world, touch)
+        }
+
+        if is_engraving { to_engraving.push(touch) } else { to_night.push(touch) }
+      }
+    }
+  }
+
+  var night = World(40, 1), engraving = World(40, 2, is_engraving: true)
+  for touch in to_night { meddle(edit night, touch) }
+  for touch in to_engraving { meddle(edit engraving, touch) }
+  if is_engraving { plains.switch() }
+  expect are_alike(plains.shown.world, night) and are_alike(plains.hidden.world, engraving)
+  expect plains.heaps_left() == 8 - to_engraving.count(done => done is :drop(..))
+}
