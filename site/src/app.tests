@@ -11,12 +11,11 @@ import ./draw/light { Light }
 import ./draw/shapes
 import ./hand { Hand, Tool }
 import ./plain
-import ./tracks { Stroke }
-import ./world { World }
+import ./world { World, strokes_of }
 
 with test_tabs
 
-const first_moon = vec2(-128, -38)
+pub const first_moon = vec2(-128, -38)
 
 // In a window of this size, each of the world's units is two pixels.
 fn open_at_dusk() -> BrowserTab {
@@ -29,7 +28,7 @@ fn open_at_dusk() -> BrowserTab {
   tab
 }
 
-fn open_world() -> BrowserTab {
+pub fn open_world() -> BrowserTab {
   tab = open_at_dusk()
   wait(300ms)
   tab
@@ -41,15 +40,15 @@ fn draw(tab: BrowserTab) {
   wait(200ms)
 }
 
-fn pixel_of(place: Vec2) -> (F64, F64) { (330 + F64(place.x) * 2, 236 + F64(place.y) * 2) }
+pub fn pixel_of(place: Vec2) -> (F64, F64) { (330 + F64(place.x) * 2, 236 + F64(place.y) * 2) }
 
-fn color_of(tab: BrowserTab, place: Vec2) -> TestColor {
+pub fn color_of(tab: BrowserTab, place: Vec2) -> TestColor {
   (x, y) = pixel_of(place)
   tab.color_at(css("canvas"), x, y)
 }
 
-fn is_moon(color: TestColor) -> Bool { color.r > 190 and color.g > 170 and color.r > color.b }
-fn is_sand(color: TestColor) -> Bool { 45 < color.r < 95 and 45 < color.g < color.b < 115 }
+pub fn is_moon(color: TestColor) -> Bool { color.r > 190 and color.g > 170 and color.r > color.b }
+pub fn is_sand(color: TestColor) -> Bool { 45 < color.r < 95 and 45 < color.g < color.b < 115 }
 fn is_night(color: TestColor) -> Bool { color.r < 40 and color.r < color.b < 90 }
 
 fn is_dung(color: TestColor) -> Bool { color.b < color.g < color.r < 170 }
@@ -59,7 +58,7 @@ fn has_color_of(color: TestColor, kind: Kind) -> Bool {
 }
 
 // The same steps always give the same world, so this says where things are in the first picture.
-fn first_drawn() -> World {
+pub fn first_drawn() -> World {
   var twin = stage.opening_scene()
   for _ in 0..5 { twin.step(0.1) }
   twin
@@ -156,7 +155,7 @@ test "the first screen has the sand, the moon, the Milky Way and an elephant in 
 }
 
 // It rests before it lets go, so that nothing is flicked.
-fn drag(tab: BrowserTab, from: Vec2, to: Vec2) {
+pub fn drag(tab: BrowserTab, from: Vec2, to: Vec2) {
   tab.point_at(css("canvas"), pixel_of(from).0, pixel_of(from).1)
   tab.pointer_down()
   tab.point_at(css("canvas"), pixel_of(to).0, pixel_of(to).1)
@@ -206,10 +205,6 @@ fn pass_frames(tab: BrowserTab, edit twin: World, frames: Int) {
 fn large_color_of(tab: BrowserTab, place: Vec2) -> TestColor {
   pixel = in_large_window(place)
   tab.color_at(css("canvas"), F64(pixel.x), F64(pixel.y))
-}
-
-fn strokes_of(twin: World) -> List<Stroke> {
-  twin.tracks.sheets.flat_map(sheet => sheet.strokes) + twin.tracks.newest()
 }
 
 // The places where there's nothing but sand, which would look the same all night but for clouds.
@@ -279,7 +274,7 @@ fn set_moon(tab: BrowserTab, edit twin: World) {
   var hand = Hand()
   hand.press(twin, camera, :sky, from)
   hand.at = to
-  hand.release(edit twin, camera)
+  _ = hand.release(edit twin, camera)
   expect twin.sky.moonlight() == 0
 }
 
@@ -414,7 +409,7 @@ test "the tally shows where the dung is, and goes on adding up" {
   expect not tab.has_text(css(".tally p"), " 0 confused")
 }
 
-fn amounts(tab: BrowserTab) -> List<Int> {
+pub fn amounts(tab: BrowserTab) -> List<Int> {
   tab.texts(css(".tally dd")).filter_map(text => text.replace(",", "").replace(" g", "").to_int())
 }
 

@@ -21,6 +21,7 @@ pub table Action | label: Str                    | key: Str {
   show_all       | "Show the whole plain"        | "escape"
   pause          | "Pause"                       | "p"
   hurry          | "Fast forward"                | "f"
+  engrave        | "Engrave"                     | "e"
   help           | "Help"                        | "?"
 }
 
@@ -54,6 +55,7 @@ pub fn perform(chosen: Action) {
     :show_all => stage.stop_following()
     :pause => stage.toggle_pace(:paused)
     :hurry => stage.toggle_pace(:fast)
+    :engrave => stage.switch_plains()
     :help => @shows_help = true
   }
 }

@@ -56,12 +56,13 @@ pub fn Hand.act(edit self, edit world: World, camera: Camera, seconds: F32) {
   }
 }
 
-pub fn Hand.release(edit self, edit world: World, camera: Camera) {
+// Returns the place on the sand where it let go of dung, if it did.
+pub fn Hand.release(edit self, edit world: World, camera: Camera) -> Vec2? {
   @take_effect(edit world, camera, 0)
   if @grip == :stars { world.sky.coast(@spin) }
   at = camera.place_under(@at)
-  if @grip == :scoop and at.length() < plain.radius { world.drop_dung(at) }
-  @grip = :nothing
+  held = replace(edit @grip, :nothing)
+  if held == :scoop and at.length() < plain.radius { at } else { none }
 }
 
 fn Hand.take_effect(edit self, edit world: World, camera: Camera, seconds: F32) {

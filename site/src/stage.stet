@@ -1,4 +1,4 @@
-// The page's state: the world, the camera that looks at it, and the hand that meddles with it.
+// The page's state: the two plains, and the camera and the hand that act on the one that's showing.
 import browser
 import graphics
 import shading { Vec2, direction, vec2 }
@@ -9,6 +9,7 @@ import ./colony { Census }
 import ./draw/painter { Painter }
 import ./dung { BeetleId }
 import ./hand { Hand, Tool }
+import ./plains { Plains }
 import ./sky { moon_distance }
 import ./world { World, longest_step }
 
@@ -21,7 +22,8 @@ pub table Pace | speed: F32 {
   fast         | 3
 }
 
-var world = World(0, 1)  // It's empty until night has fallen.
+var plains = Plains(World(0, 1))  // They're empty until night has fallen.
+var is_cut = false                // Whether the scene has been replaced since it was last drawn.
 var camera = Camera(vec2(960, 600))
 var hand = Hand()
 var pointers = gestures.Pointers()
@@ -32,8 +34,9 @@ pub var pace = Pace.normal
 pub var census: Census? = none
 
 // Until the night has begun, the viewer can't touch the world or the camera.
-pub live has_begun = @world.time > 0
-pub live portrait = @followed.map(id => @world.portrait(id))
+pub live has_begun = @is_engraving or @plains.shown.world.time > 0
+pub live is_engraving = @plains.is_engraving()
+pub live portrait = @followed.map(id => @plains.shown.world.portrait(id))
 pub live can_zoom_in = @has_begun and @camera.can_zoom_in()
 pub live can_zoom_out = @camera.wanted_zoom > 1
 
@@ -53,10 +56,12 @@ task take_census {
   run while @has_begun
 
   loop {
-    @census = @world.colony.census()
+    update_census()
     await sleep(500ms)
   }
 }
+
+fn update_census() { @census = @plains.shown.world.colony.census() }
 
 // Moves the world and draws it, on every frame from now on.
 pub fn play(canvas: HTMLCanvasElement) {
@@ -65,7 +70,8 @@ pub fn play(canvas: HTMLCanvasElement) {
 
   // This takes a few seconds, so it's only done on the page's own thread if no worker will load.
   if not @has_begun {
-    @world = await worker.run(() => opening_scene()) else opening_scene()
+    night = await worker.run(() => opening_scene()) else opening_scene()
+    @plains = Plains(night)
   }
 
   loop {
@@ -76,16 +82,17 @@ pub fn play(canvas: HTMLCanvasElement) {
     // A hidden tab gets no frames, so the gap is limited.
     advance(F32(min(now - last_frame, 100) / 1000))
     last_frame = now
-    painter.draw(canvas, @world, @camera.view(), @followed)
+    if replace(edit @is_cut, false) { painter.forget_tracks() }
+    @plains.shown.figures = painter.draw(canvas, @plains.shown, @camera.view(), @followed)
   }
 }
 
 fn advance(seconds: F32) {
-  @world.sky.fit(@camera.whole_size())
-  @hand.act(edit @world, @camera, seconds)
+  @plains.shown.world.sky.fit(@camera.whole_size())
+  @hand.act(edit @plains.shown.world, @camera, seconds)
   passing = seconds * @pace.speed
   steps = (passing / longest_step).ceil().to_int() else panic("a frame's length is limited")
-  for _ in 0..steps { @world.step(passing / F32(steps)) }
+  for _ in 0..steps { @plains.shown.world.step(passing / F32(steps)) }
   if not @can_zoom_out { @followed = none }
   @camera.step(@portrait?.beetle.at, seconds)
 }
@@ -94,26 +101,50 @@ fn advance(seconds: F32) {
 
 pub fn toggle_pace(chosen: Pace) {
   @pace = if @pace == chosen { :normal } else { chosen }
+  if @pace == :paused { update_census() }
+}
+
+pub fn switch_plains() {
+  @plains.switch()
+  @camera = Camera(@camera.window)
+  if @is_engraving and not @plains.can_undo() { @tool = :dung }
+  cut()
+}
+
+// Lets nothing carry over from the scene that has just been replaced.
+fn cut() {
+  (@is_cut, @followed) = (true, none)
+  (@hand, @pointers) = (Hand(), gestures.Pointers())
+  update_census()
 }
 
 pub fn spin_stars(change: F32) {
-  @world.sky.coast(@world.sky.spin + change)
-  @world.weather.hold_off()
+  @plains.shown.world.sky.coast(@plains.shown.world.sky.spin + change)
+  @plains.shown.world.weather.hold_off()
 }
 
 pub fn swing_moon(angle: F32) {
-  @world.sky.move_moon(@world.sky.moon.normalize_or_zero().rotate(direction(angle)) * moon_distance)
-  @world.weather.hold_off()
+  @plains.shown.world.sky.move_moon(
+    @plains.shown.world.sky.moon.normalize_or_zero().rotate(direction(angle)) * moon_distance
+  )
+  @plains.shown.world.weather.hold_off()
 }
 
 pub fn cloud_over() {
-  @world.sky.clouds.puff(@camera.center, 75, 1)
-  @world.weather.hold_off()
+  @plains.shown.world.sky.clouds.puff(@camera.center, 75, 1)
+  @plains.shown.world.weather.hold_off()
 }
 
-pub fn drop_heap() { @world.drop_dung(@camera.center) }
+pub fn drop_heap() { drop_dung(@camera.center) }
 
-pub fn follow_any() { follow(@world.colony.worth_following(@camera.center)) }
+fn drop_dung(at: Vec2) {
+  @plains.drop_dung(at, :star_follower)
+  if @is_engraving { update_census() }
+}
+
+pub fn follow_any() {
+  follow(@plains.shown.world.colony.worth_following(@camera.center))
+}
 
 // This lets go of whatever the old tool held.
 pub fn choose(chosen: Tool) { (@tool, @hand) = (chosen, Hand()) }
@@ -141,15 +172,15 @@ pub fn move_marker(way: Vec2) {
 
 pub fn tap_marker() {
   at = show_marker()
-  @hand.press(@world, @camera, @tool, at)
-  @hand.release(edit @world, @camera)
+  @hand.press(@plains.shown.world, @camera, @tool, at)
+  let_go()
   if @tool == :look { follow_at(at) }
 }
 
 pub fn toggle_hold() {
   at = show_marker()
-  if @is_holding { return @hand.release(edit @world, @camera) }
-  @hand.press(@world, @camera, @tool, at)
+  if @is_holding { return let_go() }
+  @hand.press(@plains.shown.world, @camera, @tool, at)
 }
 
 // ## The pointer
@@ -162,7 +193,7 @@ pub fn press(event: PointerEvent) {
   @marker_at = none
   @pointers.press(event)
   if @pointers.count() == 1 {
-    @hand.press(@world, @camera, @tool, pixel(event.x, event.y))
+    @hand.press(@plains.shown.world, @camera, @tool, pixel(event.x, event.y))
   } else {
     @hand = Hand()
   }
@@ -182,8 +213,12 @@ fn drag(to: Vec2, slide: Vec2) {
   }
 }
 
+fn let_go() {
+  if @hand.release(edit @plains.shown.world, @camera) is some(at) { drop_dung(at) }
+}
+
 pub fn lift(event: PointerEvent) {
-  @hand.release(edit @world, @camera)
+  let_go()
   was_tap = @pointers.lift(event)
   if was_tap and @tool == :look { follow_at(pixel(event.x, event.y)) }
 }
@@ -201,7 +236,9 @@ fn move_camera(motion: gestures.Motion) {
   @camera.adjust(pixel(motion.x, motion.y), pixel(motion.dx, motion.dy), F32(motion.scale))
 }
 
-fn follow_at(tapped: Vec2) { follow(@world.colony.tapped_at(@camera.place_under(tapped))) }
+fn follow_at(tapped: Vec2) {
+  follow(@plains.shown.world.colony.tapped_at(@camera.place_under(tapped)))
+}
 
 fn follow(beetle: BeetleId?) {
   @followed = beetle

@@ -5,7 +5,14 @@ import ../sky { Sky }
 
 // `shadow` is where the shadow of a point falls for each unit of its height, and `pixel` is the
 // width of one pixel in the world's units. Tracks and seedlings dim with `time` only if it `fades`.
-pub data Light { toward_moon: Vec2, moonlight: F32, shadow: Vec2, time: F32, pixel: F32, fades: Bool }
+pub data Light {
+  toward_moon: Vec2,
+  moonlight: F32,
+  shadow: Vec2,
+  time: F32,
+  pixel: F32,
+  fades: Bool,
+}
 
 pub fn Light.new(sky: Sky, time: F32, pixel: F32, fades: Bool = true) -> Light {
   toward_moon = sky.moon.normalize_or_zero()

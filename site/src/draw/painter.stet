@@ -5,9 +5,9 @@ import graphics { Frame, RenderPass, Texture }
 import shading { Camera2d, black, direction, transparent }
 import ../dung { BeetleId }
 import ../plain
+import ../plains { Scene }
 import ../seedlings { Seedling }
 import ../sky { Sky }
-import ../world { World }
 import ./figures { Figures }
 import ./grooves { Grooves }
 import ./heavens
@@ -24,7 +24,6 @@ pub type Painter {
   lines: Buffer<Line>,
   silhouettes: Buffer<Silhouette>,
   grooves: Grooves,
-  figures: Figures,
 }
 
 pub fn Painter.new() -> Painter {
@@ -33,22 +32,27 @@ pub fn Painter.new() -> Painter {
     lines: Buffer.of(all_lines()),
     silhouettes: Buffer.of(all_silhouettes()),
     grooves: Grooves(),
-    figures: Figures(),
   }
 }
 
+// Call this before drawing a scene that doesn't follow on from the last, whose sheets of tracks may
+// have the same numbers.
+pub fn Painter.forget_tracks(edit self) { @grooves = Grooves() }
+
+// Returns the figures that it drew, for the next frame to go on from.
 pub fn Painter.draw(
   edit self,
   canvas: HTMLCanvasElement,
-  world: World,
+  scene: Scene,
   camera: Camera2d,
   followed: BeetleId?,
-) {
+) -> Figures {
+  world = scene.world
   var frame = Frame.new(canvas)
   pixel = camera.size.y / F32(frame.height)
   light = Light(world.sky, F32(world.time), pixel, fades: not world.is_engraving)
   @grooves.update(world.tracks)
-  @figures = @figures.next(world, followed, light)
+  figures = scene.figures.next(world, followed, light)
   relief = frame.render_to_texture(frame.width, frame.height, transparent, (edit pass) => {
     pass.camera = camera
     @grooves.draw(edit pass, world.tracks, light)
@@ -60,9 +64,11 @@ pub fn Painter.draw(
     @draw_stars(edit pass, world.sky, light)
     @draw_horizon(edit pass, light)
     draw_seedlings(edit pass, world.seedlings, light)
-    @figures.draw(edit pass, light)
+    figures.draw(edit pass, light)
     vapor.draw(edit pass, world.sky, light)
   })
+
+  figures
 }
 
 fn draw_backdrop(edit pass: RenderPass, sky: Sky, relief: Texture, light: Light) {
