@@ -12,7 +12,7 @@ canvas.tool-sky:active { cursor: grabbing; }
 
 /* The words lie over the sky, and a drag that starts on them still turns it. */
 .title, .tally, .controls { position: fixed; pointer-events: none; user-select: none; text-shadow: 0 1px 2px #02030c, 0 0 8px #02030c; }
-.zoomed :is(.title, .tally, .hint) { border-radius: 2px; background: #0b1028cc; box-shadow: 0 0 0 7px #0b1028cc; }
+.zoomed :is(.title, .tally, .hint, .heaps p) { border-radius: 2px; background: #0b1028cc; box-shadow: 0 0 0 7px #0b1028cc; }
 .title p, .hint { margin: 0; color: #c3c6de; }
 button { pointer-events: auto; }
 
@@ -30,12 +30,18 @@ h1 { margin: 0 0 0.3rem; font: italic 400 clamp(1.3rem, 3.6vmin, 2.2rem) / 1.1 G
 
 .controls { bottom: var(--margin); left: var(--margin); display: grid; gap: 0.7rem; justify-items: start; }
 .hint { max-width: min(17rem, 100vw - 28rem); } /* That leaves room for the card. */
-.segmented, .extras button { background: #0b1028cc; box-shadow: 0 0 0 1px #ffffff1f; }
+.segmented, .extras button, .heaps .icon { background: #0b1028cc; box-shadow: 0 0 0 1px #ffffff1f; }
 :is(.segmented, .extras) [aria-pressed="true"] { color: #1a1428; background: #f0dcae; }
+
+.heaps { display: flex; flex-wrap: wrap; gap: 0.5rem; align-items: center; max-width: calc(100vw - 28rem); }
+.heaps p { margin: 0; font-variant-numeric: tabular-nums; white-space: nowrap; }
+.heaps .segmented button { padding-inline: 0.5rem; }
+.heaps .star_follower[aria-pressed="true"] { background: var(--blue); }
+.heaps .moon_follower[aria-pressed="true"] { background: var(--gold); }
 
 .extras { position: fixed; right: var(--margin); bottom: var(--margin); display: flex; gap: 5px; }
 .extras > div { display: contents; }
-.extras button { width: 34px; height: 34px; min-height: 0; border: 0; color: inherit; }
+.extras button, .heaps .icon { width: 34px; height: 34px; min-height: 0; border: 0; color: inherit; }
 
 .marker { position: fixed; z-index: 1; width: 22px; height: 22px; translate: -50% -50%; border: 2px solid #fbf1da; border-radius: 50%; box-shadow: 0 0 0 2px #02030c; pointer-events: none; }
 .marker.holding { background: #fbf1da99; }
@@ -61,6 +67,7 @@ dialog h2:focus-visible { outline: none; }
   .controls { right: var(--margin); bottom: calc(var(--margin) + 44px); justify-items: center; text-align: center; }
   .extras { left: var(--margin); justify-content: center; }
   .hint { max-width: 17rem; }
+  .heaps { max-width: none; }
   .segmented button { padding-inline: 0.35rem; }
   .title { max-width: calc(100vw - 9rem - 2 * var(--margin)); }
   .title p, .tally { font-size: 0.75rem; }

@@ -22,6 +22,8 @@ pub table Action | label: Str                    | key: Str {
   pause          | "Pause"                       | "p"
   hurry          | "Fast forward"                | "f"
   engrave        | "Engrave"                     | "e"
+  change_kind    | "Change between Blue and Gold" | "g"
+  undo           | "Undo"                        | "u"
   help           | "Help"                        | "?"
 }
 
@@ -31,10 +33,21 @@ var listener = shortcuts.Listener()
 var shows_help = false
 
 pub fn press(event: KeyEvent) {
-  if @listener.press(event, commands) is some(chosen) { perform(chosen) }
+  chosen = @listener.press(event, commands) else return
+
+  // There's no redo, so a key that's held a little too long mustn't undo the whole engraving.
+  if event.repeat and chosen is :engrave | :change_kind | :undo { return }
+  perform(chosen)
 }
 
-pub fn is_offered(one: Action) -> Bool { stage.has_begun or one == :help }
+pub fn is_offered(one: Action) -> Bool {
+  match one {
+    :help => true
+    :change_kind => stage.is_engraving
+    :undo => stage.can_undo
+    else => stage.has_begun
+  }
+}
 
 pub fn perform(chosen: Action) {
   if not is_offered(chosen) { return }
@@ -56,6 +69,8 @@ pub fn perform(chosen: Action) {
     :pause => stage.toggle_pace(:paused)
     :hurry => stage.toggle_pace(:fast)
     :engrave => stage.switch_plains()
+    :change_kind => stage.toggle_heap_kind()
+    :undo => stage.undo()
     :help => @shows_help = true
   }
 }

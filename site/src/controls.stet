@@ -1,9 +1,11 @@
-// The bar of tools, and the buttons for the pace, the help and the zoom.
+// The bar of tools, the engraving's heaps, and the row of buttons for everything else.
 import icons { Icon }
 import extra/zoomable/buttons
 import widgets/tooltips { Tooltips }
 import ./commands { Action, is_offered, perform }
+import ./compass { Kind }
 import ./hand { Tool }
+import ./plains { heap_allowance }
 import ./stage
 
 table icon_of(tool: Tool) -> icons.Drawing {
@@ -23,6 +25,7 @@ table hint_for(tool: Tool) -> Str {
 pub view Controls() {
   <div class="controls">
     <p class="hint">{hint_for(stage.tool)}</p>
+    if stage.is_engraving { <Heaps/> }
     <div class="segmented" role="group" aria-label="Tools">
       for tool in Tool.all {
         <button aria-pressed={stage.tool == tool} on.click={stage.choose(tool)}>
@@ -51,6 +54,27 @@ pub view Controls() {
     ></div>
   }
   <Tooltips/>
+}
+
+view Heaps() {
+  <div class="heaps">
+    <div class="segmented" role="group" aria-label="The beetles that the next heap suits">
+      <KindButton kind={:star_follower} label="Blue"/>
+      <KindButton kind={:moon_follower} label="Gold"/>
+    </div>
+    <p role="status">"{stage.heaps_left} of {heap_allowance} heaps left"</p>
+    <ActionButton does={:undo} icon={icons.undo_2}/>
+  </div>
+}
+
+view KindButton(kind: Kind, label: Str) {
+  <button
+    class={kind.name}
+    aria-pressed={stage.heap_kind == kind}
+    on.click={stage.choose_heap_kind(kind)}
+  >
+    {label}
+  </button>
 }
 
 view ActionButton(does: Action, icon: icons.Drawing, ...button) {

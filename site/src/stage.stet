@@ -6,10 +6,11 @@ import worker
 import extra/gestures
 import ./camera { Camera }
 import ./colony { Census }
+import ./compass { Kind }
 import ./draw/painter { Painter }
 import ./dung { BeetleId }
 import ./hand { Hand, Tool }
-import ./plains { Plains }
+import ./plains { Plains, heap_allowance }
 import ./sky { moon_distance }
 import ./world { World, longest_step }
 
@@ -30,12 +31,15 @@ var pointers = gestures.Pointers()
 var followed: BeetleId? = none
 var marker_at: Vec2? = none
 pub var tool = Tool.sky
+pub var heap_kind = Kind.star_follower  // Whom the engraving's next heap suits.
 pub var pace = Pace.normal
 pub var census: Census? = none
 
 // Until the night has begun, the viewer can't touch the world or the camera.
 pub live has_begun = @is_engraving or @plains.shown.world.time > 0
 pub live is_engraving = @plains.is_engraving()
+pub live heaps_left = @plains.heaps_left()
+pub live can_undo = @plains.can_undo()
 pub live portrait = @followed.map(id => @plains.shown.world.portrait(id))
 pub live can_zoom_in = @has_begun and @camera.can_zoom_in()
 pub live can_zoom_out = @camera.wanted_zoom > 1
@@ -107,7 +111,12 @@ pub fn toggle_pace(chosen: Pace) {
 pub fn switch_plains() {
   @plains.switch()
   @camera = Camera(@camera.window)
-  if @is_engraving and not @plains.can_undo() { @tool = :dung }
+  if @is_engraving and @heaps_left == heap_allowance { @tool = :dung }
+  cut()
+}
+
+pub fn undo() {
+  @plains.undo()
   cut()
 }
 
@@ -138,8 +147,14 @@ pub fn cloud_over() {
 pub fn drop_heap() { drop_dung(@camera.center) }
 
 fn drop_dung(at: Vec2) {
-  @plains.drop_dung(at, :star_follower)
+  @plains.drop_dung(at, @heap_kind)
   if @is_engraving { update_census() }
+}
+
+pub fn choose_heap_kind(chosen: Kind) { @heap_kind = chosen }
+
+pub fn toggle_heap_kind() {
+  @heap_kind = if @heap_kind == :star_follower { :moon_follower } else { :star_follower }
 }
 
 pub fn follow_any() {
