@@ -53,7 +53,7 @@ fn is_night(color: TestColor) -> Bool { color.r < 40 and color.r < color.b < 90 
 
 fn is_dung(color: TestColor) -> Bool { color.b < color.g < color.r < 170 }
 
-fn has_color_of(color: TestColor, kind: Kind) -> Bool {
+pub fn has_color_of(color: TestColor, kind: Kind) -> Bool {
   color.g > 90 and (if kind == :moon_follower { color.r - color.b } else { color.b - color.r }) > 35
 }
 

@@ -2,29 +2,31 @@
 import shading { vec2 }
 import widgets/dialog { Dialog }
 import widgets/shortcuts { Command, Keys }
+import ./device
 import ./stage
 
-pub table Action | label: Str                    | key: Str {
-  spin_left      | "Spin the stars to the left"  | "left"
-  spin_right     | "Spin the stars to the right" | "right"
-  moon_on        | "Move the moon on"            | "up"
-  moon_back      | "Move the moon back"          | "down"
-  cloud          | "Cloud over the plain"        | "c"
-  drop           | "Drop a heap"                 | "d"
-  follow         | "Follow a beetle"             | "b"
-  aim_left       | "Move the pointer left"       | "shift+left"
-  aim_right      | "Move the pointer right"      | "shift+right"
-  aim_up         | "Move the pointer up"         | "shift+up"
-  aim_down       | "Move the pointer down"       | "shift+down"
-  tap            | "Tap with the tool"           | "t"
-  hold           | "Hold to drag, or let go"     | "h"
-  show_all       | "Show the whole plain"        | "escape"
-  pause          | "Pause"                       | "p"
-  hurry          | "Fast forward"                | "f"
-  engrave        | "Engrave"                     | "e"
+pub table Action | label: Str                     | key: Str {
+  spin_left      | "Spin the stars to the left"   | "left"
+  spin_right     | "Spin the stars to the right"  | "right"
+  moon_on        | "Move the moon on"             | "up"
+  moon_back      | "Move the moon back"           | "down"
+  cloud          | "Cloud over the plain"         | "c"
+  drop           | "Drop a heap"                  | "d"
+  follow         | "Follow a beetle"              | "b"
+  aim_left       | "Move the pointer left"        | "shift+left"
+  aim_right      | "Move the pointer right"       | "shift+right"
+  aim_up         | "Move the pointer up"          | "shift+up"
+  aim_down       | "Move the pointer down"        | "shift+down"
+  tap            | "Tap with the tool"            | "t"
+  hold           | "Hold to drag, or let go"      | "h"
+  show_all       | "Show the whole plain"         | "escape"
+  pause          | "Pause"                        | "p"
+  hurry          | "Fast forward"                 | "f"
+  engrave        | "Engrave"                      | "e"
   change_kind    | "Change between Blue and Gold" | "g"
-  undo           | "Undo"                        | "u"
-  help           | "Help"                        | "?"
+  undo           | "Undo"                         | "u"
+  save           | "Save picture"                 | "s"
+  help           | "Help"                         | "?"
 }
 
 const commands = Action.all.map(id => Command { id, label: id.label, keys: id.key })
@@ -35,14 +37,15 @@ var shows_help = false
 pub fn press(event: KeyEvent) {
   chosen = @listener.press(event, commands) else return
 
-  // There's no redo, so a key that's held a little too long mustn't undo the whole engraving.
-  if event.repeat and chosen is :engrave | :change_kind | :undo { return }
+  // A key that's held a little too long mustn't undo the whole engraving, or save a dozen files.
+  if event.repeat and chosen is :engrave | :change_kind | :undo | :save { return }
   perform(chosen)
 }
 
 pub fn is_offered(one: Action) -> Bool {
   match one {
     :help => true
+    :save => stage.has_begun and device.graphics == :present
     :change_kind => stage.is_engraving
     :undo => stage.can_undo
     else => stage.has_begun
@@ -71,6 +74,7 @@ pub fn perform(chosen: Action) {
     :engrave => stage.switch_plains()
     :change_kind => stage.toggle_heap_kind()
     :undo => stage.undo()
+    :save => stage.save_picture()
     :help => @shows_help = true
   }
 }

@@ -36,6 +36,7 @@ pub view Controls() {
   </div>
   <div class="extras">
     <ActionButton does={:engrave} icon={icons.pen_tool} aria-pressed={stage.is_engraving}/>
+    <ActionButton does={:save} icon={icons.download}/>
     <ActionButton does={:pause} icon={icons.pause} aria-pressed={stage.pace == :paused}/>
     <ActionButton does={:hurry} icon={icons.fast_forward} aria-pressed={stage.pace == :fast}/>
     <ActionButton does={:help} icon={icons.info}/>

@@ -10,6 +10,7 @@ import ./compass { Kind }
 import ./draw/painter { Painter }
 import ./dung { BeetleId }
 import ./hand { Hand, Tool }
+import ./picture
 import ./plains { Plains, heap_allowance }
 import ./sky { moon_distance }
 import ./world { World, longest_step }
@@ -126,6 +127,8 @@ fn cut() {
   (@hand, @pointers) = (Hand(), gestures.Pointers())
   update_census()
 }
+
+pub fn save_picture() { picture.save(@plains.shown) }
 
 pub fn spin_stars(change: F32) {
   @plains.shown.world.sky.coast(@plains.shown.world.sky.spin + change)

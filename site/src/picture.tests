@@ -1,0 +1,83 @@
+import shading { Vec2, direction }
+import test_tabs { BrowserTab, TestColor, becomes_true, css, wait }
+import ./app { first_drawn, has_color_of, is_moon, is_sand, open_world }
+import ./compass { Kind }
+import ./png_reader { Png, read_png }
+import ./world { World, strokes_of }
+
+with test_tabs
+
+// Presses S, and returns the one file that comes of it.
+pub fn saved_file(tab: BrowserTab) -> List<u8> {
+  count = tab.downloads().size
+  tab.set_gpu_drawing(true)
+  tab.press("s")
+  tab.set_gpu_drawing(false)
+  expect becomes_true(10s, () => tab.downloads().size > count)
+  wait(200ms)
+  files = tab.downloads()
+  expect files.size == count + 1 and files[count].name == "rolling-by-the-stars.png"
+  files[count].body
+}
+
+// The picture is 330 of the world's units wide.
+pub fn saved_color(png: Png, place: Vec2) -> TestColor {
+  pixel = place * 1600 / 330 + 800
+  png.color_at(pixel.x.to_int_clamped(0, 1599), pixel.y.to_int_clamped(0, 1599))
+}
+
+test "S saves the whole plain and its sky, whatever the window and the zoom, and changes nothing" {
+  set_time_limit(32m)
+  tab = open_world()
+  tab.resize(390, 800)
+  tab.press("b")
+  wait(3s)
+  tab.press("p")
+  said = tab.screen()
+  file = saved_file(tab)
+  expect tab.screen() == said and tab.count(css(".closeup")) == 1
+  png = read_png(file)
+  expect (png.width, png.height) == (1600, 1600)
+
+  // On every side there's sand, then dark grass, and then a glow that dies away into the sky.
+  for k in 0..4 {
+    way = direction(F32(k) * 1.5708)
+    [grass, glow, sky] =
+      [100, 108, 164].map(reach => saved_color(png, way * F32(reach))) else panic("three")
+    expect grass.b < 35 and glow.b > 60 and sky.b > 15
+  }
+
+  expect is_sand(saved_color(png, vec2(-78, 30)))
+
+  // The narrow window has brought the moon in. Its edge is sharp to within two pixels.
+  moon = vec2(-128, -38) * 109 / 128
+  expect is_moon(saved_color(png, moon))
+  expect saved_color(png, moon - vec2(8.8, 0)).b > saved_color(png, moon - vec2(9.2, 0)).b + 25
+
+  var twin = first_drawn()
+  twin.run_for(2)
+  for kind in [Kind.star_follower, :moon_follower] {
+    fresh = strokes_of(twin)
+      .filter(one => one.kind == kind and one.ended > 40 and one.ended - one.began > 8)
+    deepest = fresh.sorted_by(one => -one.size)[..5].map(one => one.from.mix(one.to, 0.8))
+    expect deepest.count(at => has_color_of(saved_color(png, at), kind)) >= 3
+  }
+
+  // With no beetle followed, and the keyboard's pointer in view, the file is just the same.
+  tab.resize(660, 472)
+  for key in ["escape", "shift+left"] { tab.press(key) }
+  wait(1s)
+  expect saved_file(tab) == file
+}
+
+test "nothing can be saved while the graphics are away" {
+  set_time_limit(8m)
+  tab = open_world()
+  expect tab.is_enabled("Save picture")
+  tab.lose_gpu(missing_for: 3s)
+  wait(100ms)
+  tab.press("s")
+  expect tab.is_disabled("Save picture")
+  wait(5s)
+  expect tab.is_enabled("Save picture") and tab.downloads().is_empty()
+}
