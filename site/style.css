@@ -62,13 +62,18 @@ h1 { margin: 0 0 0.3rem; font: italic 400 clamp(1.3rem, 3.6vmin, 2.2rem) / 1.1 G
 dialog { background: #0e1430; }
 dialog h2:focus-visible { outline: none; }
 
+/* The tools and the row of buttons have to close up to fit side by side, or across a phone. */
+@media (max-width: 700px) {
+  .segmented button { padding-inline: 0.35rem; }
+  .extras { gap: 3px; }
+}
+
 /* An upright window has its sky above and below the plain, so everything is stacked there. */
 @media (max-width: 620px) {
   .controls { right: var(--margin); bottom: calc(var(--margin) + 44px); justify-items: center; text-align: center; }
   .extras { left: var(--margin); justify-content: center; }
   .hint { max-width: 17rem; }
   .heaps { max-width: none; }
-  .segmented button { padding-inline: 0.35rem; }
   .title { max-width: calc(100vw - 9rem - 2 * var(--margin)); }
   .title p, .tally { font-size: 0.75rem; }
   .tally dl { width: 8.5rem; }
@@ -85,4 +90,14 @@ dialog h2:focus-visible { outline: none; }
 
 @media (max-height: 440px) and (max-width: 620px) {
   .hint { display: none; }
+}
+
+/* Where there's room for only one of them beside the plain, the heaps take the hint's place. */
+@media (max-width: 620px) and (max-height: 700px), (max-height: 440px) {
+  .hint:has(+ .heaps) { display: none; }
+}
+
+/* On a small phone held sideways, they go in the corner, since the stack is over the plain. */
+@media (max-height: 440px) and (min-width: 560px) and (max-width: 620px) {
+  .heaps { position: fixed; left: var(--margin); bottom: var(--margin); display: grid; justify-items: start; }
 }

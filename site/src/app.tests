@@ -629,22 +629,32 @@ fn counts(tab: BrowserTab) -> List<Text> {
   words.chunks(2).map(pair => pair.join(" "))
 }
 
+const words_and_buttons =
+  ".title, .tally, .hint, .segmented, .heaps > p, .heaps > button, .extras button, .closeup"
+
 test "at any size, the words and buttons are on the screen, apart, and clear of the middle" {
   set_time_limit(8m)
   tab = open_world()
+  is_engraving = each(false, true)
+  if is_engraving {
+    for key in ["e", "d"] { tab.press(key) }
+    wait(5s)
+  }
+
   if each(false, true) { tab.press("b") }
   tab.lose_gpu(missing_for: 1m)  // This brings up the longest notice too.
   wait(100ms)
-  for width in [320, 390, 568, 621, 667, 844, 1200] {
+  expected = if is_engraving { counts(tab) } else { ["876 rolling", "0 confused", "127 robbed"] }
+  for width in [320, 390, 568, 621, 667, 701, 844, 1200] {
     for height in [280, 320, 390, 441, 568, 800] {
       if max(width, height) < 568 { continue }  // No phone is that small.
       tab.resize(width, height)
-      parts = tab.bounding_boxes(css(".title, .tally, .hint, .segmented, .extras, .closeup"))
-      expect parts.size >= 3
+      parts = tab.bounding_boxes(css(words_and_buttons))
+      expect parts.size >= 10 and tab.is_visible("7 of 8 heaps left") == is_engraving
       notice = tab.bounding_box(css(".notices p"))
       expect not parts.any(part => part.overlaps(notice))
       if tab.is_visible("In heaps") {
-        expect counts(tab) == ["876 rolling", "0 confused", "127 robbed"]
+        expect counts(tab) == expected and expected.size == 3
         expect not tab.overflows_horizontally(css(".tally"))
       }
 
@@ -655,6 +665,46 @@ test "at any size, the words and buttons are on the screen, apart, and clear of 
       }
     }
   }
+}
+
+test "on phones, every button can be tapped, and the engraving's own keep off the plain" {
+  set_time_limit(8m)
+  tab = open_world()
+  for (width, height) in [(320, 568), (390, 800), (800, 360)] {
+    tab.resize(width, height)
+    for name in [
+      "Pause", "Pause", "Fast forward", "Fast forward", "Zoom in", "Zoom out", "Engrave",
+    ] {
+      tab.click(name)
+    }
+
+    tab.press("d")
+    window = vec2(F32(width), F32(height))
+    for box in tab.bounding_boxes(css(".heaps > *, .extras button")) {
+      corner = vec2(F32(box.x), F32(box.y))
+      nearest = (window / 2).max(corner).min(corner + vec2(F32(box.width), F32(box.height)))
+      expect Camera(window).place_under(nearest).length() > plain.radius
+    }
+
+    for name in [
+      "Gold", "Blue", "Undo", "Save picture", "Follow", "Engrave", "Sky", "Help", "Close",
+    ] {
+      tab.click(name)
+    }
+
+    expect tab.count(css(".heaps")) == 0
+  }
+
+  expect becomes_true(5s, () => tab.downloads().size == 3)
+}
+
+test "the help explains engraving, and lists its keys" {
+  set_time_limit(8m)
+  tab = open_world()
+  tab.press("?")
+  expect tab.has_text(css("dialog p"), "a second plain, where nothing fades")
+  listed = tab.texts(css("dl.shortcuts")).join(" ").words().list().join(" ")
+  expect listed.contains("Engrave E Change between Blue and Gold G Undo U Save picture S")
 }
 
 fn middle_of(width: Int, height: Int) -> BoundingBox {
@@ -708,7 +758,10 @@ test "no key, button, wheel or drag changes the night while it's falling, whatev
   }
 
   tab.scroll_by(canvas, 0, -300)
-  for name in ["Pause", "Fast forward", "Zoom in"] { expect tab.is_disabled(name) }
+  for name in ["Pause", "Fast forward", "Zoom in", "Engrave", "Save picture"] {
+    expect tab.is_disabled(name)
+  }
+
   for chosen in Action.all {
     if chosen != :help { tab.press(chosen.key) }
   }
@@ -718,7 +771,9 @@ test "no key, button, wheel or drag changes the night while it's falling, whatev
   tab.pointer_down()
   tab.point_at(canvas, 330, 30)
   expect tab.is_visible(falling)
-  expect opening_of(tab) == untouched
+  expect opening_of(tab) == untouched and tab.downloads().is_empty()
+  tab.press("e")
+  expect tab.attribute("Blue", "aria-pressed") == "true"
 }
 
 test "the night still opens if the GPU goes while it's falling" {

@@ -89,7 +89,10 @@ pub view Help() {
     <p>
       "Turn the sky slowly for pinwheels, suddenly for hooks, or flick it for spirals. Hide the lights, and beetles climb on their balls to take a new bearing, which is when thieves strike. Red dust marks a fight, and a seedling marks each buried ball."
     </p>
-    <p>"Scroll or pinch to zoom. Left alone, the sky has moods of its own."</p>
+    <p>"Scroll or pinch to zoom. Left alone, the night's sky has moods of its own."</p>
+    <p>
+      "Engrave takes you to a second plain, where nothing fades and only you drop dung. You get eight heaps. Choose Blue or Gold to say which beetles the next one suits, and then bend their tracks with the sky. Undo goes back to just before your latest heap fell. Reloading forgets the engraving, so use Save picture to keep it."
+    </p>
     <shortcuts.Sheet commands={commands}/>
     <footer><button class="primary" on.click={@shows_help = false}>"Close"</button></footer>
   </Dialog>

@@ -1,6 +1,6 @@
 // Just enough of PNG and DEFLATE for the tests to look inside a picture that the browser has saved.
-import cursor/low_bits { Reader }
 import test_tabs { TestColor }
+import cursor/low_bits { Reader }
 
 // Each row of `bytes` begins with the number of its filter, and then has three for each pixel.
 pub data Png { width: Int, height: Int, bytes: List<u8> }
@@ -18,7 +18,12 @@ pub fn read_png(file: [u8]) -> Png {
     at += Int(size) + 12
   }
 
-  var png = Png { width: file.be32(16) else 0, height: file.be32(20) else 0, bytes: inflate(packed[2..]) }
+  var png = Png {
+    width: file.be32(16) else 0,
+    height: file.be32(20) else 0,
+    bytes: inflate(packed[2..]),
+  }
+
   unfilter(edit png.bytes, png.width * 3 + 1)
   png
 }
@@ -52,7 +57,8 @@ fn inflate(packed: [u8]) -> List<u8> {
         for _ in 0..bits.unsigned(32) % 65_536 { out.push(u8(bits.unsigned(8))) }
       }
       1 => {
-        lengths = List.filled_by(288, k => if 144 <= k < 256 { 9 } else if 256 <= k < 280 { 7 } else { 8 })
+        lengths =
+          List.filled_by(288, k => if 144 <= k < 256 { 9 } else if 256 <= k < 280 { 7 } else { 8 })
         read_block(edit bits, Code(lengths), Code(List.filled(30, 5)), edit out)
       }
       else => {
