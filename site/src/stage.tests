@@ -1,7 +1,12 @@
 // The engraving, as the viewer has it on the page.
 import math { tau }
 import test_tabs { BrowserTab, TestColor, css, wait }
-import ./app { amounts, color_of, first_drawn, first_moon, is_moon, is_sand, open_world, pixel_of }
+import ./picture { saved_color, saved_file }
+import ./png_reader { read_png }
+import ./world { strokes_of }
+import ./app {
+  amounts, color_of, first_drawn, first_moon, has_color_of, is_moon, is_sand, open_world, pixel_of,
+}
 
 with test_tabs
 
@@ -157,4 +162,122 @@ test "Undo stops following and lets go of a drag, but leaves the pace, zoom, too
   expect tab.count(css(".closeup, .holding")) == 0 and tab.count(css(".zoomed")) == 1
   expect is_pressed(tab, "Fast forward") and is_pressed(tab, "Dung") and is_pressed(tab, "Gold")
   expect tab.is_visible("7 of 8 heaps left")
+}
+
+// The same steps always give the same engraving. This is the one that E and D begin.
+fn twin_with_a_heap() -> World {
+  var twin = Plains(World(beetle_count, 1))
+  twin.switch()
+  twin.shown.world.sky.fit(vec2(330, 236))
+  twin.drop_dung(vec2(0, 0), :star_follower)
+  twin.shown.world
+}
+
+// Places on the deepest straight tracks of one kind that were begun after some time, well away from
+// any seedling.
+fn on_tracks(twin: World, kind: Kind, since: F32) -> List<Vec2> {
+  strokes_of(twin)
+    .filter(one => one.kind == kind and one.began > since and (one.to - one.from).length() > 20)
+    .sorted_by(one => -one.size)
+    .map(one => one.from.mix(one.to, 0.8))
+    .filter(at => twin.seedlings.all(seedling => (seedling.at - at).length() > 2.5))[..12]
+}
+
+// Leaves are narrow where they meet, so some of the blue track below shows through.
+fn is_green(color: TestColor) -> Bool { color.g > color.r + 20 and color.g > color.b - 15 }
+
+test "a sunburst is as bright ten minutes later, can be saved, and stays when another is undone" {
+  set_time_limit(32m)
+  tab = open_world()
+  var twin = twin_with_a_heap()
+  press_all(tab, "e d f")
+  expect amounts(tab)[3] == 8000 and tab.is_visible("7 of 8 heaps left")
+  wait(40s)
+  twin.run_for(120)
+  tab.press("p")
+  expect amounts(tab) == [0, 0, 8000, 8000]
+  (blue, sand) =
+    (on_tracks(twin, :star_follower, 0), List.filled_by(12, k => direction(F32(k) * 0.1) * 84))
+  at_first = look(tab, blue)
+  expect at_first.all(color => has_color_of(color, :star_follower) and not is_green(color))
+
+  tab.press("f")
+  wait(200s)
+  twin.run_for(600)
+  tab.press("p")
+  leaves = twin.seedlings.filter(one => 0.8 < one.size < 1.1).map(one => one.at)
+  later = look(tab, blue + leaves)
+  expect later[..12] == at_first and leaves.size > 50 and later[12..].all(is_green)
+  png = read_png(saved_file(tab))
+  expect blue.all(at => has_color_of(saved_color(png, at), :star_follower))
+  expect leaves.all(at => is_green(saved_color(png, at)))
+  expect sand.all(at => is_sand(saved_color(png, at)))
+
+  tab.press("g")
+  app.drag(tab, vec2(50, 0), vec2(50, 0))
+  twin.drop_chosen(vec2(50, 0), 8000, :moon_follower)
+  tab.press("f")
+  wait(40s)
+  twin.run_for(120)
+  expect amounts(tab) == [0, 0, 16_000, 16_000]
+  gold = on_tracks(twin, :moon_follower, 720)
+  both = look(tab, gold + blue)
+  expect both[..12].count(color => has_color_of(color, :moon_follower)) >= 9
+  expect both[12..].count(color => has_color_of(color, :star_follower)) >= 9
+
+  press_all(tab, "p u")
+  expect amounts(tab) == [0, 0, 8000, 8000] and is_pressed(tab, "Gold")
+  undone = look(tab, blue + leaves + gold + sand)
+  expect undone[..later.size] == later and undone[undone.size - 12..].all(is_sand)
+  expect not undone[later.size..].any(color => has_color_of(color, :moon_follower))
+}
+
+// Drops a heap, spins the stars and clouds the plain, and pauses during a fight. Returns the places
+// of the fights, and of a spread of sand and sky.
+fn pause_in_a_fight(tab: BrowserTab) -> List<Vec2> {
+  var twin = twin_with_a_heap()
+  press_all(tab, "e d")
+  wait(15s)
+  twin.run_for(15)
+  press_all(tab, "right c")
+  twin.sky.coast(0.1)
+  twin.sky.clouds.puff(vec2(0, 0), 75, 1)
+  wait(4s)
+  twin.run_for(4)
+  tab.press("p")
+  fights = twin.colony.beetles.filter(one => one.activity == :defending).map(one => one.at)
+  expect fights.size > 0 and amounts(tab)[0] == twin.colony.ledger.totals().in_heaps
+  fights + scatter(100, 50) + scatter(50, 117) + [first_moon, vec2(130, -60)]
+}
+
+fn noted(tab: BrowserTab, places: [Vec2]) -> (List<Text>, List<TestColor>) {
+  (tab.texts(css(".tally, .heaps p")), look(tab, places))
+}
+
+fn go_on_for(tab: BrowserTab, time: Duration) {
+  tab.press("p")
+  wait(time)
+  tab.press("p")
+}
+
+test "Undo goes back into the middle of a fight, and on as if the heap had never fallen" {
+  set_time_limit(32m)
+  plain_tab = open_world()
+  places = pause_in_a_fight(plain_tab)
+  go_on_for(plain_tab, 1m)
+  left_alone = noted(plain_tab, places)
+  plain_tab.close()
+
+  tab = open_world()
+  at_pause = noted(tab, pause_in_a_fight(tab))
+  press_all(tab, "d p")
+  wait(30s)
+  tab.click("Sky")
+  app.drag(tab, first_moon, vec2(130, -60))
+  tab.press("p")
+  expect is_moon(look(tab, [vec2(130, -60)])[0]) and amounts(tab)[3] == 16_000
+  tab.press("u")
+  expect noted(tab, places) == at_pause
+  go_on_for(tab, 1m)
+  expect noted(tab, places) == left_alone and left_alone != at_pause
 }
