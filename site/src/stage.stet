@@ -88,16 +88,16 @@ pub fn play(canvas: HTMLCanvasElement) {
     advance(F32(min(now - last_frame, 100) / 1000))
     last_frame = now
     if replace(edit @is_cut, false) { painter.forget_tracks() }
-    @plains.shown.figures = painter.draw(canvas, @plains.shown, @camera.view(), @followed)
+    @plains.keep_figures(painter.draw(canvas, @plains.shown, @camera.view(), @followed))
   }
 }
 
 fn advance(seconds: F32) {
-  @plains.shown.world.sky.fit(@camera.whole_size())
-  @hand.act(edit @plains.shown.world, @camera, seconds)
+  @plains.fit(@camera.whole_size())
+  @plains.feel(edit @hand, @camera, seconds)
   passing = seconds * @pace.speed
   steps = (passing / longest_step).ceil().to_int() else panic("a frame's length is limited")
-  for _ in 0..steps { @plains.shown.world.step(passing / F32(steps)) }
+  for _ in 0..steps { @plains.step(passing / F32(steps)) }
   if not @can_zoom_out { @followed = none }
   @camera.step(@portrait?.beetle.at, seconds)
 }
@@ -131,20 +131,18 @@ fn cut() {
 pub fn save_picture() { picture.save(@plains.shown) }
 
 pub fn spin_stars(change: F32) {
-  @plains.shown.world.sky.coast(@plains.shown.world.sky.spin + change)
-  @plains.shown.world.weather.hold_off()
+  @plains.touch_sky((edit sky) => sky.coast(sky.spin + change))
 }
 
 pub fn swing_moon(angle: F32) {
-  @plains.shown.world.sky.move_moon(
-    @plains.shown.world.sky.moon.normalize_or_zero().rotate(direction(angle)) * moon_distance
-  )
-  @plains.shown.world.weather.hold_off()
+  @plains.touch_sky((edit sky) => {
+    sky.move_moon(sky.moon.normalize_or_zero().rotate(direction(angle)) * moon_distance)
+  })
 }
 
 pub fn cloud_over() {
-  @plains.shown.world.sky.clouds.puff(@camera.center, 75, 1)
-  @plains.shown.world.weather.hold_off()
+  center = @camera.center
+  @plains.touch_sky((edit sky) => sky.clouds.puff(center, 75, 1))
 }
 
 pub fn drop_heap() { drop_dung(@camera.center) }
@@ -232,7 +230,7 @@ fn drag(to: Vec2, slide: Vec2) {
 }
 
 fn let_go() {
-  if @hand.release(edit @plains.shown.world, @camera) is some(at) { drop_dung(at) }
+  if @plains.release(edit @hand, @camera) is some(at) { drop_dung(at) }
 }
 
 pub fn lift(event: PointerEvent) {

@@ -168,7 +168,7 @@ test "Undo stops following and lets go of a drag, but leaves the pace, zoom, too
 fn twin_with_a_heap() -> World {
   var twin = Plains(World(beetle_count, 1))
   twin.switch()
-  twin.shown.world.sky.fit(vec2(330, 236))
+  twin.fit(vec2(330, 236))
   twin.drop_dung(vec2(0, 0), :star_follower)
   twin.shown.world
 }

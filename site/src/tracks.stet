@@ -30,7 +30,19 @@ pub fn Tracks.new(beetle_count: Size) -> Tracks { Tracks { pens: List.filled(bee
 // The strokes that aren't on a sheet yet.
 pub fn Tracks.newest(self) -> List<Stroke> { @loose + @pens.filter_map(pen => pen?.stroke) }
 
+spec fn Tracks.finished(self) -> [Stroke] {
+  @sheets.flat_map(sheet => sheet.strokes.value) + @loose
+}
+
+// Every stroke that had been finished is still there, just as it was.
+pub spec fn Tracks.keeps(self, earlier: Tracks) -> Bool {
+  count = earlier.finished().size
+  @finished().size >= count and identical(@finished()[..count], earlier.finished())
+}
+
 pub fn Tracks.follow(edit self, beetles: [Beetle], time: F32) {
+  claim @keeps(old self)
+
   for id, beetle in beetles { @move_pen(id, beetle, time) }
   if @loose.size >= strokes_per_sheet {
     strokes = Frozen.of(replace(edit @loose, []))

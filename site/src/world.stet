@@ -48,6 +48,12 @@ pub fn World.step(edit self, seconds: F32) {
     }
   }
 
+  // An engraving gets no dung, and loses no track or seedling. Its sky only coasts and drifts.
+  claim @is_engraving == old @is_engraving
+  claim if @is_engraving { @colony.ledger.dropped == old @colony.ledger.dropped }
+  claim if @is_engraving { @keeps_marks(old self) }
+  claim if @is_engraving { identical(@sky, left_alone(old @sky, seconds)) }
+
   @time += seconds
   if not @is_engraving {
     @weather.step(edit @sky, seconds)
@@ -62,6 +68,18 @@ pub fn World.step(edit self, seconds: F32) {
   sow(edit @seedlings, @colony.burials, F32(@time))
 }
 
+pub spec fn World.keeps_marks(self, earlier: World) -> Bool {
+  @tracks.keeps(earlier.tracks)
+    and @seedlings.size >= earlier.seedlings.size
+    and identical(@seedlings[..earlier.seedlings.size], earlier.seedlings[..])
+}
+
+spec fn left_alone(before: Sky, seconds: F32) -> Sky {
+  var after = before
+  after.step(seconds)
+  after
+}
+
 pub fn World.run_for(edit self, seconds: Int) {
   for _ in 0..seconds * 10 { @step(0.1) }
 }
@@ -74,7 +92,9 @@ pub fn World.drop_dung(edit self, at: Vec2) {
 
 // Drops a heap whose weight and kind aren't left to the herd.
 pub fn World.drop_chosen(edit self, at: Vec2, grams: Grams, favored_by: Kind) {
+  claim identical(self, World { ..old self, colony: @colony })
   claim identical(@colony.beetles, old @colony.beetles)
+  claim @colony.ledger.dropped == old @colony.ledger.dropped + grams
 
   @colony.drop_dung(at, grams, favored_by)
 }
