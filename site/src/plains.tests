@@ -70,6 +70,17 @@ test "dung that lands on a heap joins it and leaves its kind, and the ninth drop
   expect are_alike(plains.shown.world, engraving_of(1).shown.world)
 }
 
+// Three drops make a heap whose radius is 10.07.
+test "dung that lands on the edge of a large heap joins it, and dung beside it doesn't" {
+  var plains = engraving_of(1)
+  for _ in 0..3 { plains.drop_dung(vec2(0, 0), :star_follower) }
+  plains.drop_dung(vec2(-10.2, 0), :moon_follower)
+  plains.drop_dung(vec2(10, 0), :moon_follower)
+  colony = plains.shown.world.colony
+  expect colony.heaps.map(heap => (heap.favored_by, colony.ledger.in_heap(heap.id)))
+    == [(:star_follower, 32_000), (:moon_follower, 8000)]
+}
+
 type Touch = wait | spin(i8) | move_moon(i8, i8) | cloud(i8, i8) | drop(i8, i8, Kind)
 type Move = touch(Touch) | switch | undo
 

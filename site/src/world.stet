@@ -5,6 +5,7 @@ import ./colony { Colony }
 import ./compass { Kind, View, darkness }
 import ./course { all_steer_by }
 import ./dung { Ball, BeetleId, Grams }
+import ./heaps { radius_of }
 import ./herd { Herd }
 import ./owners
 import ./seedlings { Seedling, clear_withered, sow }
@@ -96,7 +97,11 @@ pub fn World.drop_chosen(edit self, at: Vec2, grams: Grams, favored_by: Kind) {
   claim identical(@colony.beetles, old @colony.beetles)
   claim @colony.ledger.dropped == old @colony.ledger.dropped + grams
 
-  @colony.drop_dung(at, grams, favored_by)
+  // A few drops in one place make a heap that's wider than the colony allows for.
+  below = @colony.heaps
+    .filter(heap => (heap.at - at).length() < radius_of(@colony.ledger.in_heap(heap.id)))
+    .min_by(heap => (heap.at - at).length())
+  @colony.drop_dung(below?.at else at, grams, favored_by)
 }
 
 // One beetle, with what it holds and what it sees just now.
