@@ -33,7 +33,8 @@ h1 { margin: 0 0 0.3rem; font: italic 400 clamp(1.3rem, 3.6vmin, 2.2rem) / 1.1 G
 .segmented, .extras button, .heaps .icon { background: #0b1028cc; box-shadow: 0 0 0 1px #ffffff1f; }
 :is(.segmented, .extras) [aria-pressed="true"] { color: #1a1428; background: #f0dcae; }
 
-.heaps { display: flex; flex-wrap: wrap; gap: 0.5rem; align-items: center; max-width: calc(100vw - 28rem); }
+.heaps { display: flex; flex-wrap: wrap; gap: 0.5rem; align-items: center; }
+:where(:has(.closeup)) .heaps { max-width: calc(100vw - 28rem); }
 .heaps p { margin: 0; font-variant-numeric: tabular-nums; white-space: nowrap; }
 .heaps .segmented button { padding-inline: 0.5rem; }
 .heaps .star_follower[aria-pressed="true"] { background: var(--blue); }
