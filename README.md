@@ -9,7 +9,7 @@ A round plain at night, seen from above, with the sky spread all around its hori
 - **Engrave** (`E`) on a second plain, where nothing fades and only you drop dung. You get eight heaps, each for the blue beetles or the gold (`G`), and can **undo** them (`U`).
 - **Save a picture** (`S`) of either plain.
 
-Left alone, the night's sky goes through moods of its own. Press `?` for the keys. Every tool works without a mouse: Shift and the arrows move a pointer, `T` taps with it, and `H` holds it down or lets go.
+Left alone, the night's sky goes through moods of its own. Press `?` for the keys. `E`, `G`, `U` and `S` don't repeat while they're held. Every tool works without a mouse: Shift and the arrows move a pointer, `T` taps with it, and `H` holds it down or lets go.
 
     stet run      # serves it at http://127.0.0.1:8080, for a browser that has WebGPU
     stet prove
@@ -38,13 +38,19 @@ Left alone, the night's sky goes through moods of its own. Press `?` for the key
 
 **A seedling comes up wherever a ball is buried.** It's proved that one is sown at that very place, in the same step. That there are no others, and that each of the night's lasts a minute, is only tested.
 
-**The engraving is a second plain, where only the viewer decides what's drawn.** It has 2,400 beetles and a tally of its own, and the rules above hold there too, before and after any Undo. The herd drops nothing there, and the sky has no moods. Each heap weighs 8,000 g and suits the kind that the switch shows, unless it lands on another heap, which it joins. There are eight drops, counting those. Reloading the page forgets it all.
+**The engraving is a second plain, where only the viewer decides what's drawn.** It has 2,400 beetles and a tally of its own, and the rules above hold there too, before and after any Undo. The herd drops nothing there, and the sky has no moods. Each heap weighs 8,000 g and suits the kind that the switch shows, unless it lands on another heap, which it joins. There are eight drops, counting those. Reloading the page forgets it all. Dung lands on a heap if it's within that heap's radius, or within 9 units of its center.
+- Proved (`plains.stet`, `world.stet`): the engraving has had at most eight drops, and 8,000 g for each and no more. The count of heaps left agrees with that. In a step, its sky does only what `Sky.step` does.
+- Only tested: that it begins bare, that `Sky.step` just lets a spin die away and the clouds drift and clear, which heap a drop joins, which kind it suits, and that the page prints the count.
 
 **Nothing that's engraved fades or is lost, except by Undo, which gives back exactly the earlier moment.** Tracks stay as bright as the night's are at ten seconds old, and seedlings never wither. Undo goes back to just before the latest heap fell, as often as there are heaps, and there's no redo. It stops following and lets go of any drag, but leaves the pace, the zoom, the tool and the switch alone.
+- Proved: nothing but Undo removes or changes a seedling, or a finished stroke of a track. Each drop keeps the whole scene as it was, with its random numbers and the picture's easing, nothing changes what's kept, and Undo brings back the latest.
+- Only tested: that a stroke which is still growing gets finished, how bright and green it's all drawn, and what Undo does to the controls. That the engraving then goes on as if the heap had never fallen is tested on the page, and against a model that replays whatever wasn't undone.
 
 **Neither engraving nor saving a picture changes the night.** The plain that isn't showing stands still, and comes back just as it was left. Switching shows the whole plain, stops following and lets go of any drag. Going to an engraving in which no heap has been dropped chooses the Dung tool.
+- Proved: no method of `Plains`, which holds both, changes the hidden one, and switching only swaps them. Saving is only given a scene to read.
+- Only tested: that the picture and the tally come back the same, and what switching does to the controls. The tally catches up as soon as the page is paused, so that it's the same on return.
 
-**A saved picture is 1,600 pixels square, whatever the window and the zoom.** It has the whole plain with sky all around it, and no words, buttons, pointer or ring around a followed beetle. Saving is disabled while the graphics are away.
+**A saved picture is 1,600 pixels square, whatever the window and the zoom.** It has the whole plain with sky all around it, and no words, buttons, pointer or ring around a followed beetle. It's always 330 units wide, so a moon that has been dragged far out in a long window may be outside it. Saving is disabled while the graphics are away. This is only tested, by reading the file's pixels.
 
 **`B` follows a beetle that has some way to go.** It picks the one nearest the middle of the view among those that have a ball, aren't burying it, and have the strength to roll it for ten seconds more. If there's none, it picks the nearest with a ball. It's proved that it picks such a beetle whenever there is one. Which beetles count as such, and that it picks the nearest, are only tested.
 
@@ -56,7 +62,7 @@ Left alone, the night's sky goes through moods of its own. Press `?` for the key
 
 **The page isn't frozen while night falls.** The night gets a head start of 40 seconds, in a worker, and the page says "Night is falling…" until that's done. Help works meanwhile, and a tool can be chosen, but every other key, button and gesture is ignored, so the night always opens on the same scene. This is only tested. If the worker's script won't load, the page does the work itself, and is frozen until it's done.
 
-The proofs don't rule out a panic, since indexes and sums that aren't proved safe are checked at run time. Everything else is only tested, including how doubt builds up, the tracks, the weather and the controls. `app.tests` draws the page on a software GPU, and looks in the picture for the sand, the lights, clouds, heaps, balls, beetles, tracks, fights and seedlings. It also checks that no words or buttons overlap, and that the counts show wherever the tally does, in windows from 320 pixels wide. Shadows, flowers and the rings around dancers have only been looked at. The page hasn't been run on a real GPU.
+The proofs don't rule out a panic, since indexes and sums that aren't proved safe are checked at run time. Everything else is only tested, including how doubt builds up, the tracks, the weather and the controls. `app.tests` draws the page on a software GPU, and looks in the picture for the sand, the lights, clouds, heaps, balls, beetles, tracks, fights and seedlings, as `stage.tests` does for the engraving. It also checks that no words or buttons overlap, and that the counts show wherever the tally does, in windows from 320 pixels wide. Shadows, the shapes of flowers and the rings around dancers have only been looked at. The page hasn't been run on a real GPU.
 
 ## The code
 
@@ -67,7 +73,8 @@ It's all in site/src. The world moves on the CPU, and the GPU only draws it. The
 | The rules | `dung`, `compass`, `beetle` |
 | For claims only | `course` and `owners` say what a step may do, and `turns` helps to prove it |
 | The world | `world` steps `sky`, `clouds`, `weather`, `herd`, `colony`, `tracks` and `seedlings` |
-| The picture | `draw/`, starting from `painter` |
+| The two plains | `plains` has the night, the engraving and what can be undone |
+| The picture | `draw/`, starting from `painter`. `picture` saves one, and `device` waits for the GPU |
 | The page | `app` has the views. `stage` has the state, with a `hand` and a `camera` |
 
-The page uses Stet's look, icons, dialog, tooltips, shortcuts, gestures and zoom buttons. It leaves out extra/zoomable's frame, which would magnify the canvas's pixels and take the drags that turn the sky. The tally is four labeled figures and not a table, so it's a plain list.
+The page uses Stet's look, icons, dialog, tooltips, shortcuts, gestures and zoom buttons. It leaves out extra/zoomable's frame, which would magnify the canvas's pixels and take the drags that turn the sky. It also leaves out extra/undo, whose history keeps steps to redo and is private, so that the claims on Undo couldn't name its moments. The tally is four labeled figures and not a table, so it's a plain list.
