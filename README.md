@@ -6,10 +6,10 @@ A round plain at night, seen from above, with the sky spread all around its hori
 - **Move the moon,** or pull it down behind the horizon.
 - **Wipe clouds** over a light, which hides it from everyone, or over the plain, which blinds those below. A light that's outside the window is hidden by a cloud at the edge. A confused beetle climbs on its ball to take a new bearing, and that's when thieves strike.
 - **Drop dung,** zoom in, or **follow one beetle,** with a dial of the sky that it remembers and the sky that it sees.
-- **Engrave** (`E`) on a second plain, where nothing fades and only you drop dung. You get eight heaps, each for the blue beetles or the gold (`G`), and can **undo** them (`U`).
+- **Engrave** (`E`) on a second plain, where nothing fades and only you drop dung. You get eight heaps, each for the blue beetles or the gold (`G`), and can **undo** them (`U`). **Dig in** (`K`) finishes a figure, by having every ball buried where it is.
 - **Save a picture** (`S`) of either plain.
 
-Left alone, the night's sky goes through moods of its own. Press `?` for the keys. `E`, `G`, `U` and `S` don't repeat while they're held. Every tool works without a mouse: Shift and the arrows move a pointer, `T` taps with it, and `H` holds it down or lets go.
+Left alone, the night's sky goes through moods of its own. Press `?` for the keys. `E`, `G`, `K`, `U` and `S` don't repeat while they're held. Every tool works without a mouse: Shift and the arrows move a pointer, `T` taps with it, and `H` holds it down or lets go.
 
     stet run      # serves it at http://127.0.0.1:8080, for a browser that has WebGPU
     stet prove
@@ -38,13 +38,15 @@ Left alone, the night's sky goes through moods of its own. Press `?` for the key
 
 **A seedling comes up wherever a ball is buried.** It's proved that one is sown at that very place, in the same step. That there are no others, and that each of the night's lasts a minute, is only tested.
 
-**The engraving is a second plain, where only the viewer decides what's drawn.** It has 2,400 beetles and a tally of its own, and the rules above hold there too, before and after any Undo. The herd drops nothing there, and the sky has no moods. Each heap weighs 8,000 g and suits the kind that the switch shows, unless it lands on another heap, which it joins. There are eight drops, counting those. Reloading the page forgets it all. Dung lands on a heap if it's within that heap's radius, or within 9 units of its center.
+**The engraving is a second plain, where only the viewer decides what's drawn.** It has 2,400 beetles and a tally of its own, and the rules above hold there too, before and after any Undo. The herd drops nothing there, and the sky has no moods. Each heap weighs 8,000 g and suits the kind that the switch shows, unless it lands on another heap, which it joins. There are eight drops, counting those, and with none left the Dung tool's hint says so. Reloading the page forgets it all. Dung lands on a heap if it's within that heap's radius, or within 9 units of its center.
 - Proved (`plains.stet`, `world.stet`): the engraving has had at most eight drops, and 8,000 g for each and no more. The count of heaps left agrees with that. In a step, its sky does only what `Sky.step` does.
 - Only tested: that it begins bare, that `Sky.step` just lets a spin die away and the clouds drift and clear, which heap a drop joins, which kind it suits, and that the page prints the count.
 
 **Nothing that's engraved fades or is lost, except by Undo, which gives back exactly the earlier moment.** Tracks stay as bright as the night's are at ten seconds old, and seedlings never wither. Undo goes back to just before the latest heap fell, as often as there are heaps, and there's no redo. It stops following and lets go of any drag, but leaves the pace, the zoom, the tool and the switch alone.
 - Proved: nothing but Undo removes or changes a seedling, or a finished stroke of a track. Each drop keeps the whole scene as it was, with its random numbers and the picture's easing, nothing changes what's kept, and Undo brings back the latest.
 - Only tested: that a stroke which is still growing gets finished, how bright and green it's all drawn, and what Undo does to the controls. That the engraving then goes on as if the heap had never fallen is tested on the page, and against a model that replays whatever wasn't undone.
+
+**A ball that's dug in is buried just where it was, and its seedling comes up there.** Dig in is only in the engraving. Every beetle that has a ball stops at once and digs for the usual two and a half seconds, unless it's digging already. A fight can't go on without its defender, so it ends there: the defender keeps the ball, and the thief is thrown like any loser. Every other beetle goes on as it was, and the heaps stay. Dig in works while paused, costs no heap, isn't a step for Undo, and leaves the sky, the pace, the zoom, the tool and the followed beetle alone. Unless it's pressed, it makes no difference to either plain.
 
 **Neither engraving nor saving a picture changes the night.** The plain that isn't showing stands still, and comes back just as it was left. Switching shows the whole plain, stops following and lets go of any drag. Going to an engraving in which no heap has been dropped chooses the Dung tool.
 - Proved: no method of `Plains`, which holds both, changes the hidden one, and switching only swaps them. Saving is only given a scene to read.
