@@ -83,3 +83,23 @@ test "an engraving keeps every stroke and seedling, long after the night's would
   world.run_for(100)
   expect strokes_of(world) == strokes and world.seedlings == sown
 }
+
+// These figures were recorded before there was a way to dig in, which mustn't change them.
+test "the same engraving under the same sky gives the same tracks, seedlings and tally" {
+  var world = World(400, 2, is_engraving: true)
+  world.drop_chosen(vec2(0, 0), 8000, :star_follower)
+  world.run_for(20)
+  world.drop_chosen(vec2(80, 0), 8000, :moon_follower)
+  world.sky.clouds.puff(vec2(0, 0), 75, 1)
+  world.run_for(30)
+  world.sky.coast(0.2)
+  for _ in 0..600 { world.step(1.0 / 60) }
+
+  strokes = strokes_of(world)
+  ends = strokes.sum(stroke => F64(stroke.to.x) + F64(stroke.to.y) * 3)
+  sown = world.seedlings.sum(seedling => F64(seedling.at.x) + F64(seedling.at.y) * 3)
+  expect strokes.size == 5372 and ends.is_near(43_639.16, 0.01)
+  expect world.seedlings.size == 366 and sown.is_near(7229.28, 0.01)
+  dung = Totals { in_heaps: 9924, in_balls: 2831, in_burrows: 3245, dropped: 16_000 }
+  expect world.colony.census() == Census { dung, rolling: 199, confused: 0, thefts: 62 }
+}
