@@ -23,6 +23,10 @@ const thieving_range: F32 = 22
 // A confused beetle takes this many seconds over its new bearing.
 const lost_dance: F32 = 3.2
 
+// The seconds that it takes to bury a ball, and to get up after losing a fight.
+const digging_time: F32 = 2.5
+const tumbling_time: F32 = 2
+
 pub data Burial { at: Vec2, grams: Grams }
 
 // A beetle's id is its place in the list, and in the ledger. `burials` are those of the last step.
@@ -79,6 +83,18 @@ pub fn Colony.drop_dung(edit self, near: Vec2, grams: Grams, favored_by: Kind) {
   id = @ledger.dropped
   @heaps.push(Heap { id, at, favored_by })
   @ledger.drop_on(id, grams)
+}
+
+// Every beetle that has a ball starts to bury it where it stands. That ends any fight over the
+// ball, which its defender keeps.
+pub fn Colony.dig_in(edit self) {
+  for edit beetle in @beetles {
+    match beetle.activity {
+      :shaping | :dancing | :rolling | :defending => beetle.begin(:burying, digging_time)
+      :attacking(_) => beetle.begin(:tumbling, tumbling_time)
+      :burying | :resting | :seeking(_) | :tumbling => {}
+    }
+  }
 }
 
 pub data Census { dung: Totals, rolling: Int, confused: Int, thefts: Int }
@@ -198,7 +214,7 @@ fn Colony.decide(edit self, id: BeetleId) {
     :seeking(:ball_of(owner)) => @sniff_for_ball(id, owner)
     :shaping => beetle.begin(:dancing, if beetle.is_confused() { lost_dance } else { 1.2 })
     :dancing => beetle.begin(:rolling, chance.between(edit @rng, 6, 60))
-    :rolling if beetle.is_ready_to_dig() => beetle.begin(:burying, 2.5)
+    :rolling if beetle.is_ready_to_dig() => beetle.begin(:burying, digging_time)
     :rolling => beetle.begin(:dancing, if beetle.is_confused() { lost_dance } else { 1.8 })
     :burying => @bury(id)
     :attacking(owner) => @end_fight(owner, id)
@@ -286,7 +302,7 @@ fn Colony.end_fight(edit self, owner: BeetleId, thief: BeetleId) {
   // The loser is thrown off its own side of the ball. That's the front for a thief.
   edit loser = @beetles[if winner == thief { owner } else { thief }]
   if winner == thief { loser.facing += tau / 2 }
-  loser.begin(:tumbling, 2)
+  loser.begin(:tumbling, tumbling_time)
   @beetles[winner].begin(:dancing, 1.2)
 }
 

@@ -344,6 +344,36 @@ test "a defender keeps its memory through a fight, however the frames fall" {
   expect colony.beetles[0].compass.remembered == memory
 }
 
+test "digging in ends a fight, and the defender buries the ball, however small it is" {
+  var colony = thief_at_ball(:dancing)
+  (colony.beetles[0].size, colony.beetles[1].size) = (0.01, 1.4)
+  colony.step(Sky(), 0.1)
+  place = colony.beetles[0].at
+  expect colony.beetles.map(one => one.activity) == [:defending, :attacking(0)]
+  colony.dig_in()
+  expect colony.beetles.map(one => one.activity) == [:burying, :tumbling]
+  expect run(edit colony, Sky(), 3) == [Burial { at: place, grams: 12 }] and colony.thefts == 0
+}
+
+test "a thief that's swooping on a ball flies on as it's dug in, and then gives up" {
+  var colony = thief_at_ball(:dancing)
+  thief = colony.beetles[1]
+  colony.dig_in()
+  expect colony.beetles[1] == thief
+  expect run(edit colony, Sky(), 3).size == 1 and colony.thefts == 0
+}
+
+test "digging in takes two and a half seconds, and doesn't start over" {
+  var colony = in_a_row([(each(Activity.shaping, :dancing, :rolling), 20)])
+  colony.dig_in()
+  _ = run(edit colony, Sky(), 1)
+  colony.dig_in()
+  for _ in 0..14 { colony.step(Sky(), 0.1) }
+  expect colony.ledger.in_burrows == 0
+  for _ in 0..3 { colony.step(Sky(), 0.1) }
+  expect colony.ledger.in_burrows == 12
+}
+
 test "more balls are stolen under a sky that keeps the beetles confused" {
   var calm = fed_colony(300, 9000), dizzy = fed_colony(300, 9000), jerked = Sky()
   _ = run(edit calm, Sky(), 60)
@@ -356,7 +386,7 @@ test "more balls are stolen under a sky that keeps the beetles confused" {
   expect dizzy.thefts > calm.thefts * 2 > 0
 }
 
-type Meddling = turn(i8) | move_moon(i8, i8) | cloud(i8, i8) | drop(i8, i8, u8)
+type Meddling = turn(i8) | move_moon(i8, i8) | cloud(i8, i8) | drop(i8, i8, u8) | dig_in
 
 test "whatever the viewer does, every gram is accounted for, and no beetle leaves the plain" (
   meddlings: [Meddling; 8],
@@ -374,6 +404,7 @@ test "whatever the viewer does, every gram is accounted for, and no beetle leave
         colony.drop_dung(vec2(F32(x), F32(y)), Int(grams) + 1, :moon_follower)
         dropped += Int(grams) + 1
       }
+      :dig_in => colony.dig_in()
     }
 
     buried += run(edit colony, night_sky, 7).sum(burial => burial.grams)

@@ -85,6 +85,10 @@ pub fn Plains.undo(edit self) {
   @shown = @earlier.pop() else return
 }
 
+pub fn Plains.dig_in(edit self) {
+  if @is_engraving() { @shown.world.dig_in() }
+}
+
 // ## All else that the page does to the plain that's showing
 
 pub fn Plains.step(edit self, seconds: F32) { @shown.world.step(seconds) }

@@ -1,4 +1,5 @@
 import shading { vec2 }
+import ./beetle { Activity }
 import ./dung { Totals }
 import ./world { strokes_of }
 
@@ -81,7 +82,91 @@ test "dung that lands on the edge of a large heap joins it, and dung beside it d
     == [(:star_follower, 32_000), (:moon_follower, 8000)]
 }
 
-type Touch = wait | spin(i8) | move_moon(i8, i8) | cloud(i8, i8) | drop(i8, i8, Kind)
+fn places_of_balls(world: World) -> List<Vec2> {
+  world.colony.beetles
+    .filter(one => one.activity is :shaping | :dancing | :rolling | :burying | :defending)
+    .map(one => one.at)
+}
+
+fn has_seedling_at(world: World, at: Vec2) -> Bool { world.seedlings.any(one => one.at == at) }
+
+fn length_of_tracks(world: World) -> F64 {
+  strokes_of(world).sum(one => F64((one.to - one.from).length()))
+}
+
+// How far from the middle the farthest track or seedling is.
+fn reach(world: World) -> F32 {
+  marks = strokes_of(world).flat_map(one => [one.from, one.to]) + world.seedlings.map(one => one.at)
+  marks.map(at => at.length()).max() else panic("nothing is engraved")
+}
+
+fn heap_after(seconds: Int) -> Plains {
+  var plains = engraving_of(2400)
+  plains.drop_dung(vec2(0, 0), :star_follower)
+  plains.shown.world.run_for(seconds)
+  plains
+}
+
+test "a sunburst that's dug in stops where it is, and one that isn't goes on" {
+  set_time_limit(8m)
+  var plains = heap_after(25)
+  var left_alone = copy plains.shown.world
+  balls = places_of_balls(left_alone)
+  expect left_alone.colony.heaps.is_empty() and balls.size > 700
+  expect balls.all(at => at.length() < 55)
+
+  plains.dig_in()
+  plains.shown.world.run_for(3)
+  expect plains.shown.world.colony.ledger.totals() == all_buried(8000) and plains.heaps_left() == 7
+  expect balls.all(at => has_seedling_at(plains.shown.world, at))
+  plains.shown.world.run_for(30)
+  expect length_of_tracks(plains.shown.world).is_near(length_of_tracks(left_alone), 0.001)
+  expect reach(plains.shown.world) < 55
+
+  left_alone.run_for(60)
+  expect left_alone.colony.ledger.totals() == all_buried(8000) and reach(left_alone) > 75
+}
+
+test "digging in leaves the heap, and balls that are shaped afterward are rolled away" {
+  set_time_limit(8m)
+  var plains = heap_after(3)
+  balls = places_of_balls(plains.shown.world)
+  plains.dig_in()
+  plains.shown.world.run_for(3)
+  expect 0 < balls.size == plains.shown.world.seedlings.size
+  expect balls.all(at => at.length() < 6 and has_seedling_at(plains.shown.world, at))
+  expect plains.shown.world.colony.heaps.size == 1
+  plains.shown.world.run_for(117)
+  expect plains.shown.world.colony.ledger.totals() == all_buried(8000)
+  expect reach(plains.shown.world) > 70
+}
+
+// The heap is by the grass, and the sky makes for dances and fights.
+test "whenever it's pressed, Dig in buries each ball that's out in its place within three seconds" {
+  set_time_limit(4m)
+  rate = each(10, 60, 144)
+  var plains = engraving_of(200), caught = Set<Text>()
+  plains.drop_dung(vec2(80, 0), :star_follower)
+  for _ in 0..20 {
+    plains.shown.world.sky.turn(0.8)
+    plains.shown.world.run_for(3)
+    var dug = copy plains
+    dug.dig_in()
+    for _ in 0..rate * 3 { dug.step(1 / F32(rate)) }
+    (before, after) = (plains.shown.world, dug.shown.world)
+    sown = after.seedlings[before.seedlings.size..].map(one => (one.at.x, one.at.y))
+    expect sown.sorted() == places_of_balls(before).map(at => (at.x, at.y)).sorted()
+    expect after.colony.ledger.in_burrows
+      == before.colony.ledger.in_burrows + before.colony.ledger.totals().in_balls
+    for one in before.colony.beetles { caught.add("{one.activity}") }
+  }
+
+  expect [Activity.shaping, :dancing, :rolling, :burying, :defending].all(
+    one => caught.has("{one}")
+  )
+}
+
+type Touch = wait | spin(i8) | move_moon(i8, i8) | cloud(i8, i8) | drop(i8, i8, Kind) | dig_in
 type Move = touch(Touch) | switch | undo
 
 fn meddle(edit world: World, touch: Touch) {
@@ -94,6 +179,7 @@ fn meddle(edit world: World, touch: Touch) {
       at = vec2(F32(x), F32(y))
       if world.is_engraving { world.drop_chosen(at, 8000, kind) } else { world.drop_dung(at) }
     }
+    :dig_in => if world.is_engraving { world.dig_in() }
   }
 
   world.run_for(1)
@@ -123,6 +209,9 @@ test "each plain is as if nothing had been done but what was done to it, and not
         if touch is :drop(x, y, kind) {
           plains.drop_dung(vec2(F32(x), F32(y)), kind)
           if is_engraving and to_engraving.count(done => done is :drop(..)) == 8 { continue }
+          plains.shown.world.run_for(1)
+        } else if touch == :dig_in {
+          plains.dig_in()
           plains.shown.world.run_for(1)
         } else {
           meddle(edit plains.shown.world, touch)

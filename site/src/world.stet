@@ -104,6 +104,8 @@ pub fn World.drop_chosen(edit self, at: Vec2, grams: Grams, favored_by: Kind) {
   @colony.drop_dung(below?.at else at, grams, favored_by)
 }
 
+pub fn World.dig_in(edit self) { @colony.dig_in() }
+
 // One beetle, with what it holds and what it sees just now.
 pub data Portrait { beetle: Beetle, ball: Ball?, seen: View }
 

@@ -54,7 +54,7 @@ test "when the stars are jolted on opening, no ball swells and no beetle jumps" 
   expect film(edit world, 300, (edit _, _) => {}) == Snaps {}
 }
 
-type Meddling = turn(i8) | move_moon(i8, i8) | cloud(i8, i8) | drop(i8, i8)
+type Meddling = turn(i8) | move_moon(i8, i8) | cloud(i8, i8) | drop(i8, i8) | dig_in
 
 test "whatever the viewer does, no ball swells and no beetle jumps" (
   meddlings: [Meddling; 4],
@@ -70,6 +70,7 @@ test "whatever the viewer does, no ball swells and no beetle jumps" (
       :move_moon(x, y) => night.sky.move_moon(vec2(F32(x), F32(y)))
       :cloud(x, y) => night.sky.clouds.puff(vec2(F32(x), F32(y)), 75, 1)
       :drop(x, y) => night.drop_dung(vec2(F32(x), F32(y)))
+      :dig_in => night.dig_in()
     }
   })
 
@@ -78,12 +79,13 @@ test "whatever the viewer does, no ball swells and no beetle jumps" (
 
 // A picture that never changed wouldn't snap either.
 test "at any frame rate, the picture catches up within a second of a beetle's starting on something" {
-  rate = each(4, 10, 60, 144)
+  (rate, digs_in) = (each(4, 10, 60, 144), each(false, true))
   var world = World(200, 1), figures = Figures(), began = List.filled(200, 0)
   world.run_for(12)
   for frame in 0..rate * 8 {
     if frame == rate { world.sky.turn(2) }
     activities = world.colony.beetles.map(beetle => beetle.activity)
+    if digs_in and frame == rate * 5 { world.dig_in() }
     world.step(1 / F32(rate))
     (eased, exact) = (shoot(edit figures, world), first_frame_of(world))
     for id, beetle in world.colony.beetles {
