@@ -34,7 +34,8 @@ h1 { margin: 0 0 0.3rem; font: italic 400 clamp(1.3rem, 3.6vmin, 2.2rem) / 1.1 G
 :is(.segmented, .extras) [aria-pressed="true"] { color: #1a1428; background: #f0dcae; }
 
 .heaps { display: flex; flex-wrap: wrap; gap: 0.5rem; align-items: center; }
-:where(:has(.closeup)) .heaps { max-width: calc(100vw - 28rem); }
+:where(:has(.closeup)) .heaps { max-width: calc(100vw - 25.5rem - 2 * var(--margin)); }
+.heaps .pair { display: flex; gap: 5px; }
 .heaps p { margin: 0; font-variant-numeric: tabular-nums; white-space: nowrap; }
 .heaps .segmented button { padding-inline: 0.5rem; }
 .heaps .star_follower[aria-pressed="true"] { background: var(--blue); }
@@ -96,6 +97,11 @@ dialog h2:focus-visible { outline: none; }
 /* Where there's room for only one of them beside the plain, the heaps take the hint's place. */
 @media (max-width: 620px) and (max-height: 700px), (max-height: 440px) {
   .hint:has(+ .heaps) { display: none; }
+}
+
+/* In a low window, one long row of them would reach onto the plain. */
+@media (max-height: 440px) and (min-width: 621px) {
+  .heaps { max-width: 12rem; }
 }
 
 /* On a small phone held sideways, they go in the corner, since the stack is over the plain. */

@@ -630,7 +630,7 @@ fn counts(tab: BrowserTab) -> List<Text> {
 }
 
 const words_and_buttons =
-  ".title, .tally, .hint, .segmented, .heaps > p, .heaps > button, .extras button, .closeup"
+  ".title, .tally, .hint, .segmented, .heaps > p, .heaps .icon, .extras button, .closeup"
 
 test "at any size, the words and buttons are on the screen, apart, and clear of the middle" {
   set_time_limit(8m)
@@ -687,7 +687,7 @@ test "on phones, every button can be tapped, and the engraving's own keep off th
     }
 
     for name in [
-      "Gold", "Blue", "Undo", "Save picture", "Follow", "Engrave", "Sky", "Help", "Close",
+      "Gold", "Blue", "Dig in", "Undo", "Save picture", "Follow", "Engrave", "Sky", "Help", "Close",
     ] {
       tab.click(name)
     }
@@ -698,13 +698,37 @@ test "on phones, every button can be tapped, and the engraving's own keep off th
   expect becomes_true(5s, () => tab.downloads().size == 3)
 }
 
+test "on phones, Dig in is beside Undo and can be tapped, with or without a card showing" {
+  set_time_limit(8m)
+  (tab, has_card) = (open_world(), each(false, true))
+  tab.press("e")
+  for (width, height) in [(320, 568), (390, 800), (800, 360)] {
+    tab.resize(width, height)
+    tab.press("d")
+    wait(5s)
+    if has_card { tab.press("b") }
+    parts = tab.bounding_boxes(css(words_and_buttons))
+    for k, part in parts { expect not parts[..k].any(other => other.overlaps(part)) }
+    (dig_in, undo) = (tab.bounding_box("Dig in"), tab.bounding_box("Undo"))
+    expect dig_in.y == undo.y and 0 < undo.x - dig_in.x - dig_in.width < 10
+
+    tab.click("Dig in")
+    expect tab.is_visible("Burying its ball") == has_card
+    tab.press("escape")  // The card takes the tally's place.
+    wait(3.5s)
+    expect amounts(tab)[2] > 0
+    tab.press("u")
+  }
+}
+
 test "the help explains engraving, and lists its keys" {
   set_time_limit(8m)
   tab = open_world()
   tab.press("?")
   expect tab.has_text(css("dialog p"), "a second plain, where nothing fades")
+  expect tab.has_text(css("dialog p"), "Dig in says that a figure is finished.")
   listed = tab.texts(css("dl.shortcuts")).join(" ").words().list().join(" ")
-  expect listed.contains("Engrave E Change between Blue and Gold G Undo U Save picture S")
+  expect listed.contains("Engrave E Change between Blue and Gold G Dig in K Undo U Save picture S")
 }
 
 fn middle_of(width: Int, height: Int) -> BoundingBox {

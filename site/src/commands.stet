@@ -24,6 +24,7 @@ pub table Action | label: Str                     | key: Str {
   hurry          | "Fast forward"                 | "f"
   engrave        | "Engrave"                      | "e"
   change_kind    | "Change between Blue and Gold" | "g"
+  dig_in         | "Dig in"                       | "k"
   undo           | "Undo"                         | "u"
   save           | "Save picture"                 | "s"
   help           | "Help"                         | "?"
@@ -38,7 +39,7 @@ pub fn press(event: KeyEvent) {
   chosen = @listener.press(event, commands) else return
 
   // A key that's held a little too long mustn't undo the whole engraving, or save a dozen files.
-  if event.repeat and chosen is :engrave | :change_kind | :undo | :save { return }
+  if event.repeat and chosen is :engrave | :change_kind | :dig_in | :undo | :save { return }
   perform(chosen)
 }
 
@@ -46,7 +47,7 @@ pub fn is_offered(one: Action) -> Bool {
   match one {
     :help => true
     :save => stage.has_begun and device.graphics == :present
-    :change_kind => stage.is_engraving
+    :change_kind | :dig_in => stage.is_engraving
     :undo => stage.can_undo
     else => stage.has_begun
   }
@@ -73,6 +74,7 @@ pub fn perform(chosen: Action) {
     :hurry => stage.toggle_pace(:fast)
     :engrave => stage.switch_plains()
     :change_kind => stage.toggle_heap_kind()
+    :dig_in => stage.dig_in()
     :undo => stage.undo()
     :save => stage.save_picture()
     :help => @shows_help = true
@@ -92,6 +94,9 @@ pub view Help() {
     <p>"Scroll or pinch to zoom. Left alone, the night's sky has moods of its own."</p>
     <p>
       "Engrave takes you to a second plain, where nothing fades and only you drop dung. You get eight heaps. Choose Blue or Gold to say which beetles the next one suits, and then bend their tracks with the sky. Undo goes back to just before your latest heap fell. Reloading forgets the engraving, so use Save picture to keep it."
+    </p>
+    <p>
+      "Dig in says that a figure is finished. Every beetle that has a ball stops, and buries it where it stands. Heaps stay, and balls that are shaped afterward are rolled away as usual."
     </p>
     <shortcuts.Sheet commands={commands}/>
     <footer><button class="primary" on.click={@shows_help = false}>"Close"</button></footer>

@@ -64,7 +64,10 @@ view Heaps() {
       <KindButton kind={:moon_follower} label="Gold"/>
     </div>
     <p role="status">"{stage.heaps_left} of {heap_allowance} heaps left"</p>
-    <ActionButton does={:undo} icon={icons.undo_2}/>
+    <div class="pair">
+      <ActionButton does={:dig_in} icon={icons.sprout}/>
+      <ActionButton does={:undo} icon={icons.undo_2}/>
+    </div>
   </div>
 }
 

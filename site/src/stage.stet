@@ -68,6 +68,12 @@ task take_census {
 
 fn update_census() { @census = @plains.shown.world.colony.census() }
 
+// The tally is up to half a second behind, which shows when hundreds of balls go down at once.
+fn has_tally_missed_the_last_ball() -> Bool {
+  (@census?.dung.in_balls else 0) > 0
+    and @plains.shown.world.colony.ledger.held.all(ball => ball is none)
+}
+
 // Moves the world and draws it, on every frame from now on.
 pub fn play(canvas: HTMLCanvasElement) {
   var painter = Painter()
@@ -98,6 +104,7 @@ fn advance(seconds: F32) {
   passing = seconds * @pace.speed
   steps = (passing / longest_step).ceil().to_int() else panic("a frame's length is limited")
   for _ in 0..steps { @plains.step(passing / F32(steps)) }
+  if @is_engraving and has_tally_missed_the_last_ball() { update_census() }
   if not @can_zoom_out { @followed = none }
   @camera.step(@portrait?.beetle.at, seconds)
 }
@@ -114,6 +121,11 @@ pub fn switch_plains() {
   @camera = Camera(@camera.window)
   if @is_engraving and @heaps_left == heap_allowance { @tool = :dung }
   cut()
+}
+
+pub fn dig_in() {
+  @plains.dig_in()
+  update_census()
 }
 
 pub fn undo() {
