@@ -15,16 +15,17 @@ table icon_of(tool: Tool) -> icons.Drawing {
   :look   => icons.bug
 }
 
-table hint_for(tool: Tool) -> Str {
-  :sky    => "Drag to turn the stars, or flick them for spirals. Drag the moon to move it."
-  :clouds => "Wipe clouds over the lights, or over the beetles themselves."
-  :dung   => "Tap the sand to drop a fresh heap."
-  :look   => "Tap a beetle to follow it, or drag to look around."
+table hint_for(tool: Tool, is_out_of_heaps: Bool) -> Str {
+  :sky    | _     => "Drag to turn the stars, or flick them for spirals. Drag the moon to move it."
+  :clouds | _     => "Wipe clouds over the lights, or over the beetles themselves."
+  :dung   | false => "Tap the sand to drop a fresh heap."
+  :dung   | true  => "No heaps left. Undo gives one back."
+  :look   | _     => "Tap a beetle to follow it, or drag to look around."
 }
 
 pub view Controls() {
   <div class="controls">
-    <p class="hint">{hint_for(stage.tool)}</p>
+    <p class="hint">{hint_for(stage.tool, stage.is_engraving and stage.heaps_left == 0)}</p>
     if stage.is_engraving { <Heaps/> }
     <div class="segmented" role="group" aria-label="Tools">
       for tool in Tool.all {

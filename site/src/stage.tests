@@ -151,6 +151,21 @@ test "there are eight drops, counting those that join a heap, and each can be un
   expect is_unbegun(tab)
 }
 
+test "with no heaps left, the Dung tool's hint says so, and only in the engraving" {
+  set_time_limit(8m)
+  (tab, hint) = (open_world(), css(".hint"))
+  tab.resize(1280, 800)
+  press_all(tab, "e p d d d d d d d d")
+  expect tab.texts(hint) == ["No heaps left. Undo gives one back."]
+  tab.click("Follow")
+  expect tab.texts(hint) == ["Tap a beetle to follow it, or drag to look around."]
+  tab.click("Dung")
+  tab.press("u")
+  expect tab.texts(hint) == ["Tap the sand to drop a fresh heap."]
+  press_all(tab, "d e")
+  expect tab.texts(hint) == ["Tap the sand to drop a fresh heap."]
+}
+
 test "Undo stops following and lets go of a drag, but leaves the pace, zoom, tool and switch" {
   set_time_limit(8m)
   tab = open_world()
