@@ -12,6 +12,9 @@ import ./tally { Tally }
 // No handler can give a beetle a new memory except by stepping the colony.
 claim never uses Compass.take_bearing except [Colony.step]
 
+// Neither plain ever digs in by itself.
+claim never uses Colony.dig_in except [stage.dig_in]
+
 var screen: HTMLCanvasElement? = none
 
 task play {

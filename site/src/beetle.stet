@@ -105,7 +105,10 @@ pub fn Beetle.carry_on(edit self, sky: View, clearness: F32, seconds: F32) {
   if @activity == :rolling { @stamina -= seconds }
   if @activity is :seeking(_) | :shaping | :dancing | :rolling { @glance(sky, clearness, seconds) }
   @facing = modulo(@facing + @turning * seconds, tau)
-  @at = plain.within(@at + direction(@facing) * (@speed() * seconds), plain.radius)
+  if @activity != :burying {
+    @at = plain.within(@at + direction(@facing) * (@speed() * seconds), plain.radius)
+  }
+
   @traveled = modulo(@traveled + @speed() * seconds, 1000)
   is_digging = @activity == :resting or (@activity == :burying and @progress() > 0.7)
   @sunk = saturate(@sunk + (if is_digging { seconds } else { -seconds }) * 1.5)
@@ -141,6 +144,8 @@ pub spec fn Beetle.after_step(self, sky: View, clearness: F32, seconds: F32) -> 
 
   claim result.activity == @activity and identical(result.duration, @duration)
   claim @activity == :rolling or identical(result.stamina, @stamina)
+  claim @activity != :burying or identical(result.at, @at)
+  claim identical(result.elapsed, @elapsed + seconds)
 
   var after = self
   after.carry_on(sky, clearness, seconds)

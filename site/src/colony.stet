@@ -88,6 +88,13 @@ pub fn Colony.drop_dung(edit self, near: Vec2, grams: Grams, favored_by: Kind) {
 // Every beetle that has a ball starts to bury it where it stands. That ends any fight over the
 // ball, which its defender keeps.
 pub fn Colony.dig_in(edit self) {
+  claim owners.all_dig_in(old self, @beetles)
+
+  // No ball moves or changes hands, and the heaps and the random numbers to come are the same.
+  claim identical(self, Colony { ..old self, beetles: @beetles })
+  claim every id, beetle in @beetles { identical(beetle.at, (old @beetles)[id].at) }
+  claim if @ledger.held.all(ball => ball is none) { identical(self, old self) }
+
   for edit beetle in @beetles {
     match beetle.activity {
       :shaping | :dancing | :rolling | :defending => beetle.begin(:burying, digging_time)

@@ -117,6 +117,14 @@ spec fn carried_on(beetle: Beetle, senses: Senses) -> Beetle {
 
 // ## What that rules out
 
+// Nothing moves a beetle that's digging, or takes it from its work, or makes that any longer.
+pub spec fn digs_on(before: Beetle, after: Beetle, seconds: F32) -> Bool {
+  if before.activity != :burying or before.elapsed >= before.duration { return true }
+  after.activity == :burying
+    and identical((after.at, after.duration), (before.at, before.duration))
+    and identical(after.elapsed, before.elapsed + seconds)
+}
+
 // A beetle that's making off with a ball gets a new memory only as it ends a dance. If it could get
 // one at other times, it would forget that the sky had turned, and its track wouldn't bend.
 pub proof fn memory_lasts(senses: Senses, before: Beetle, after: Beetle) {

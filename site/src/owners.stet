@@ -1,7 +1,8 @@
-// How balls may change hands, or be buried, in one step. All of this is for claims, and never runs.
+// How balls may change hands, or be buried. All of this is for claims, and never runs.
 import shading { Vec2 }
 import ./beetle { Beetle }
 import ./colony { Colony }
+import ./course { begun }
 import ./dung { Ball, BeetleId }
 
 // A ball stays with its owner, and stays whole, unless it's being fought over or has been buried.
@@ -42,6 +43,20 @@ pub spec fn settle_fights(before: Colony, after: Colony, turns_taken: Int) -> Bo
 
 spec fn goes_to_one(prize: Ball?, outcome: (Ball?, Ball?)) -> Bool {
   outcome == (prize, none) or outcome == (none, prize)
+}
+
+// On the word to dig in, each beetle with a ball begins two and a half seconds of digging, unless
+// it has begun already. A thief that was fighting for one is thrown, and no other beetle notices.
+pub spec fn all_dig_in(before: Colony, after: [Beetle]) -> Bool {
+  before.beetles.size == after.size and every id, beetle in before.beetles {
+    if before.ledger.held[id] is not none and beetle.activity != :burying {
+      identical(after[id], begun(beetle, :burying, 2.5))
+    } else if beetle.activity is :attacking(_) {
+      identical(after[id], begun(beetle, :tumbling, after[id].duration))
+    } else {
+      identical(after[id], beetle)
+    }
+  }
 }
 
 // What one beetle's turn does to the balls, from which the rules above are proved.

@@ -4,6 +4,7 @@ import ./camera { Camera }
 import ./compass { Kind }
 import ./draw/figures { Figures }
 import ./hand { Hand }
+import ./owners
 import ./sky { Sky }
 import ./world { World }
 
@@ -86,6 +87,12 @@ pub fn Plains.undo(edit self) {
 }
 
 pub fn Plains.dig_in(edit self) {
+  claim if @is_engraving() {
+    owners.all_dig_in(old @shown.world.colony, @shown.world.colony.beetles)
+  } else {
+    identical(self, old self)
+  }
+
   if @is_engraving() { @shown.world.dig_in() }
 }
 

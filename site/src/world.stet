@@ -42,6 +42,11 @@ pub fn World.step(edit self, seconds: F32) {
   // The beetles steer by the sky that's about to be drawn, and nothing else here moves them.
   claim all_steer_by(@sky, old @colony.beetles, @colony.beetles, seconds)
 
+  // Until its time is up, a beetle that's digging goes on doing so, just where it is.
+  claim every id, digger in old @colony.beetles {
+    course.digs_on(digger, @colony.beetles[id], seconds)
+  }
+
   // A seedling comes up wherever a ball is buried.
   claim every burrow in owners.burrows(old @colony.beetles) {
     any seedling in @seedlings {
@@ -104,7 +109,13 @@ pub fn World.drop_chosen(edit self, at: Vec2, grams: Grams, favored_by: Kind) {
   @colony.drop_dung(below?.at else at, grams, favored_by)
 }
 
-pub fn World.dig_in(edit self) { @colony.dig_in() }
+pub fn World.dig_in(edit self) {
+  claim owners.all_dig_in(old @colony, @colony.beetles)
+  claim identical(self, World { ..old self, colony: @colony })
+  claim identical(@colony.ledger, old @colony.ledger)
+
+  @colony.dig_in()
+}
 
 // One beetle, with what it holds and what it sees just now.
 pub data Portrait { beetle: Beetle, ball: Ball?, seen: View }
