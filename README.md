@@ -22,10 +22,10 @@ Left alone, the night's sky goes through moods of its own. Press `?` for the key
 - Only tested: which heap a dropping lands on, which one a beetle takes from, and that the page prints the figures.
 
 **A contested ball ends up with exactly one owner.**
-- Proved: no two beetles ever hold the same ball, and a beetle shapes, dances on, rolls, defends or buries one just when the ledger says that it has one. Each fight has one defender and one thief, and only a beetle that's standing on its ball is attacked. In the step after a fight's time is up, the fight ends, and one of the two has that very ball while the other has none. Outside a fight, a ball stays whole with its owner until it's buried (`colony.stet`, `owners.stet`).
+- Proved: no two beetles ever hold the same ball, and a beetle shapes, dances on, rolls, defends or buries one just when the ledger says that it has one. Each fight has one defender and one thief, and only a beetle that's standing on its ball is attacked. In the step after a fight's time is up, the fight ends, and one of the two has that very ball while the other has none. Dig in ends it sooner, and the defender keeps the ball. Outside a fight, a ball stays whole with its owner until it's buried (`colony.stet`, `owners.stet`).
 - Only tested: that the heavier beetle usually wins, at odds that go by weight, that a fight's time does run out, that thieves smell a dancer only from nearby, that under a still sky a stolen ball goes on away from its heap, and that confusion brings more thefts.
 
-**A beetle steers from its remembered view of the sky, and never from its true position.** A beetle with no ball may find dung by smell, so long as it holds each course by the sky, and a beetle with a ball never steers by smell. A roller may dig because it has reached the grass.
+**A beetle steers from its remembered view of the sky, and never from its true position.** A beetle with no ball may find dung by smell, so long as it holds each course by the sky, and a beetle with a ball never steers by smell. A roller may dig because it has reached the grass, or has been told to dig in.
 - Proved, of every beetle in `World.step`, which the page calls on each frame (`course.stet`, `beetle.stet`):
   - Only its own steering turns or moves it, apart from the cases below. Put down anywhere else, and seeing the same sky, it steers just the same.
   - It sees the world's sky through the cloud that's over its own head.
@@ -47,6 +47,8 @@ Left alone, the night's sky goes through moods of its own. Press `?` for the key
 - Only tested: that a stroke which is still growing gets finished, how bright and green it's all drawn, and what Undo does to the controls. That the engraving then goes on as if the heap had never fallen is tested on the page, and against a model that replays whatever wasn't undone.
 
 **A ball that's dug in is buried just where it was, and its seedling comes up there.** Dig in is only in the engraving. Every beetle that has a ball stops at once and digs for the usual two and a half seconds, unless it's digging already. A fight can't go on without its defender, so it ends there: the defender keeps the ball, and the thief is thrown like any loser. Every other beetle goes on as it was, and the heaps stay. Dig in works while paused, costs no heap, isn't a step for Undo, and leaves the sky, the pace, the zoom, the tool and the followed beetle alone. Unless it's pressed, it makes no difference to either plain.
+- Proved (`owners.stet`, `course.stet`): Dig in does just that to each beetle. It moves none, and changes no ball's owner, no heap, the sky or what Undo goes back to. In the night, or with no ball out, it changes nothing. A beetle that's digging then stays just where it is and keeps its ball until its time is up, and in the next step the seedling is sown there. The compiler checks that the colony is only told to dig in through `stage.dig_in`, which is what the button and `K` call.
+- Only tested: that the digging is over within three seconds, that the tracks get no longer, that later balls are rolled away, and what it does to the controls. A night and an engraving that were recorded before there was a Dig in still come out the same. The engraving's tally catches up as soon as its last ball goes down.
 
 **Neither engraving nor saving a picture changes the night.** The plain that isn't showing stands still, and comes back just as it was left. Switching shows the whole plain, stops following and lets go of any drag. Going to an engraving in which no heap has been dropped chooses the Dung tool.
 - Proved: no method of `Plains`, which holds both, changes the hidden one, and switching only swaps them. Saving is only given a scene to read.
@@ -73,7 +75,7 @@ It's all in site/src. The world moves on the CPU, and the GPU only draws it. The
 | | |
 |-|-|
 | The rules | `dung`, `compass`, `beetle` |
-| For claims only | `course` and `owners` say what a step may do, and `turns` helps to prove it |
+| For claims only | `course` and `owners` say what a step or Dig in may do, and `turns` helps to prove it |
 | The world | `world` steps `sky`, `clouds`, `weather`, `herd`, `colony`, `tracks` and `seedlings` |
 | The two plains | `plains` has the night, the engraving and what can be undone |
 | The picture | `draw/`, starting from `painter`. `picture` saves one, and `device` waits for the GPU |
