@@ -88,10 +88,9 @@ pub fn Colony.drop_dung(edit self, near: Vec2, grams: Grams, favored_by: Kind) {
 // Every beetle that has a ball starts to bury it where it stands. That ends any fight over the
 // ball, which its defender keeps.
 pub fn Colony.dig_in(edit self) {
-  claim owners.all_dig_in(old self, @beetles)
+  claim @has_dug_in(old self)
 
-  // No ball moves or changes hands, and the heaps and the random numbers to come are the same.
-  claim identical(self, Colony { ..old self, beetles: @beetles })
+  // No ball is moved, and with none out nothing happens.
   claim every id, beetle in @beetles { identical(beetle.at, (old @beetles)[id].at) }
   claim if @ledger.held.all(ball => ball is none) { identical(self, old self) }
 
@@ -102,6 +101,11 @@ pub fn Colony.dig_in(edit self) {
       :burying | :resting | :seeking(_) | :tumbling => {}
     }
   }
+}
+
+// No ball changes hands, and the heaps and the random numbers to come are the same.
+pub spec fn Colony.has_dug_in(self, earlier: Colony) -> Bool {
+  owners.all_dig_in(earlier, @beetles) and identical(self, Colony { ..earlier, beetles: @beetles })
 }
 
 pub data Census { dung: Totals, rolling: Int, confused: Int, thefts: Int }

@@ -4,7 +4,6 @@ import ./camera { Camera }
 import ./compass { Kind }
 import ./draw/figures { Figures }
 import ./hand { Hand }
-import ./owners
 import ./sky { Sky }
 import ./world { World }
 
@@ -88,7 +87,7 @@ pub fn Plains.undo(edit self) {
 
 pub fn Plains.dig_in(edit self) {
   claim if @is_engraving() {
-    owners.all_dig_in(old @shown.world.colony, @shown.world.colony.beetles)
+    @shown.world.has_dug_in(old @shown.world)
   } else {
     identical(self, old self)
   }

@@ -110,11 +110,13 @@ pub fn World.drop_chosen(edit self, at: Vec2, grams: Grams, favored_by: Kind) {
 }
 
 pub fn World.dig_in(edit self) {
-  claim owners.all_dig_in(old @colony, @colony.beetles)
-  claim identical(self, World { ..old self, colony: @colony })
-  claim identical(@colony.ledger, old @colony.ledger)
+  claim @has_dug_in(old self)
 
   @colony.dig_in()
+}
+
+pub spec fn World.has_dug_in(self, earlier: World) -> Bool {
+  @colony.has_dug_in(earlier.colony) and identical(self, World { ..earlier, colony: @colony })
 }
 
 // One beetle, with what it holds and what it sees just now.
