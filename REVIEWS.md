@@ -39,3 +39,50 @@ Each of these was tried, and may be deliberate.
 - The engraving's layout at 360 sizes from 320 by 240 to 1,024 by 701, with and without a card. Only the card overlapped anything.
 
 All of this was in Chromium on a software GPU, or in tests that aren't committed.
+
+## 2027-01-08, of 9d965c9 (a second look at the same code)
+
+This one ran the built site in Chromium, with the browser's own mouse, touch and key events. It didn't try the bugs above again.
+
+### Bugs, worst first
+
+**1. A tap right on a rolling beetle often follows another beetle.**
+- Input: at 660 by 472, pause on the night's first frame, and choose Follow. Scroll all the way in at the pixel (410, 233). Click (421, 246), the middle of the one large blue beetle, which nothing covers. It's beetle 2219 of `stage.opening_scene()`, and is drawn at (40.4, -1.0).
+- Right answer: the card of that blue beetle, which has 35 g. The hint says "Tap a beetle to follow it".
+- What it did: it followed a gold beetle with 39 g, whose body is about 80 pixels away. In that scene, a tap on the middle of a roller's drawn body picks another beetle for 244 of the 876 rollers. It isn't only in crowds: 51 of 581 go wrong where no other beetle's body is within a unit, and the tap isn't on the picked one's ball. Those counts are from `Colony.tapped_at`, given the places that `Figures` draws.
+
+**2. With the Follow tool, the end of a pinch stops following.**
+- Input: at 390 by 800 with a touch screen, choose Follow and follow a beetle. Pinch to zoom in. Lift one finger, let the other slip by one pixel, and lift it too.
+- Right answer: it goes on following. It does when both fingers lift at once, and with the Sky tool even if one slips. A finger has to move farther than a pixel to make a drag at any other time.
+- What it did: the card closed, and the beetle was lost. On a phone, Follow is the only way to pick a beetle, and a pinch is how Help says to zoom.
+
+**3. With the browser's font size raised, words and buttons overlap in windows about 620 to 700 wide.**
+- Input A: set Chromium's font size to 24 ("Very large"), and open the page at 640 by 360.
+- Input B: at that font size and 660 by 472, press `E` and `D`, wait eight seconds, and press `B`.
+- Right answer: nothing overlaps, as at the usual size of 16. The engraving's ticket has everything fit "in windows from 320 pixels wide, with nothing overlapping".
+- What it did: in A the hint has one word to a line, and runs through the title and off the top of the screen. In B the card overlaps Blue, Gold, the count of heaps and Undo. Of 17 sizes tried, six had an overlap at 24, and one (621 by 441, with input B) at 20.
+
+**4. Saving just as the GPU is lost downloads an empty picture, with no warning.** This is a small one, since the gap is short.
+- Input: press `E` and `D`. Crash the GPU's process, with `Browser.crashGpuProcess` in the DevTools protocol, and press `S` at once.
+- Right answer: the picture, or no file. README.md says that "Saving is disabled while the graphics are away".
+- What it did: both times, it downloaded a PNG of 1,600 by 1,600 in which every pixel is transparent. Someone who trusts that file and reloads has lost the engraving. `S` half a second after the crash saved nothing, and `S` just before it saved the picture.
+
+### For the owner to decide
+
+Each of these was tried, and may be deliberate.
+- **Turning a phone and turning it back moves the moon for good,** even in a paused engraving. After 800 by 390, 390 by 800 and 800 by 390, it has sunk from (-128, -38) to (-109, -32), onto the horizon. Its bearing is the same, so no track bends. Should it go back?
+- **`D` spends a heap while the view is zoomed in on the sky,** and the heap falls out of sight. A tap there drops nothing.
+- **A pinch with one finger on a button spends a heap,** with the Dung tool, where the other finger lifts.
+- **In the night, dung that's dropped on one heap can join its neighbor.** With heaps at (0, 0) and (10, 0), a drop at (8, 0) is on the second, and goes to the first. In the engraving it goes to the second. This was seen in a test, and not on the page.
+- **The letter keys do nothing on a Cyrillic layout.** Only `D` was tried. Caps Lock is fine.
+
+### What was tried, and held
+
+- One sunburst at 10, 60, 144 and 240 steps a second. At each, the heap was gone in 25 seconds with about 900 balls out, all within 49 units. All 8,000 g were buried in two minutes, and blue beetles buried 88 to 90% of the balls.
+- Memory, over three rounds of eight heaps and eight Undos, 12 saves and 60 switches. A full engraving takes about 52 MB, which Undo gives back. Twelve saves made twelve files, and the GPU's buffers didn't pile up.
+- A real crash of the GPU's process. The page waited, and went on with the same engraving. After a second crash, Chromium gave it no GPU in the 25 seconds that were tried, and the page went on saying that it was waiting.
+- Help opened in the middle of a drag, a click on its backdrop, a release outside the window, the right and middle buttons, three fingers and a canceled touch. None left a drag stuck, or dropped a heap unasked.
+- Keys after the focused button was disabled or removed, Ctrl and Alt with a letter, and Enter held on Save picture.
+- 1,200 drops in the night, whose tally of over ten million grams adds up and fits at 320 by 568, and windows of 1 by 1 and 3,440 by 700.
+
+It was all on a software GPU, or in tests that aren't committed. The touches were emulated, and most runs used a clock that the script drove.
