@@ -323,6 +323,33 @@ test "a tap on a beetle in flight follows that beetle" {
   expect tab.texts(css(".closeup h2")) == ["Flying to a heap"]
 }
 
+// Nothing moves while the tab is hidden or the GPU is away, so this pauses before the first step.
+fn paused_on_first_frame() -> BrowserTab {
+  tab = open_at_dusk()
+  wait(1ms)
+  tab.hide()
+  wait(100ms)
+  tab.lose_gpu(missing_for: 1s)
+  tab.show()
+  tab.press("p")
+  wait(3s)
+  tab
+}
+
+test "on the night's first frame, a tap or T on the blue roller at (40.4, -1.0) gives its card" {
+  set_time_limit(8m)
+  (tab, roller, by_key) = (paused_on_first_frame(), vec2(40.4, -1), each(false, true))
+  tab.click("Follow")
+  expect counts(tab)[0] == "876 rolling"
+
+  // The picture is 14 times as large when it's all the way in, so this brings it to the middle.
+  while tab.is_enabled("Zoom in") { tab.scroll_by(css("canvas"), 0, -500) }
+  for _ in 0..2 { drag(tab, roller * 3.5, roller * -3.5) }
+  if by_key { tab.press("t") } else { drag(tab, vec2(0, 0), vec2(0, 0)) }
+  expect tab.texts(css(".closeup :is(h2, p)")) == ["Rolling its ball away", "It has 35 g of dung."]
+  expect tab.count(css(".closeup path.star_follower")) == 1
+}
+
 test "the beetle that B picks on opening is still rolling five seconds later" {
   set_time_limit(8m)
   tab = open_world()
