@@ -1,4 +1,4 @@
-import shading { Vec2, vec2 }
+import shading { Vec2, direction, vec2 }
 import ../stage
 import ../world { World }
 
@@ -105,4 +105,93 @@ test "at any frame rate, the picture catches up within a second of a beetle's st
 fn first_frame_of(world: World) -> Still {
   var figures = Figures()
   shoot(edit figures, world)
+}
+
+// ## Taps
+
+fn tapped(world: World, _figures: Figures, place: Vec2) -> BeetleId? {
+  world.colony.tapped_at(place)
+}
+
+test "a tap on the middle of any of the opening scene's rollers follows that very beetle" {
+  set_time_limit(4m)
+  world = stage.opening_scene()
+  var figures = Figures()
+  rollers = shoot(edit figures, world).places
+    .filter((id, _) => world.colony.beetles[id].activity == :rolling)
+  expect rollers.size == 876
+  expect rollers.count((id, at) => tapped(world, figures, at) != id) == 0
+}
+
+test "in a fight that's clear of other beetles, a tap on either rival follows that one" {
+  var world = World(200, 1), figures = Figures(), taps = 0
+  world.run_for(20)
+  for _ in 0..200 {
+    world.sky.turn(0.2)
+    world.step(0.1)
+    places = shoot(edit figures, world).places
+    for thief, beetle in world.colony.beetles {
+      :attacking(owner) = beetle.activity else continue
+      if places.count((_, at) => (at - beetle.at).length() < 3) > 2 { continue }
+      for rival in [thief, owner] {
+        expect tapped(world, figures, places[rival]) == rival
+        taps += 1
+      }
+    }
+  }
+
+  expect taps > 100
+}
+
+// The beetles whose shaders paint this place solid, which legs and wings never are, and then the
+// owners of the balls that lie there. Each comes with how far off its middle is.
+fn drawn_at(world: World, figures: Figures, place: Vec2) -> List<List<(F32, BeetleId)>> {
+  light = Light(world.sky, 0, 1e-7)
+  var bodies = List<(F32, BeetleId)>(), balls = List<(F32, BeetleId)>()
+  for k, id in figures.places.keys() {
+    pose = figures.poses[k]
+    distance = (pose.at - place).length()
+    if distance < 2 and pose.color_at(place, light).a > 0.9 { bodies.push((distance, id)) }
+  }
+
+  for k, id in owners_in(world) {
+    distance = (figures.spheres[k].at - place).length()
+    if distance < figures.spheres[k].radius { balls.push((distance, id)) }
+  }
+
+  [bodies, balls]
+}
+
+fn owners_in(world: World) -> List<BeetleId> {
+  held = world.colony.ledger.held
+  List.filled_by(held.size, id => BeetleId(id)).filter(id => held[id] is not none)
+}
+
+// The taps are all around each beetle, just after a jolt, while the picture still lags behind.
+test "a tap follows the nearest body that's drawn there, or else ball, or else owner of a ball" (
+  seed: u8,
+  jolt: i8,
+  frames: u8,
+) {
+  set_time_limit(4m)
+  var world = World(120, seed), figures = Figures(), found = [0, 0, 0]
+  world.run_for(12 + Int(seed) % 24)
+  world.sky.turn(F32(jolt))
+  for _ in 0..=frames {
+    world.step(1.0 / 60)
+    _ = shoot(edit figures, world)
+  }
+
+  for beetle in world.colony.beetles {
+    for k in 0..16 {
+      place = beetle.at + direction(beetle.facing + F32(k) * 2.4) * (F32(k) * 0.1)
+      owners = owners_in(world).map(id => ((world.colony.beetles[id].at - place).length(), id))
+      choices = drawn_at(world, figures, place) + [owners]
+      rank = choices.find_where(choice => not choice.is_empty()) else panic("balls are out")
+      expect tapped(world, figures, place) == choices[rank].min()?.1
+      found[rank] += 1
+    }
+  }
+
+  expect found.all(count => count > 0)
 }
