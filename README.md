@@ -60,6 +60,8 @@ The proofs are about the world: what a step, a drop, Undo, Dig in or a switch of
 
 **A saved picture is 1,600 pixels square, whatever the window and the zoom.** It has the whole plain with sky all around it, and no words, buttons, pointer or ring around a followed beetle. It's always 330 units wide, so a moon that has been dragged far out in a long window may be outside it. Saving is disabled while the graphics are away. This is only tested, by reading the file's pixels.
 
+**A tap on a beetle that you can see follows that beetle.** With the Follow tool, a tap or `T` goes by the picture. On a body, where it's drawn, it follows that beetle, even a thief in a fight. On a ball it follows the owner. A body comes before a ball, and among several it's the one whose middle is nearest. Anywhere else, which includes legs and wings, it follows the nearest beetle with a ball. This is only tested, against what the beetles' shader paints (`draw/figures.tests`).
+
 **`B` follows a beetle that has some way to go.** It picks the one nearest the middle of the view among those that have a ball, aren't burying it, and have the strength to roll it for ten seconds more. If there's none, it picks the nearest with a ball. It's proved that it picks from that first group whenever the group isn't empty. That the right beetles are in the group, and that it picks the nearest, are only tested.
 
 **The dial has no dots while its beetle rests underground.** It's proved that the dial is given no lights then, and otherwise just those that the beetle sees as it steers.

@@ -122,7 +122,7 @@ pub fn Colony.census(self) -> Census {
 }
 
 // The nearest beetle that has a ball.
-fn Colony.owner_nearest(self, place: Vec2) -> BeetleId? {
+pub fn Colony.owner_nearest(self, place: Vec2) -> BeetleId? {
   holders = List.filled_by(@beetles.size, id => id).filter(id => @ledger.held[id] is not none)
   holders.min_by(id => (@beetles[id].at - place).length())
 }
@@ -144,18 +144,6 @@ pub fn Colony.worth_following(self, place: Vec2) -> BeetleId? {
 
 fn Colony.has_far_to_roll(self, id: BeetleId) -> Bool {
   @ledger.held[id] is not none and @beetles[id].activity != :burying and @beetles[id].stamina >= 10
-}
-
-// The beetle that a tap is right on, which in a fight is the defender. A tap that misses was
-// likelier meant for one with a ball than for one that's flying past.
-pub fn Colony.tapped_at(self, place: Vec2) -> BeetleId? {
-  touched = List.filled_by(@beetles.size, id => id).filter(id => {
-    one = @beetles[id]
-    one.activity is not :resting | :attacking(_) and (one.at - place).length() < one.size
-  })
-
-  if touched.is_empty() { return @owner_nearest(place) }
-  touched.min_by(id => (@beetles[id].at - place).length())
 }
 
 pub fn Colony.step(edit self, night_sky: Sky, seconds: F32) {

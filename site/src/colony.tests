@@ -190,19 +190,6 @@ test "a thief smells a dancer only from nearby" {
   expect (noticed > 0) == (distance == 21)
 }
 
-test "a tap on any beetle in the open picks that one, or the defender whose ball it's at" {
-  var colony = fed_colony(300, 9000)
-  _ = run(edit colony, Sky(), each(5, 20, 30, 40))
-  for id, one in colony.beetles {
-    picked = colony.tapped_at(one.at) else panic("some are in the open")
-    match one.activity {
-      :resting => expect colony.beetles[picked].activity != :resting
-      :attacking(owner) => expect picked == owner
-      else => expect picked == id
-    }
-  }
-}
-
 // Each beetle has a ball, is busy as given with that much strength left, and is farther from the
 // heap's place than the one before.
 fn in_a_row(owners_are: [(Activity, F32)]) -> Colony {
@@ -230,7 +217,7 @@ test "the beetle to follow is the nearest with ten seconds of rolling left, or e
 }
 
 test "a tap that misses picks the nearest beetle with a ball, however tired that is" {
-  expect in_a_row([(:burying, 0), (:rolling, 12)]).tapped_at(heap_place) == 0
+  expect in_a_row([(:burying, 0), (:rolling, 12)]).owner_nearest(heap_place) == 0
 }
 
 fn dancers(colony: Colony) -> Int { colony.beetles.count(one => one.activity == :dancing) }

@@ -265,7 +265,7 @@ fn move_camera(motion: gestures.Motion) {
 }
 
 fn follow_at(tapped: Vec2) {
-  follow(@plains.shown.world.colony.tapped_at(@camera.place_under(tapped)))
+  follow(@plains.shown.tapped_at(@camera.place_under(tapped)))
 }
 
 fn follow(beetle: BeetleId?) {

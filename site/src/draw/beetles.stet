@@ -81,9 +81,19 @@ pub fn Pose.scramble_from(edit self, from: Vec2, beetle: Beetle, seconds: F32) {
 
 pub fn Pose.quad(self) -> Quad { Quad.square(@at, @size * 1.4) }
 
+// The beetle's own x runs toward its head. One side is described, and the other mirrors it.
+fn Pose.own_place(self, at: Vec2) -> Vec2 {
+  vec2((at - @at).dot(@heading), @heading.cross(at - @at)) / @size
+}
+
+// Whether its body is drawn there, which leaves out its legs and wings.
+pub fn Pose.covers(self, at: Vec2) -> Bool {
+  own = @own_place(at)
+  body_outline(vec2(own.x, abs(own.y))) < 0
+}
+
 pub fn Pose.color_at(self, at: Vec2, light: Light) -> Rgba {
-  // The beetle's own x runs toward its head. One side is described, and the other mirrors it.
-  own = vec2((at - @at).dot(@heading), @heading.cross(at - @at)) / @size
+  own = @own_place(at)
   side = vec2(own.x, abs(own.y))
   body = light.coverage(body_outline(side) * @size)
   if @flies {

@@ -13,17 +13,16 @@ import ./shadows { Shadow }
 import ./signs { Sign }
 
 // What a beetle is doing changes in an instant, but the picture mustn't. So the next frame goes on
-// from this one's `time`, its `places` for beetles and its `radii` for balls, which are by their
-// ids.
+// from this one's `time`, its `poses` for beetles and its `radii` for balls, which are by their
+// ids. `spheres` are by the ids of the balls' owners.
 pub type Figures {
   time: F64 = 0,
-  places: Map<BeetleId, Vec2> = Map(),
   radii: Map<Int, F32> = Map(),
   shadows: List<Shadow> = [],
   signs: List<Sign> = [],
   mounds: List<Mound> = [],
-  spheres: List<Sphere> = [],
-  poses: List<Pose> = [],
+  spheres: Map<BeetleId, Sphere> = Map(),
+  poses: Map<BeetleId, Pose> = Map(),
 }
 
 pub fn Figures.new() -> Figures { Figures {} }
@@ -74,20 +73,28 @@ fn Figures.add_beetle(
     ball_radius = sphere.radius
     @radii[ball.id] = ball_radius
     @shadows.push(Shadow(sphere.at, ball_radius, 0, ball_radius * 1.2, light))
-    @spheres.push(sphere)
+    @spheres[id] = sphere
   }
 
   var pose = beetles.pose_of(beetle, ball_radius) else return
-  if before.places.get(id) is some(was) { pose.scramble_from(was, beetle, seconds) }
-  @places[id] = pose.at
+  if before.poses.get(id) is some(was) { pose.scramble_from(was.at, beetle, seconds) }
   @shadows.push(Shadow(pose.at, pose.size * 0.48, pose.height, pose.height, light))
-  @poses.push(pose)
+  @poses[id] = pose
   (at, progress, facing) = (beetle.at, beetle.progress(), beetle.facing)
   if beetle.activity == :dancing {
     @signs.push(Sign { event: :dance, at, radius: ball_radius + 1, progress, facing })
   } else if beetle.activity == :defending {
     @signs.push(Sign { event: :fight, at, radius: ball_radius + 2.4, progress })
   }
+}
+
+// The beetle whose body is drawn at this place, or else the one whose ball is. Among several, it's
+// the one whose middle is nearest.
+pub fn Figures.beetle_at(self, place: Vec2) -> BeetleId? {
+  bodies = @poses.keys().filter(id => @poses[id].covers(place))
+  if not bodies.is_empty() { return bodies.min_by(id => (@poses[id].at - place).length()) }
+  balls = @spheres.keys().filter(id => @spheres[id].covers(place))
+  balls.min_by(id => (@spheres[id].at - place).length())
 }
 
 pub fn Figures.draw(self, edit pass: RenderPass, light: Light) {
@@ -110,13 +117,13 @@ pub fn Figures.draw(self, edit pass: RenderPass, light: Light) {
     (pixel, sign) => sign.color_at(pixel.position_2d(), light),
   )
   pass.draw_quads(
-    Buffer.of(@spheres),
+    Buffer.of(@spheres.values()),
     :alpha,
     sphere => sphere.quad(light),
     (pixel, sphere) => sphere.color_at(pixel.position_2d(), light),
   )
   pass.draw_quads(
-    Buffer.of(@poses),
+    Buffer.of(@poses.values()),
     :alpha,
     pose => pose.quad(),
     (pixel, pose) => pose.color_at(pixel.position_2d(), light),

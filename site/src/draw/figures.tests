@@ -1,4 +1,5 @@
 import shading { Vec2, direction, vec2 }
+import ../plains { Scene }
 import ../stage
 import ../world { World }
 
@@ -16,8 +17,9 @@ fn shoot(edit figures: Figures, world: World) -> Still {
   expect figures.poses.size == in_open.size and figures.spheres.size == balls.size
 
   var still = Still { places: Map(), radii: Map() }
-  for k, id in in_open { still.places[id] = figures.poses[k].at }
-  for k, ball in balls { still.radii[ball.id] = figures.spheres[k].radius }
+  (poses, spheres) = (figures.poses.values(), figures.spheres.values())
+  for k, id in in_open { still.places[id] = poses[k].at }
+  for k, ball in balls { still.radii[ball.id] = spheres[k].radius }
   still
 }
 
@@ -109,32 +111,27 @@ fn first_frame_of(world: World) -> Still {
 
 // ## Taps
 
-fn tapped(world: World, _figures: Figures, place: Vec2) -> BeetleId? {
-  world.colony.tapped_at(place)
-}
-
 test "a tap on the middle of any of the opening scene's rollers follows that very beetle" {
   set_time_limit(4m)
-  world = stage.opening_scene()
-  var figures = Figures()
-  rollers = shoot(edit figures, world).places
-    .filter((id, _) => world.colony.beetles[id].activity == :rolling)
+  var scene = Scene { world: stage.opening_scene() }
+  rollers = shoot(edit scene.figures, scene.world).places
+    .filter((id, _) => scene.world.colony.beetles[id].activity == :rolling)
   expect rollers.size == 876
-  expect rollers.count((id, at) => tapped(world, figures, at) != id) == 0
+  expect rollers.count((id, at) => scene.tapped_at(at) != id) == 0
 }
 
 test "in a fight that's clear of other beetles, a tap on either rival follows that one" {
-  var world = World(200, 1), figures = Figures(), taps = 0
-  world.run_for(20)
+  var scene = Scene { world: World(200, 1) }, taps = 0
+  scene.world.run_for(20)
   for _ in 0..200 {
-    world.sky.turn(0.2)
-    world.step(0.1)
-    places = shoot(edit figures, world).places
-    for thief, beetle in world.colony.beetles {
+    scene.world.sky.turn(0.2)
+    scene.world.step(0.1)
+    places = shoot(edit scene.figures, scene.world).places
+    for thief, beetle in scene.world.colony.beetles {
       :attacking(owner) = beetle.activity else continue
       if places.count((_, at) => (at - beetle.at).length() < 3) > 2 { continue }
       for rival in [thief, owner] {
-        expect tapped(world, figures, places[rival]) == rival
+        expect scene.tapped_at(places[rival]) == rival
         taps += 1
       }
     }
@@ -143,28 +140,25 @@ test "in a fight that's clear of other beetles, a tap on either rival follows th
   expect taps > 100
 }
 
-// The beetles whose shaders paint this place solid, which legs and wings never are, and then the
-// owners of the balls that lie there. Each comes with how far off its middle is.
-fn drawn_at(world: World, figures: Figures, place: Vec2) -> List<List<(F32, BeetleId)>> {
-  light = Light(world.sky, 0, 1e-7)
-  var bodies = List<(F32, BeetleId)>(), balls = List<(F32, BeetleId)>()
-  for k, id in figures.places.keys() {
-    pose = figures.poses[k]
+// What a tap could mean, best first, each with how far off its middle is. First come the beetles
+// whose shaders paint this place solid, which legs and wings never are. Then come the owners of the
+// balls that lie there, and then those of all the balls.
+fn choices_at(scene: Scene, place: Vec2) -> List<List<(F32, BeetleId)>> {
+  light = Light(scene.world.sky, 0, 1e-7)
+  var choices = List.filled(3, List<(F32, BeetleId)>())
+  for id, pose in scene.figures.poses {
     distance = (pose.at - place).length()
-    if distance < 2 and pose.color_at(place, light).a > 0.9 { bodies.push((distance, id)) }
+    if distance < 2 and pose.color_at(place, light).a > 0.9 { choices[0].push((distance, id)) }
   }
 
-  for k, id in owners_in(world) {
-    distance = (figures.spheres[k].at - place).length()
-    if distance < figures.spheres[k].radius { balls.push((distance, id)) }
+  for id, beetle in scene.world.colony.beetles {
+    ball = scene.world.colony.ledger.held[id] else continue
+    distance = (beetle.at - place).length()
+    if distance < scene.figures.radii[ball.id] { choices[1].push((distance, id)) }
+    choices[2].push((distance, id))
   }
 
-  [bodies, balls]
-}
-
-fn owners_in(world: World) -> List<BeetleId> {
-  held = world.colony.ledger.held
-  List.filled_by(held.size, id => BeetleId(id)).filter(id => held[id] is not none)
+  choices
 }
 
 // The taps are all around each beetle, just after a jolt, while the picture still lags behind.
@@ -174,21 +168,20 @@ test "a tap follows the nearest body that's drawn there, or else ball, or else o
   frames: u8,
 ) {
   set_time_limit(4m)
-  var world = World(120, seed), figures = Figures(), found = [0, 0, 0]
-  world.run_for(12 + Int(seed) % 24)
-  world.sky.turn(F32(jolt))
+  var scene = Scene { world: World(120, seed) }, found = [0, 0, 0]
+  scene.world.run_for(12 + Int(seed) % 24)
+  scene.world.sky.turn(F32(jolt))
   for _ in 0..=frames {
-    world.step(1.0 / 60)
-    _ = shoot(edit figures, world)
+    scene.world.step(1.0 / 60)
+    _ = shoot(edit scene.figures, scene.world)
   }
 
-  for beetle in world.colony.beetles {
+  for beetle in scene.world.colony.beetles {
     for k in 0..16 {
       place = beetle.at + direction(beetle.facing + F32(k) * 2.4) * (F32(k) * 0.1)
-      owners = owners_in(world).map(id => ((world.colony.beetles[id].at - place).length(), id))
-      choices = drawn_at(world, figures, place) + [owners]
+      choices = choices_at(scene, place)
       rank = choices.find_where(choice => not choice.is_empty()) else panic("balls are out")
-      expect tapped(world, figures, place) == choices[rank].min()?.1
+      expect scene.tapped_at(place) == choices[rank].min()?.1
       found[rank] += 1
     }
   }

@@ -33,6 +33,8 @@ pub fn Sphere.grow_from(edit self, radius: F32, seconds: F32) {
 
 pub fn Sphere.quad(self, light: Light) -> Quad { Quad.square(@at, @radius * 1.1 + light.pixel) }
 
+pub fn Sphere.covers(self, at: Vec2) -> Bool { (at - @at).length() < @radius }
+
 pub fn Sphere.color_at(self, at: Vec2, light: Light) -> Rgba {
   lean = (at - @at) / @radius
   bulge = sqrt(saturate(1 - lean.length_squared()))
