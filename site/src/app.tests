@@ -591,6 +591,37 @@ test "a pinch zooms in, and drops no dung" {
   expect tab.count(css(".zoomed")) == 1 and amounts(tab)[3] == dropped
 }
 
+fn paused_on_a_phone() -> BrowserTab {
+  tab = open_paused(:look)
+  tab.resize(390, 800)
+  tab
+}
+
+// No two beetles have the same dial, so this says which one is being followed, if any.
+fn card_of(tab: BrowserTab) -> (List<Text>, Vec2)? {
+  if tab.count(css(".closeup")) == 0 { return none }
+  (tab.texts(css(".closeup p")), light_on_dial(tab, ".moon_follower circle"))
+}
+
+test "a finger that slips at the end of a pinch keeps the beetle, and one that drags loses it" {
+  set_time_limit(8m)
+  (tab, canvas) = (paused_on_a_phone(), css("canvas"))
+  tab.press("b")
+  wait(1s)
+  card = card_of(tab) else panic("B follows a beetle")
+  for slip in [1.0, 5.0, 40.0] {
+    tab.finger_down(canvas, 150, 400)
+    tab.finger_down(canvas, 240, 400, finger: 2)
+    tab.finger_move(canvas, 280, 400, finger: 2)
+    tab.finger_up(2)
+    tab.finger_move(canvas, 150 + slip, 400)
+    tab.finger_up()
+    wait(500ms)
+    expect card_of(tab) == (if slip < 40 { some(card) } else { none })
+    expect tab.count(css(".zoomed")) == 1
+  }
+}
+
 test "a pinch over the moon leaves no cloud there" {
   set_time_limit(8m)
   (tab, canvas) = (open_world(), css("canvas"))
