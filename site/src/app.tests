@@ -622,6 +622,58 @@ test "a finger that slips at the end of a pinch keeps the beetle, and one that d
   }
 }
 
+// A finger lands at, or moves to, this many pixels from the left of the window, or else lifts.
+type Fingering = land(Int, F64) | slide(Int, F64) | lift(Int)
+
+fn play_fingers(tab: BrowserTab, steps: [Fingering]) {
+  for step in steps {
+    match step {
+      :land(finger, x) => tab.finger_down(css("canvas"), x, 400, finger: finger)
+      :slide(finger, x) => tab.finger_move(css("canvas"), x, 400, finger: finger)
+      :lift(finger) => tab.finger_up(finger)
+    }
+  }
+}
+
+// Each of these leaves only finger 1 down, at 150.
+const pinches: List<List<Fingering>> = [
+  [:land(1, 150), :land(2, 240), :lift(2)],
+  [:land(2, 240), :land(1, 190), :slide(1, 150), :lift(2)],
+  [:land(1, 141), :slide(1, 150), :land(2, 240), :lift(2)],
+  [:land(2, 240), :land(1, 150), :land(3, 280), :lift(2), :slide(3, 300), :lift(3)],
+  [:land(1, 142), :land(2, 240), :lift(2), :slide(1, 150), :land(2, 280), :lift(2)],
+]
+
+test "however a pinch ends, its last finger drags just when a fresh press would, and never taps" {
+  set_time_limit(16m)
+  tab = paused_on_a_phone()
+  var drags = 0
+  for (across, down) in [(0.0, 0.0), (9.0, 0.0), (-6.0, 7.0), (-12.0, 0.0), (0.0, 12.0)] {
+    tab.press("b")
+    play_fingers(tab, [:land(1, 150)])
+    tab.finger_move(css("canvas"), 150 + across, 400 + down)
+    tab.finger_up()
+    is_drag = card_of(tab) is none
+    if is_drag { drags += 1 }
+
+    for pinch in pinches {
+      tab.press("b")
+      wait(1s)
+      card = card_of(tab) else panic("B follows a beetle")
+      play_fingers(tab, pinch)
+      tab.finger_move(css("canvas"), 150 + across, 400 + down)
+      tab.finger_up()
+      expect card_of(tab) == (if is_drag { none } else { some(card) })
+    }
+  }
+
+  expect drags == 2
+
+  // The next press can be a tap again.
+  play_fingers(tab, [:land(1, 150), :lift(1)])
+  expect card_of(tab) is not none
+}
+
 test "a pinch over the moon leaves no cloud there" {
   set_time_limit(8m)
   (tab, canvas) = (open_world(), css("canvas"))
