@@ -62,6 +62,8 @@ The proofs are about the world: what a step, a drop, Undo, Dig in or a switch of
 
 **A tap on a beetle that you can see follows that beetle.** With the Follow tool, a tap or `T` goes by the picture. On a body, where it's drawn, it follows that beetle, even a thief in a fight. On a ball it follows the owner. A body comes before a ball, and among several it's the one whose middle is nearest. Anywhere else, which includes legs and wings, it follows the nearest beetle with a ball. This is only tested, against what the beetles' shader paints (`draw/figures.tests`).
 
+**The end of a pinch doesn't lose the beetle that's being followed.** The finger that's left has to move as far as a fresh press does before it makes a drag, and lifting it is never a tap. This is only tested, with emulated touches.
+
 **`B` follows a beetle that has some way to go.** It picks the one nearest the middle of the view among those that have a ball, aren't burying it, and have the strength to roll it for ten seconds more. If there's none, it picks the nearest with a ball. It's proved that it picks from that first group whenever the group isn't empty. That the right beetles are in the group, and that it picks the nearest, are only tested.
 
 **The dial has no dots while its beetle rests underground.** It's proved that the dial is given no lights then, and otherwise just those that the beetle sees as it steers.
@@ -85,6 +87,6 @@ It's all in site/src. The world moves on the CPU, and the GPU only draws it. The
 | The world | `world` steps `sky`, `clouds`, `weather`, `herd`, `colony`, `tracks` and `seedlings` |
 | The two plains | `plains` has the night, the engraving and what can be undone |
 | The picture | `draw/`, starting from `painter`. `picture` saves one, and `device` waits for the GPU |
-| The page | `app` has the views. `stage` has the state, with a `hand` and a `camera` |
+| The page | `app` has the views. `stage` has the state, with a `hand`, its `fingers` and a `camera` |
 
 The page uses Stet's look, icons, dialog, tooltips, shortcuts, gestures and zoom buttons. It leaves out extra/zoomable's frame, which would magnify the canvas's pixels and take the drags that turn the sky. It also leaves out extra/undo, whose history keeps steps to redo and is private, so that the claims on Undo couldn't name its moments. The tally is four labeled figures and not a table, so it's a plain list.

@@ -9,6 +9,7 @@ import ./colony { Census }
 import ./compass { Kind }
 import ./draw/painter { Painter }
 import ./dung { BeetleId }
+import ./fingers { Fingers }
 import ./hand { Hand, Tool }
 import ./picture
 import ./plains { Plains, heap_allowance }
@@ -28,7 +29,7 @@ var plains = Plains(World(0, 1))  // They're empty until night has fallen.
 var is_cut = false                // Whether the scene has been replaced since it was last drawn.
 var camera = Camera(vec2(960, 600))
 var hand = Hand()
-var pointers = gestures.Pointers()
+var fingers = Fingers()
 var followed: BeetleId? = none
 var marker_at: Vec2? = none
 pub var tool = Tool.sky
@@ -136,7 +137,7 @@ pub fn undo() {
 // Lets nothing carry over from the scene that has just been replaced.
 fn cut() {
   (@is_cut, @followed) = (true, none)
-  (@hand, @pointers) = (Hand(), gestures.Pointers())
+  (@hand, @fingers) = (Hand(), Fingers())
   update_census()
 }
 
@@ -219,8 +220,8 @@ fn pixel(x: F64, y: F64) -> Vec2 { vec2(F32(x), F32(y)) }
 pub fn press(event: PointerEvent) {
   if event.button != 0 or not @has_begun { return }
   @marker_at = none
-  @pointers.press(event)
-  if @pointers.count() == 1 {
+  @fingers.press(event)
+  if @fingers.count() == 1 {
     @hand.press(@plains.shown.world, @camera, @tool, pixel(event.x, event.y))
   } else {
     @hand = Hand()
@@ -228,7 +229,7 @@ pub fn press(event: PointerEvent) {
 }
 
 pub fn move(event: PointerEvent) {
-  motion = @pointers.move(event) else return
+  motion = @fingers.move(event) else return
   if motion.pointer_count > 1 { return move_camera(motion) }
   drag(pixel(event.x, event.y), pixel(motion.dx, motion.dy))
 }
@@ -247,13 +248,13 @@ fn let_go() {
 
 pub fn lift(event: PointerEvent) {
   let_go()
-  was_tap = @pointers.lift(event)
+  was_tap = @fingers.lift(event)
   if was_tap and @tool == :look { follow_at(pixel(event.x, event.y)) }
 }
 
 pub fn cancel(event: PointerEvent) {
   @hand = Hand()
-  @pointers.cancel(event)
+  @fingers.cancel(event)
 }
 
 pub fn turn_wheel(event: PointerEvent) {
@@ -264,9 +265,7 @@ fn move_camera(motion: gestures.Motion) {
   @camera.adjust(pixel(motion.x, motion.y), pixel(motion.dx, motion.dy), F32(motion.scale))
 }
 
-fn follow_at(tapped: Vec2) {
-  follow(@plains.shown.tapped_at(@camera.place_under(tapped)))
-}
+fn follow_at(tapped: Vec2) { follow(@plains.shown.tapped_at(@camera.place_under(tapped))) }
 
 fn follow(beetle: BeetleId?) {
   @followed = beetle
