@@ -841,7 +841,7 @@ test "the help explains engraving, and lists its keys" {
   expect listed.contains("Engrave E Change between Blue and Gold G Dig in K Undo U Save picture S")
 }
 
-fn middle_of(width: Int, height: Int) -> BoundingBox {
+pub fn middle_of(width: Int, height: Int) -> BoundingBox {
   BoundingBox { x: F64(width) / 2 - 20, y: F64(height) / 2 - 20, width: 40, height: 40 }
 }
 

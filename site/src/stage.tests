@@ -180,7 +180,7 @@ test "Undo stops following and lets go of a drag, but leaves the pace, zoom, too
 }
 
 // The same steps always give the same engraving. This is the one that E and D begin.
-fn twin_with_a_heap() -> World {
+pub fn twin_with_a_heap() -> World {
   var twin = Plains(World(beetle_count, 1))
   twin.switch()
   twin.fit(vec2(330, 236))

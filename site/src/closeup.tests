@@ -1,0 +1,104 @@
+// Where the card goes, in windows of all sizes.
+import shading { vec2 }
+import test_tabs { BoundingBox, BrowserTab, css, wait }
+import ./app { middle_of, open_world, pixel_of }
+import ./draw/beetles { pose_of }
+import ./stage { twin_with_a_heap }
+import ./world { World }
+
+with test_tabs
+
+const lost = "Lost, and taking a new bearing"
+
+// Pauses under a cloud, with beetles at everything that they do, and returns the plain's twin.
+fn pause_in_a_muddle(tab: BrowserTab, is_engraving: Bool) -> World {
+  var twin = if is_engraving { twin_with_a_heap() } else { stage.opening_scene() }
+  if is_engraving {
+    for key in ["e", "d"] { tab.press(key) }
+    wait(16s)
+  }
+
+  for _ in 0..(if is_engraving { 160 } else { 3 }) { twin.step(0.1) }
+  tab.press("c")
+  twin.sky.clouds.puff(vec2(0, 0), 75, 1)
+  twin.weather.hold_off()
+  wait(4s)
+  twin.run_for(4)
+  tab.press("p")
+  tab.click("Follow")
+  twin
+}
+
+// The camera glides only while time passes, so the whole plain is still showing after each try.
+fn follow_one_that_says(tab: BrowserTab, twin: World, heading: Str) {
+  tab.resize(660, 472)
+  for beetle in twin.colony.beetles {
+    pose = pose_of(beetle, 0) else continue
+    if describe(beetle) != heading or pose.at.length() > 80 { continue }
+    tab.press("escape")
+    wait(100ms)
+    tab.point_at(css("canvas"), pixel_of(pose.at).0, pixel_of(pose.at).1)
+    tab.pointer_down()
+    tab.pointer_up()
+    if tab.texts(css(".closeup h2")) == [heading] { return }
+  }
+
+  panic("no beetle's card says {heading}")
+}
+
+fn is_inside(inner: BoundingBox, outer: BoundingBox) -> Bool {
+  0 <= inner.x - outer.x <= outer.width - inner.width
+    and 0 <= inner.y - outer.y <= outer.height - inner.height
+}
+
+// What's wrong with the card in a window of this size, if anything.
+fn fault_at(tab: BrowserTab, width: Int, height: Int) -> Text? {
+  tab.resize(width, height)
+  boxes = tab.bounding_boxes(css(".closeup, .closeup :is(svg, h2, p, small, button)"))
+  (card, contents) = (boxes[0], boxes[1..])
+  others = tab.bounding_boxes(css("main :is(h1, p, dl, button):not(.closeup *), .segmented"))
+  window = BoundingBox { x: 0, y: 0, width: F64(width), height: F64(height) }
+  fault = if not is_inside(card, window) {
+    "is off the screen"
+  } else if not contents.all(part => is_inside(part, card))
+      or tab.overflows_horizontally(css(".closeup :is(h2, p)")) {
+    "spills"
+  } else if others.any(other => other.overlaps(card)) {
+    "covers words or buttons"
+  } else if card.overlaps(middle_of(width, height)) {
+    "covers the middle"
+  } else {
+    return none
+  }
+
+  "at {width} by {height} it {fault}"
+}
+
+const small_windows = [
+  (320, 280), (320, 400), (360, 400), (412, 440), (480, 280), (480, 320), (559, 280),
+]
+
+test "in a narrow, low window, a lost beetle's card fits, and the buttons can all be tapped" {
+  set_time_limit(16m)
+  (tab, is_engraving) = (open_world(), each(true, false))
+  twin = pause_in_a_muddle(tab, is_engraving)
+  follow_one_that_says(tab, twin, lost)
+  expect small_windows.filter_map(((width, height)) => fault_at(tab, width, height)) == []
+  for (width, height) in small_windows {
+    follow_one_that_says(tab, twin, lost)
+    tab.resize(width, height)
+    tab.click("Stop following")
+    wait(100ms)
+    expect tab.count(css(".closeup")) == 0
+    if not is_engraving { continue }
+
+    // Undo takes back this heap, and the Dig in after it.
+    follow_one_that_says(tab, twin, lost)
+    tab.resize(width, height)
+    tab.press("d")
+    tab.click("Dig in")
+    expect tab.is_visible("Burying its ball") and tab.is_visible("6 of 8 heaps left")
+    tab.click("Undo")
+    expect tab.is_visible("7 of 8 heaps left")
+  }
+}
