@@ -102,3 +102,43 @@ test "in a narrow, low window, a lost beetle's card fits, and the buttons can al
     expect tab.is_visible("7 of 8 heaps left")
   }
 }
+
+const headings = [
+  "Resting underground", "Flying to a heap", "Swooping on a dancer", "Shaping a ball", lost,
+  "Taking a bearing", "Rolling its ball away", "Burying its ball", "Fighting for another's ball",
+  "Fighting off a thief", "Beaten, and on its back",
+]
+
+// These are the least that each of the style sheet's layouts has to fit in.
+const tightest_windows = [(560, 280), (621, 280), (320, 441), (621, 441)]
+
+test "whatever the card says, it fits the small windows and the tightest of each layout" {
+  set_time_limit(16m)
+  tab = open_world()
+  twin = pause_in_a_muddle(tab, each(true, false))
+  expect twin.colony.beetles.all(beetle => headings.has(describe(beetle)))
+  for heading in headings {
+    follow_one_that_says(tab, twin, heading)
+    windows = small_windows[..] + tightest_windows
+    expect windows.filter_map(((width, height)) => fault_at(tab, width, height)) == []
+  }
+}
+
+test "the longest card fits on both sides of each change of layout, and between them" {
+  set_time_limit(16m)
+  tab = open_world()
+  follow_one_that_says(tab, pause_in_a_muddle(tab, each(true, false)), lost)
+
+  // These bring up the longest hint and the longest notice.
+  tab.click("Sky")
+  tab.lose_gpu(missing_for: 1m)
+  wait(100ms)
+  var faults = List<Text>()
+  for width in [320, 375, 440, 500, 559, 560, 590, 620, 621, 700, 701, 900, 1920] {
+    for height in [280, 340, 440, 441, 560, 700, 701, 1200] {
+      if fault_at(tab, width, height) is some(fault) { faults.push(fault) }
+    }
+  }
+
+  expect faults == []
+}
