@@ -66,6 +66,8 @@ The proofs are about the world: what a step, a drop, Undo, Dig in or a switch of
 
 **`B` follows a beetle that has some way to go.** It picks the one nearest the middle of the view among those that have a ball, aren't burying it, and have the strength to roll it for ten seconds more. If there's none, it picks the nearest with a ball. It's proved that it picks from that first group whenever the group isn't empty. That the right beetles are in the group, and that it picks the nearest, are only tested.
 
+**A beetle's card fits the window.** At the browser's usual font size, in every window from 320 wide and 280 high, it's wholly on the screen with its words and button inside it, whatever it says. It covers no other words or buttons, nor the middle of the window. This is only tested, with each heading at 11 sizes, and with the longest at about a hundred (`closeup.tests`).
+
 **The dial has no dots while its beetle rests underground.** It's proved that the dial is given no lights then, and otherwise just those that the beetle sees as it steers.
 
 **Nothing snaps.** At normal pace and 60 frames a second, a ball that's already shown grows by no more than a tenth in a frame, and a beetle in the open is drawn no farther than its `size` from where it last was. Only the picture is eased, and it catches up within a second. Which way a beetle faces isn't eased, and switching plains and Undo are clean cuts. This is only tested, on generated nights (`draw/figures.tests`).
@@ -74,7 +76,7 @@ The proofs are about the world: what a step, a drop, Undo, Dig in or a switch of
 
 **The page isn't frozen while night falls.** The night gets a head start of 40 seconds, in a worker, and the page says "Night is falling…" until that's done. Help works meanwhile, and a tool can be chosen, but every other key, button and gesture is ignored, so the night always opens on the same scene. This is only tested. If the worker's script won't load, the page does the work itself, and is frozen until it's done.
 
-Everything else is only tested, including how doubt builds up, the tracks, the weather and the controls. `app.tests` draws the page on a software GPU, and looks in the picture for the sand, the lights, clouds, heaps, balls, beetles, tracks, fights and seedlings, as `stage.tests` does for the engraving. It also checks that no words or buttons overlap, and that the counts show wherever the tally does, in windows from 320 by 568 upright and 568 by 280 sideways. In smaller ones a beetle's card can cover buttons or run off the screen (REVIEWS.md). Shadows, the shapes of flowers and the rings around dancers have only been looked at. The page hasn't been run on a real GPU.
+Everything else is only tested, including how doubt builds up, the tracks, the weather and the controls. `app.tests` draws the page on a software GPU, and looks in the picture for the sand, the lights, clouds, heaps, balls, beetles, tracks, fights and seedlings, as `stage.tests` does for the engraving. It also checks that no words or buttons overlap, and that the counts show wherever the tally does, in windows from 320 by 568 upright and 568 by 280 sideways. Shadows, the shapes of flowers and the rings around dancers have only been looked at. The page hasn't been run on a real GPU.
 
 ## The code
 

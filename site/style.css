@@ -90,8 +90,10 @@ dialog h2:focus-visible { outline: none; }
   .closeup { inset: var(--margin) var(--margin) auto auto; width: min(25rem, 50vw - 3rem); grid-template-columns: 4rem 1fr auto; }
 }
 
+/* Half of this width would wrap the card's words down onto the buttons, so it takes the title's room. */
 @media (max-height: 440px) and (max-width: 620px) {
   .hint { display: none; }
+  .closeup { width: min(25rem, 100vw - 2 * var(--margin)); }
 }
 
 /* Where there's room for only one of them beside the plain, the heaps take the hint's place. */

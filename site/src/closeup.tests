@@ -15,10 +15,16 @@ fn pause_in_a_muddle(tab: BrowserTab, is_engraving: Bool) -> World {
   var twin = if is_engraving { twin_with_a_heap() } else { stage.opening_scene() }
   if is_engraving {
     for key in ["e", "d"] { tab.press(key) }
-    wait(16s)
+    wait(20s)
+    twin.run_for(20)
+
+    // The first heap is gone by now, and this one brings beetles flying again.
+    tab.press("d")
+    twin.drop_chosen(vec2(0, 0), 8000, :star_follower)
+  } else {
+    for _ in 0..3 { twin.step(0.1) }
   }
 
-  for _ in 0..(if is_engraving { 160 } else { 3 }) { twin.step(0.1) }
   tab.press("c")
   twin.sky.clouds.puff(vec2(0, 0), 75, 1)
   twin.weather.hold_off()
@@ -29,10 +35,11 @@ fn pause_in_a_muddle(tab: BrowserTab, is_engraving: Bool) -> World {
   twin
 }
 
-// The camera glides only while time passes, so the whole plain is still showing after each try.
+// It tries the largest first, whose grams take the most room. The camera glides only while time
+// passes, so the whole plain is still showing after each try.
 fn follow_one_that_says(tab: BrowserTab, twin: World, heading: Str) {
   tab.resize(660, 472)
-  for beetle in twin.colony.beetles {
+  for beetle in twin.colony.beetles.sorted_by(one => -one.size) {
     pose = pose_of(beetle, 0) else continue
     if describe(beetle) != heading or pose.at.length() > 80 { continue }
     tab.press("escape")
@@ -97,9 +104,9 @@ test "in a narrow, low window, a lost beetle's card fits, and the buttons can al
     tab.resize(width, height)
     tab.press("d")
     tab.click("Dig in")
-    expect tab.is_visible("Burying its ball") and tab.is_visible("6 of 8 heaps left")
+    expect tab.is_visible("Burying its ball") and tab.is_visible("5 of 8 heaps left")
     tab.click("Undo")
-    expect tab.is_visible("7 of 8 heaps left")
+    expect tab.is_visible("6 of 8 heaps left")
   }
 }
 
