@@ -151,6 +151,63 @@ test "there are eight drops, counting those that join a heap, and each can be un
   expect is_unbegun(tab)
 }
 
+fn hold(tab: BrowserTab, key: Str, repeats: Int) {
+  tab.key_down(key)
+  for _ in 0..repeats { tab.key_repeat(key) }
+  tab.key_up(key)
+}
+
+test "holding D or T spends one heap, and in the night holding D drops once" {
+  set_time_limit(8m)
+  (tab, key) = (open_world(), each("d", "t"))
+  press_all(tab, "p e")
+  hold(tab, key, 10)
+  expect tab.is_visible("7 of 8 heaps left") and amounts(tab)[3] == 8000
+  tab.press(key)
+  expect tab.is_visible("6 of 8 heaps left")
+
+  tab.press("e")
+  before = amounts(tab)[3]
+  hold(tab, key, 10)
+  wait(500ms)
+  expect 7000 <= amounts(tab)[3] - before < 11_000
+}
+
+test "holding H takes hold and spends no heap, and the next press lets go, as the help says" {
+  set_time_limit(8m)
+  tab = open_world()
+  tab.press("e")
+  hold(tab, "h", 8)
+  expect tab.is_visible("8 of 8 heaps left") and tab.count(css(".holding")) == 1
+  tab.press("h")
+  expect tab.is_visible("7 of 8 heaps left") and tab.count(css(".holding")) == 0
+  tab.press("?")
+  expect tab.is_visible("Press once to take hold, and again to let go")
+}
+
+test "holding P leaves the page paused, and holding F leaves it fast" {
+  set_time_limit(8m)
+  tab = open_world()
+  for (key, button) in [("p", "Pause"), ("f", "Fast forward")] {
+    for repeats in 1..=2 {
+      hold(tab, key, repeats)
+      expect is_pressed(tab, button)
+      tab.press(key)
+      expect not is_pressed(tab, button)
+    }
+  }
+}
+
+test "Shift and the right arrow, held through three repeats, move the pointer four steps" {
+  set_time_limit(8m)
+  tab = open_world()
+  tab.key_down("shift")
+  hold(tab, "right", 3)
+  tab.key_up("shift")
+  ring = tab.bounding_box(css(".marker"))
+  expect ring.x + ring.width / 2 == 330 + 4 * 16
+}
+
 test "with no heaps left, the Dung tool's hint says so, and only in the engraving" {
   set_time_limit(8m)
   (tab, hint) = (open_world(), css(".hint"))
