@@ -467,7 +467,7 @@ test "the night can be paused, and hurried" {
 }
 
 // How far the stars have turned past the moon, as the dial of a followed beetle shows it.
-fn turn_on_dial(tab: BrowserTab) -> F32 {
+pub fn turn_on_dial(tab: BrowserTab) -> F32 {
   moon = light_on_dial(tab, ".moon_follower circle")
   at_first = plain.angle_between(first_moon, direction(-0.35))
   milky_way = light_on_dial(tab, ".star_follower circle:first-child")

@@ -1,6 +1,7 @@
 // The engraving, as the viewer has it on the page.
 import math { tau }
-import test_tabs { BrowserTab, TestColor, css, wait }
+import test_tabs { BrowserTab, TestColor, becomes_true, css, wait }
+import ./commands { Action }
 import ./picture { saved_color, saved_file }
 import ./png_reader { read_png }
 import ./world { strokes_of }
@@ -206,6 +207,53 @@ test "Shift and the right arrow, held through three repeats, move the pointer fo
   tab.key_up("shift")
   ring = tab.bounding_box(css(".marker"))
   expect ring.x + ring.width / 2 == 330 + 4 * 16
+}
+
+test "the arrows all repeat, so four presses the other way take back three repeats" {
+  set_time_limit(8m)
+  tab = open_world()
+  press_all(tab, "b shift+up shift+down")
+  ring = tab.bounding_box(css(".marker"))
+  for (key, opposite) in [("left", "right"), ("right", "left"), ("up", "down"), ("down", "up")] {
+    hold(tab, key, 3)
+    for _ in 0..4 { tab.press(opposite) }
+    wait(1s)
+    expect app.turn_on_dial(tab).is_near(0, 0.001)
+
+    tab.key_down("shift")
+    hold(tab, key, 3)
+    tab.key_up("shift")
+    for _ in 0..4 { tab.press("shift+{opposite}") }
+    expect tab.bounding_box(css(".marker")) == ring
+  }
+}
+
+// The page's words, those of its pressed buttons, and how many things are pressed or held.
+fn state_of(tab: BrowserTab) -> (Text, List<Text>, Int) {
+  pressed = css(`[aria-pressed="true"], .holding`)
+  (tab.screen(), tab.texts(pressed), tab.count(pressed))
+}
+
+test "no key's press spends more than one heap, and its repeats spend and flip nothing" {
+  set_time_limit(16m)
+  tab = open_world()
+  press_all(tab, "p e d d")
+  var repeating = List<Action>(), spending = List<Action>()
+  for one in Action.all {
+    keys = one.key.split('+').list()
+    before = amounts(tab)[3]
+    for key in keys { tab.key_down(key) }
+    pressed = state_of(tab)
+    tab.key_repeat(keys[keys.size - 1])
+    if state_of(tab) != pressed { repeating.push(one) }
+    for key in keys { tab.key_up(key) }
+    if one == :engrave { tab.press("e") }
+    if one == :help { tab.click("Close") }
+    if amounts(tab)[3] - before > 8000 { spending.push(one) }
+  }
+
+  expect (repeating, spending) == ([], [])
+  expect becomes_true(5s, () => tab.downloads().size == 1)
 }
 
 test "with no heaps left, the Dung tool's hint says so, and only in the engraving" {
