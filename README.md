@@ -9,7 +9,7 @@ A round plain at night, seen from above, with the sky spread all around its hori
 - **Engrave** (`E`) on a second plain, where nothing fades and only you drop dung. You get eight heaps, each for the blue beetles or the gold (`G`), and can **undo** them (`U`). **Dig in** (`K`) finishes a figure, by having every ball buried where it is.
 - **Save a picture** (`S`) of either plain.
 
-Left alone, the night's sky goes through moods of its own. Press `?` for the keys. `E`, `G`, `K`, `U` and `S` don't repeat while they're held. Every tool works without a mouse: Shift and the arrows move a pointer, `T` taps with it, and `H` holds it down or lets go.
+Left alone, the night's sky goes through moods of its own. Press `?` for the keys. `D`, `T`, `H`, `P`, `F`, `E`, `G`, `K`, `U` and `S` don't repeat while they're held, so one press never spends more than one heap. Every tool works without a mouse: Shift and the arrows move a pointer, `T` taps with it, one press of `H` takes hold, and the next lets go.
 
     stet run      # serves it at http://127.0.0.1:8080, for a browser that has WebGPU
     stet prove

@@ -5,29 +5,31 @@ import widgets/shortcuts { Command, Keys }
 import ./device
 import ./stage
 
-pub table Action | label: Str                     | key: Str {
-  spin_left      | "Spin the stars to the left"   | "left"
-  spin_right     | "Spin the stars to the right"  | "right"
-  moon_on        | "Move the moon on"             | "up"
-  moon_back      | "Move the moon back"           | "down"
-  cloud          | "Cloud over the plain"         | "c"
-  drop           | "Drop a heap"                  | "d"
-  follow         | "Follow a beetle"              | "b"
-  aim_left       | "Move the pointer left"        | "shift+left"
-  aim_right      | "Move the pointer right"       | "shift+right"
-  aim_up         | "Move the pointer up"          | "shift+up"
-  aim_down       | "Move the pointer down"        | "shift+down"
-  tap            | "Tap with the tool"            | "t"
-  hold           | "Hold to drag, or let go"      | "h"
-  show_all       | "Show the whole plain"         | "escape"
-  pause          | "Pause"                        | "p"
-  hurry          | "Fast forward"                 | "f"
-  engrave        | "Engrave"                      | "e"
-  change_kind    | "Change between Blue and Gold" | "g"
-  dig_in         | "Dig in"                       | "k"
-  undo           | "Undo"                         | "u"
-  save           | "Save picture"                 | "s"
-  help           | "Help"                         | "?"
+// A key that's held a little too long mustn't spend every heap, flip a switch back, undo the whole
+// engraving, or save a dozen files. So each says whether it `repeats`.
+pub table Action | label: Str                                     | key: Str      | repeats: Bool {
+  spin_left      | "Spin the stars to the left"                   | "left"        | true
+  spin_right     | "Spin the stars to the right"                  | "right"       | true
+  moon_on        | "Move the moon on"                             | "up"          | true
+  moon_back      | "Move the moon back"                           | "down"        | true
+  cloud          | "Cloud over the plain"                         | "c"           | true
+  drop           | "Drop a heap"                                  | "d"           | false
+  follow         | "Follow a beetle"                              | "b"           | true
+  aim_left       | "Move the pointer left"                        | "shift+left"  | true
+  aim_right      | "Move the pointer right"                       | "shift+right" | true
+  aim_up         | "Move the pointer up"                          | "shift+up"    | true
+  aim_down       | "Move the pointer down"                        | "shift+down"  | true
+  tap            | "Tap with the tool"                            | "t"           | false
+  hold           | "Press once to take hold, and again to let go" | "h"           | false
+  show_all       | "Show the whole plain"                         | "escape"      | true
+  pause          | "Pause"                                        | "p"           | false
+  hurry          | "Fast forward"                                 | "f"           | false
+  engrave        | "Engrave"                                      | "e"           | false
+  change_kind    | "Change between Blue and Gold"                 | "g"           | false
+  dig_in         | "Dig in"                                       | "k"           | false
+  undo           | "Undo"                                         | "u"           | false
+  save           | "Save picture"                                 | "s"           | false
+  help           | "Help"                                         | "?"           | true
 }
 
 const commands = Action.all.map(id => Command { id, label: id.label, keys: id.key })
@@ -37,10 +39,7 @@ var shows_help = false
 
 pub fn press(event: KeyEvent) {
   chosen = @listener.press(event, commands) else return
-
-  // A key that's held a little too long mustn't undo the whole engraving, or save a dozen files.
-  if event.repeat and chosen is :engrave | :change_kind | :dig_in | :undo | :save { return }
-  perform(chosen)
+  if chosen.repeats or not event.repeat { perform(chosen) }
 }
 
 pub fn is_offered(one: Action) -> Bool {
