@@ -82,6 +82,33 @@ test "dung that lands on the edge of a large heap joins it, and dung beside it d
     == [(:star_follower, 32_000), (:moon_follower, 8000)]
 }
 
+// The place, kind and weight of each heap that these drops make in a fresh engraving.
+fn heaps_from(drops: [(Vec2, Kind)]) -> List<(Vec2, Kind, Int)> {
+  var plains = engraving_of(1)
+  for (at, kind) in drops { plains.drop_dung(at, kind) }
+  expect plains.heaps_left() == 8 - drops.size
+  colony = plains.shown.world.colony
+  colony.heaps.map(heap => (heap.at, heap.favored_by, colony.ledger.in_heap(heap.id)))
+}
+
+const blue_kind = Kind.star_follower
+const gold_kind = Kind.moon_follower
+
+test "dung that's dropped near the grass joins a heap just if it comes down on it" {
+  (far, near) = (vec2(77, 0), vec2(79, 0))
+  by_grass = (vec2(95, 0), gold_kind)
+  expect heaps_from(List.filled(5, (far, blue_kind)) + [by_grass]) == [(far, blue_kind, 48_000)]
+  expect heaps_from([(far, blue_kind), by_grass])
+    == [(far, blue_kind, 8000), (vec2(87.5, 0), gold_kind, 8000)]
+  expect heaps_from([(near, blue_kind), by_grass]) == [(near, blue_kind, 16_000)]
+}
+
+test "dung that lands on two heaps joins the one whose center is nearer" {
+  (first, second) = (vec2(0, 0), vec2(10, 0))
+  expect heaps_from([(first, blue_kind), (second, gold_kind), (vec2(6, 6), blue_kind)])
+    == [(first, blue_kind, 8000), (second, gold_kind, 16_000)]
+}
+
 fn places_of_balls(world: World) -> List<Vec2> {
   world.colony.beetles
     .filter(one => one.activity is :shaping | :dancing | :rolling | :burying | :defending)
