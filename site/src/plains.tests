@@ -1,6 +1,7 @@
-import shading { vec2 }
+import shading { direction, vec2 }
 import ./beetle { Activity }
 import ./dung { Totals }
+import ./plain
 import ./world { strokes_of }
 
 fn engraving_of(beetle_count: Size) -> Plains {
@@ -107,6 +108,34 @@ test "dung that lands on two heaps joins the one whose center is nearer" {
   (first, second) = (vec2(0, 0), vec2(10, 0))
   expect heaps_from([(first, blue_kind), (second, gold_kind), (vec2(6, 6), blue_kind)])
     == [(first, blue_kind, 8000), (second, gold_kind, 16_000)]
+}
+
+// The drops crowd together on both sides of where the sand ends, and some fall in the last one's
+// place, so that heaps grow wide.
+test "wherever it's dropped, dung joins the nearest heap that it comes down on, or else starts one" (
+  aims: [(u8, i8, Kind, Bool); 8],
+  bearing: u8,
+) {
+  var drops = List<(Vec2, Kind)>(), model = List<(Vec2, Kind, Int)>(), aim = vec2(0, 0)
+  for k, (out, across, kind, is_again) in aims {
+    if k == 0 or not is_again {
+      aim = vec2(F32(70 + Int(out) * 7 % 36), F32(across % 14)).rotate(direction(F32(bearing)))
+    }
+
+    drops.push((aim, kind))
+    landing = plain.within(aim, 87.5)
+    var below: Size? = none, least: F32 = 12
+    for index, (at, _, grams) in model {
+      distance = (at - landing).length()
+      if distance < least and distance < max(9, F32(grams).sqrt() * 0.065) {
+        (below, least) = (index, distance)
+      }
+    }
+
+    if below is some(index) { model[index].2 += 8000 } else { model.push((landing, kind, 8000)) }
+  }
+
+  expect heaps_from(drops) == model
 }
 
 fn places_of_balls(world: World) -> List<Vec2> {

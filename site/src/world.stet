@@ -5,9 +5,10 @@ import ./colony { Colony }
 import ./compass { Kind, View, darkness }
 import ./course { all_steer_by }
 import ./dung { Ball, BeetleId, Grams }
-import ./heaps { radius_of }
+import ./heaps { Heap, radius_of }
 import ./herd { Herd }
 import ./owners
+import ./plain
 import ./seedlings { Seedling, clear_withered, sow }
 import ./sky { Sky }
 import ./tracks { Tracks }
@@ -102,11 +103,31 @@ pub fn World.drop_chosen(edit self, at: Vec2, grams: Grams, favored_by: Kind) {
   claim identical(@colony.beetles, old @colony.beetles)
   claim @colony.ledger.dropped == old @colony.ledger.dropped + grams
 
+  // Dung that comes down on a heap joins one that it's on, and any other starts a heap right there.
+  spec landing = plain.within(at, 87.5)
+  spec before = old @colony
+  claim if before.heaps.any(heap => is_under(landing, heap, before)) {
+    identical(@colony.heaps, before.heaps) and any heap in before.heaps {
+      is_under(landing, heap, before)
+        and @colony.ledger.in_heap(heap.id) == before.ledger.in_heap(heap.id) + grams
+    }
+  } else {
+    identical(
+      @colony.heaps,
+      before.heaps + [Heap { id: before.ledger.dropped, at: landing, favored_by }],
+    )
+  }
+
   // A few drops in one place make a heap that's wider than the colony allows for.
   below = @colony.heaps
     .filter(heap => (heap.at - at).length() < radius_of(@colony.ledger.in_heap(heap.id)))
     .min_by(heap => (heap.at - at).length())
   @colony.drop_dung(below?.at else at, grams, favored_by)
+}
+
+spec fn is_under(place: Vec2, heap: Heap, colony: Colony) -> Bool {
+  distance = (heap.at - place).length()
+  distance < 9 or distance < radius_of(colony.ledger.in_heap(heap.id))
 }
 
 pub fn World.dig_in(edit self) {
