@@ -23,7 +23,7 @@ The proofs are about the world: what a step, a drop, Undo, Dig in or a switch of
 
 **Dung in heaps, balls and burrows always totals what was dropped.**
 - Proved (`dung.stet`, `colony.stet`): that total always holds, and the tally's figures add up. All the dung is kept in one ledger. Dropping, shaping and burying each move just the amount that they should, and leave every other heap and ball as it was. Each heap has exactly one place, and a heap that's used up is gone by the end of the step. The beetles add no dung.
-- Only tested: where a drop lands, which heap it joins, and which heap a beetle takes from.
+- Only tested: where a drop lands in the night, which heap it joins there, and which heap a beetle takes from.
 
 **A contested ball ends up with exactly one owner.**
 - Proved (`colony.stet`, `owners.stet`): no two beetles ever hold the same ball. A beetle has a ball just when it's shaping, dancing on, rolling, defending or burying one. Only a beetle that's standing on its ball is attacked, and each fight has one defender and one thief. Once a fight's time is up, it ends in the next step, and one of the two has that very ball while the other has none. Dig in ends it sooner, and the defender keeps the ball. Outside a fight, a ball stays whole with its owner until it's buried.
@@ -42,9 +42,13 @@ The proofs are about the world: what a step, a drop, Undo, Dig in or a switch of
 
 **A seedling comes up wherever a ball is buried.** It's proved that one is sown at that very place, in the same step. That there are no others, and that each of the night's lasts a minute, is only tested.
 
-**The engraving is a second plain, where only the viewer decides what's drawn.** It has 2,400 beetles and a tally of its own, and the rules above hold there too, before and after any Undo. The herd drops nothing there, and the sky has no moods. Each heap weighs 8,000 g and suits the kind that the switch shows, unless it lands on another heap, which it joins. There are eight drops, counting those, and with none left the Dung tool's hint says so, in a window that's large enough to show a hint. Reloading the page forgets it all. Dung lands on a heap if it's within that heap's radius, or within 9 units of its center.
+**The engraving is a second plain, where only the viewer decides what's drawn.** It has 2,400 beetles and a tally of its own, and the rules above hold there too, before and after any Undo. The herd drops nothing there, and the sky has no moods. Each heap weighs 8,000 g and suits the kind that the switch shows, unless it lands on another heap, which it joins. There are eight drops, counting those, and with none left the Dung tool's hint says so, in a window that's large enough to show a hint. Reloading the page forgets it all.
 - Proved (`plains.stet`, `world.stet`): the engraving holds at most eight drops, and exactly 8,000 g for each. The count of heaps left agrees with that. The night's moods never reach its sky.
 - Only tested: that it begins bare, which kind a drop suits, and that by itself its sky only lets a spin die away and the clouds drift and clear.
+
+**In the engraving, dung that comes down on a heap joins it.** On either plain, dung that's dropped near the grass, more than 87.5 units from the middle, comes down farther in, at 87.5. In the engraving only that place decides. It's on a heap if it's within that heap's radius, or within 9 units of its center, and if it's on several it joins the one whose center is nearest. In the night it joins the oldest heap within 9 units.
+- Proved (`world.stet`): engraved dung that comes down on any heap is all added to one that it's on, and makes no new heap. Any other starts a heap just where it comes down, of the kind that was asked for.
+- Only tested: that it's the nearest heap, against a model. The claim uses the code's own formulas for a heap's radius and for moving a place in, so those are only tested too.
 
 **Nothing that's engraved fades or is lost, except by Undo, which gives back exactly the earlier moment.** Tracks stay as bright as the night's are at ten seconds old, and seedlings never wither. Undo goes back to just before the latest heap fell, as often as there are heaps, and there's no redo. It stops following and lets go of any drag, but leaves the pace, the zoom, the tool and the switch alone.
 - Proved (`plains.stet`): no step, drop, Dig in or change to the sky removes or alters a seedling, or a finished piece of a track. Each drop first keeps a copy of the whole engraving, down to its random numbers. No copy ever changes, and Undo brings back the latest.

@@ -73,11 +73,31 @@ pub fn Colony.drop_dung(edit self, near: Vec2, grams: Grams, favored_by: Kind) {
   claim @heaps.size >= old @heaps.size and identical(@heaps[..old @heaps.size], (old @heaps)[..])
   claim identical(@beetles, old @beetles) and @ledger.held == old @ledger.held
 
-  at = plain.within(near, plain.sand_radius - heap_spacing)
-  if @heaps.first_where(heap => (heap.at - at).length() < heap_spacing) is some(below) {
-    @ledger.drop_on(below.id, grams)
-    return
-  }
+  at = landing_place(near)
+  below = @heaps.first_where(heap => (heap.at - at).length() < heap_spacing)
+  @land_dung(at, below?.id, grams, favored_by)
+}
+
+// This is for the engraving, where a few drops in one place make a heap that's wider than the
+// spacing.
+pub fn Colony.drop_on_nearest(edit self, near: Vec2, grams: Grams, favored_by: Kind) {
+  at = landing_place(near)
+  below = @heaps.filter(heap => @lands_on(heap, at)).min_by(heap => (heap.at - at).length())
+  @land_dung(at, below?.id, grams, favored_by)
+}
+
+fn Colony.lands_on(self, heap: Heap, at: Vec2) -> Bool {
+  distance = (heap.at - at).length()
+  distance < heap_spacing or distance < radius_of(@ledger.in_heap(heap.id))
+}
+
+// Dung that's dropped near the grass comes down farther in.
+fn landing_place(near: Vec2) -> Vec2 { plain.within(near, plain.sand_radius - heap_spacing) }
+
+fn Colony.land_dung(edit self, at: Vec2, below: HeapId?, grams: Grams, favored_by: Kind) {
+  proved require below is none or @heaps.any(heap => heap.id == below)
+
+  if below is some(joined) { return @ledger.drop_on(joined, grams) }
 
   // The total that's been dropped only grows, so no two heaps get the same id.
   id = @ledger.dropped

@@ -118,11 +118,7 @@ pub fn World.drop_chosen(edit self, at: Vec2, grams: Grams, favored_by: Kind) {
     )
   }
 
-  // A few drops in one place make a heap that's wider than the colony allows for.
-  below = @colony.heaps
-    .filter(heap => (heap.at - at).length() < radius_of(@colony.ledger.in_heap(heap.id)))
-    .min_by(heap => (heap.at - at).length())
-  @colony.drop_dung(below?.at else at, grams, favored_by)
+  @colony.drop_on_nearest(at, grams, favored_by)
 }
 
 spec fn is_under(place: Vec2, heap: Heap, colony: Colony) -> Bool {
