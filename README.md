@@ -64,7 +64,9 @@ The proofs are about the world: what a step, a drop, Undo, Dig in or a switch of
 
 **A saved picture is 1,600 pixels square, whatever the window and the zoom.** It has the whole plain with sky all around it, and no words, buttons, pointer or ring around a followed beetle. It's always 330 units wide, so a moon that has been dragged far out in a long window may be outside it. Saving is disabled while the graphics are away. This is only tested, by reading the file's pixels.
 
-**A tap on a beetle that you can see follows that beetle.** With the Follow tool, a tap or `T` goes by the picture. On a body, where it's drawn, it follows that beetle, even a thief in a fight. On a ball it follows the owner. A body comes before a ball, and among several it's the one whose middle is nearest. Anywhere else, which includes legs and wings, it follows the nearest beetle with a ball. This is only tested, against what the beetles' shader paints (`draw/figures.tests`).
+**A tap on a beetle that you can see follows that beetle.** With the Follow tool, a tap or `T` goes by the picture. On a body, where it's drawn, it follows that beetle, even a thief in a fight. On a ball it follows the owner. A body comes before a ball, and among several it's the one whose middle is nearest. Anywhere else, which includes legs and wings, it follows the nearest beetle with a ball.
+- Proved (`draw/figures.stet`): where a frame has any body, the beetle that's picked is one whose body is there. Where it has only balls, the pick is listed as the owner of one of them. Elsewhere the frame picks none.
+- Only tested: that a body's outline is the one that its shader paints, that each figure is listed under the right beetle, that the nearest is picked, and who's followed after a miss (`draw/figures.tests`).
 
 **The end of a pinch doesn't lose the beetle that's being followed.** The finger that's left has to move as far as a fresh press does before it makes a drag, and lifting it is never a tap. This is only tested, with emulated touches.
 

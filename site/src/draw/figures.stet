@@ -91,6 +91,13 @@ fn Figures.add_beetle(
 // The beetle whose body is drawn at this place, or else the one whose ball is. Among several, it's
 // the one whose middle is nearest.
 pub fn Figures.beetle_at(self, place: Vec2) -> BeetleId? {
+  spec is_on_body = any _, pose in @poses { pose.covers(place) }
+  spec is_on_ball = any _, sphere in @spheres { sphere.covers(place) }
+  claim (result is none) == not (is_on_body or is_on_ball)
+  claim if result is some(id) {
+    if is_on_body { @poses[id].covers(place) } else { @spheres[id].covers(place) }
+  }
+
   bodies = @poses.keys().filter(id => @poses[id].covers(place))
   if not bodies.is_empty() { return bodies.min_by(id => (@poses[id].at - place).length()) }
   balls = @spheres.keys().filter(id => @spheres[id].covers(place))
