@@ -84,6 +84,14 @@ The proofs are about the world: what a step, a drop, Undo, Dig in or a switch of
 
 Everything else is only tested, including how doubt builds up, the tracks, the weather and the controls. `app.tests` draws the page on a software GPU, and looks in the picture for the sand, the lights, clouds, heaps, balls, beetles, tracks, fights and seedlings, as `stage.tests` does for the engraving. It also checks that no words or buttons overlap, and that the counts show wherever the tally does, in windows from 320 by 568 upright and 568 by 280 sideways. Shadows, the shapes of flowers and the rings around dancers have only been looked at. The page hasn't been run on a real GPU.
 
+## Known limits
+
+- With the browser's font raised, words and buttons can overlap in windows about 620 to 700 wide.
+- Saving in the instant that the GPU crashes can give an empty picture.
+- Turning a phone and back leaves the moon lower.
+- `D` spends a heap while zoomed in on the sky, and so can a pinch with one finger on a button.
+- Letter keys may do nothing on a Cyrillic layout.
+
 ## The code
 
 It's all in site/src. The world moves on the CPU, and the GPU only draws it. There are no images, since each shape is cut out by its shader.
