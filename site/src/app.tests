@@ -1,8 +1,5 @@
 import shading { Vec2, direction, sin, vec2 }
-import test_tabs {
-  BoundingBox, BrowserTab, TestColor, becomes_true, css, open_blank_tab, open_tab, wait,
-}
-
+import test_tabs { BoundingBox, BrowserTab, TestColor, becomes_true, css, open_tab, wait }
 import ./beetle { Beetle }
 import ./camera { Camera }
 import ./commands { Action }
@@ -10,68 +7,27 @@ import ./compass { Kind }
 import ./draw/light { Light }
 import ./draw/shapes
 import ./hand { Hand, Tool }
+import ./page_tests/helpers/colors {
+  color_of, has_color_of, is_dung, is_moon, is_night, is_sand, mostly,
+}
+import ./page_tests/helpers/opening {
+  first_drawn, lone_roller, open_at_dusk, open_paused, open_world,
+}
+import ./page_tests/helpers/places { first_moon, pixel_of }
+import ./page_tests/helpers/readings {
+  amounts, buried_soon, card_of, counts, dropped_at_pause, moonlight_on_dial, outcome, turn_on_dial,
+}
+import ./page_tests/helpers/steps { drag }
 import ./plain
+import ./stage
 import ./world { World, strokes_of }
 
 with test_tabs
-
-pub const first_moon = vec2(-128, -38)
-
-// In a window of this size, each of the world's units is two pixels.
-fn open_at_dusk() -> BrowserTab {
-  tab = open_blank_tab()
-  tab.add_gpu()
-  tab.resize(660, 472)
-  tab.set_frame_rate(10)
-  tab.set_gpu_drawing(false)
-  tab.visit("/")
-  tab
-}
-
-pub fn open_world() -> BrowserTab {
-  tab = open_at_dusk()
-  wait(300ms)
-  tab
-}
 
 // Drawing is slow without a real GPU, so it's only turned on for the frames that a test looks at.
 fn draw(tab: BrowserTab) {
   tab.set_gpu_drawing(true)
   wait(200ms)
-}
-
-pub fn pixel_of(place: Vec2) -> (F64, F64) { (330 + F64(place.x) * 2, 236 + F64(place.y) * 2) }
-
-pub fn color_of(tab: BrowserTab, place: Vec2) -> TestColor {
-  (x, y) = pixel_of(place)
-  tab.color_at(css("canvas"), x, y)
-}
-
-pub fn is_moon(color: TestColor) -> Bool { color.r > 190 and color.g > 170 and color.r > color.b }
-pub fn is_sand(color: TestColor) -> Bool { 45 < color.r < 95 and 45 < color.g < color.b < 115 }
-fn is_night(color: TestColor) -> Bool { color.r < 40 and color.r < color.b < 90 }
-
-fn is_dung(color: TestColor) -> Bool { color.b < color.g < color.r < 170 }
-
-pub fn has_color_of(color: TestColor, kind: Kind) -> Bool {
-  color.g > 90 and (if kind == :moon_follower { color.r - color.b } else { color.b - color.r }) > 35
-}
-
-// The same steps always give the same world, so this says where things are in the first picture.
-pub fn first_drawn() -> World {
-  var twin = stage.opening_scene()
-  for _ in 0..5 { twin.step(0.1) }
-  twin
-}
-
-// The largest beetle of its kind that will be rolling for a while yet, with nothing else close by.
-fn lone_roller(twin: World, kind: Kind) -> Beetle {
-  all = twin.colony.beetles.filter(one => one.activity != :resting)
-  rollers = all
-    .filter(one => one.activity == :rolling and one.compass.kind == kind)
-    .filter(one => min(one.stamina, one.duration - one.elapsed) > 4 and one.at.length() < 85)
-  alone = rollers.filter(one => all.count(other => (other.at - one.at).length() < 3.5) == 1)
-  alone.max_by(one => one.size) else panic("every beetle is in a crowd")
 }
 
 test "a ball has its beetle behind it, and then a track, both in the color of its kind" {
@@ -89,12 +45,6 @@ test "a ball has its beetle behind it, and then a track, both in the color of it
       kind,
     )
   }
-}
-
-// Beetles pass over everything, so any one of these may be hidden.
-fn mostly(tab: BrowserTab, places: [Vec2], looks_right: fn(TestColor) -> Bool) -> Bool {
-  sample = places[..min(places.size, 5)]
-  sample.count(place => looks_right(color_of(tab, place))) * 2 > sample.size
 }
 
 test "seedlings, old tracks and beetles in flight are all drawn" {
@@ -152,15 +102,6 @@ test "the first screen has the sand, the moon, the Milky Way and an elephant in 
   expect color_of(tab, vec2(136, -38)).r > 80
   expect color_of(tab, direction(3.83) * 106.3).b < 35
     and color_of(tab, direction(3.83) * 116).b > 50
-}
-
-// It rests before it lets go, so that nothing is flicked.
-pub fn drag(tab: BrowserTab, from: Vec2, to: Vec2) {
-  tab.point_at(css("canvas"), pixel_of(from).0, pixel_of(from).1)
-  tab.pointer_down()
-  tab.point_at(css("canvas"), pixel_of(to).0, pixel_of(to).1)
-  wait(1s)
-  tab.pointer_up()
 }
 
 test "dragging the sky turns the Milky Way and the stars, and dragging the moon moves it" {
@@ -436,25 +377,6 @@ test "the tally shows where the dung is, and goes on adding up" {
   expect not tab.has_text(css(".tally p"), " 0 confused")
 }
 
-pub fn amounts(tab: BrowserTab) -> List<Int> {
-  tab.texts(css(".tally dd")).filter_map(text => text.replace(",", "").replace(" g", "").to_int())
-}
-
-// Stops the herd from dropping any more, and waits for the tally to catch up.
-fn dropped_at_pause(tab: BrowserTab) -> Int {
-  tab.press("p")
-  wait(500ms)
-  amounts(tab)[3]
-}
-
-// The grams that are buried in the next two seconds.
-fn buried_soon(tab: BrowserTab) -> Int {
-  wait(500ms)
-  before = amounts(tab)[2]
-  wait(2s)
-  amounts(tab)[2] - before
-}
-
 test "the night can be paused, and hurried" {
   set_time_limit(8m)
   tab = open_world()
@@ -464,20 +386,6 @@ test "the night can be paused, and hurried" {
   expect buried_soon(tab) == 0
   tab.click("Fast forward")
   expect buried_soon(tab) > usual * 2 > 0
-}
-
-// How far the stars have turned past the moon, as the dial of a followed beetle shows it.
-pub fn turn_on_dial(tab: BrowserTab) -> F32 {
-  moon = light_on_dial(tab, ".moon_follower circle")
-  at_first = plain.angle_between(first_moon, direction(-0.35))
-  milky_way = light_on_dial(tab, ".star_follower circle:first-child")
-  plain.angle_between(moon.rotate(direction(at_first)), milky_way)
-}
-
-fn light_on_dial(tab: BrowserTab, light: Str) -> Vec2 {
-  [x, y] = ["cx", "cy"].filter_map(name => tab.attribute(css(".seen {light}"), name)?.to_float())
-    else panic("no such light")
-  vec2(F32(x), F32(y))
 }
 
 // In six seconds, a spin of 0.1 turns the stars by 1.6 (1 - exp(-6 / 16)), which is 0.5.
@@ -536,18 +444,6 @@ test "the keys alone can pull the moon behind the horizon" {
   expect moonlight_on_dial(tab) < 0.001
 }
 
-// The dung that's been dropped, and the card and dial of the beetle in the middle of the picture.
-fn outcome(tab: BrowserTab) -> (Int, List<Text>, Vec2, Vec2) {
-  wait(500ms)
-  if tab.count(css(".closeup")) == 0 { tab.press("b") }
-  (
-    amounts(tab)[3],
-    tab.texts(css(".closeup p")),
-    light_on_dial(tab, ".moon_follower circle"),
-    light_on_dial(tab, ".star_follower circle:first-child"),
-  )
-}
-
 test "with every tool, a drag and a tap by the keys do just what they do by the mouse" {
   set_time_limit(8m)
   tool = each(Tool.all)
@@ -570,13 +466,6 @@ test "with every tool, a drag and a tap by the keys do just what they do by the 
   expect outcome(keys) == by_mouse and by_mouse != untouched
 }
 
-fn open_paused(tool: Tool) -> BrowserTab {
-  tab = open_world()
-  tab.press("p")
-  tab.click(tool.label)
-  tab
-}
-
 test "a pinch zooms in, and drops no dung" {
   set_time_limit(8m)
   (tab, canvas) = (open_world(), css("canvas"))
@@ -595,12 +484,6 @@ fn paused_on_a_phone() -> BrowserTab {
   tab = open_paused(:look)
   tab.resize(390, 800)
   tab
-}
-
-// No two beetles have the same dial, so this says which one is being followed, if any.
-fn card_of(tab: BrowserTab) -> (List<Text>, Vec2)? {
-  if tab.count(css(".closeup")) == 0 { return none }
-  (tab.texts(css(".closeup p")), light_on_dial(tab, ".moon_follower circle"))
 }
 
 test "a finger that slips at the end of a pinch keeps the beetle, and one that drags loses it" {
@@ -688,10 +571,6 @@ test "a pinch over the moon leaves no cloud there" {
   expect moonlight_on_dial(tab) > 0.99
 }
 
-fn moonlight_on_dial(tab: BrowserTab) -> F64 {
-  tab.attribute(css(".seen .moon_follower circle"), "opacity")?.to_float() else panic("no moon")
-}
-
 test "a flick carries the stars on after the pointer has let go" {
   set_time_limit(8m)
   tab = open_world()
@@ -731,12 +610,6 @@ test "on an upright phone, the hint says how to move the moon, and the three cou
     expect tab.texts(css(".hint"))
       == ["Drag to turn the stars, or flick them for spirals. Drag the moon to move it."]
   }
-}
-
-// The counts that show in the tally, whether they're in a row or a column.
-fn counts(tab: BrowserTab) -> List<Text> {
-  words = tab.texts(css(".tally p")).join(" ").replace("·", " ").words().list()
-  words.chunks(2).map(pair => pair.join(" "))
 }
 
 const words_and_buttons =

@@ -1,9 +1,11 @@
 // Where the card goes, in windows of all sizes.
 import shading { vec2 }
 import test_tabs { BoundingBox, BrowserTab, css, wait }
-import ./app { middle_of, open_world, pixel_of }
+import ./app { middle_of }
 import ./draw/beetles { pose_of }
-import ./stage { twin_with_a_heap }
+import ./page_tests/helpers/opening { open_world, twin_with_a_heap }
+import ./page_tests/helpers/places { pixel_of }
+import ./stage
 import ./world { World }
 
 with test_tabs

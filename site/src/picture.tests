@@ -1,30 +1,13 @@
-import shading { Vec2, direction }
-import test_tabs { BrowserTab, TestColor, becomes_true, css, wait }
-import ./app { first_drawn, has_color_of, is_moon, is_sand, open_world }
+import shading { direction, vec2 }
+import test_tabs { css, wait }
 import ./compass { Kind }
-import ./png_reader { Png, read_png }
-import ./world { World, strokes_of }
+import ./page_tests/helpers/colors { has_color_of, is_moon, is_sand }
+import ./page_tests/helpers/opening { first_drawn, open_world }
+import ./page_tests/helpers/png_reader { read_png }
+import ./page_tests/helpers/saved { saved_color, saved_file }
+import ./world { strokes_of }
 
 with test_tabs
-
-// Presses S, and returns the one file that comes of it.
-pub fn saved_file(tab: BrowserTab) -> List<u8> {
-  count = tab.downloads().size
-  tab.set_gpu_drawing(true)
-  tab.press("s")
-  tab.set_gpu_drawing(false)
-  expect becomes_true(10s, () => tab.downloads().size > count)
-  wait(200ms)
-  files = tab.downloads()
-  expect files.size == count + 1 and files[count].name == "rolling-by-the-stars.png"
-  files[count].body
-}
-
-// The picture is 330 of the world's units wide.
-pub fn saved_color(png: Png, place: Vec2) -> TestColor {
-  pixel = place * 1600 / 330 + 800
-  png.color_at(pixel.x.to_int_clamped(0, 1599), pixel.y.to_int_clamped(0, 1599))
-}
 
 test "S saves the whole plain and its sky, whatever the window and the zoom, and changes nothing" {
   set_time_limit(32m)

@@ -1,44 +1,19 @@
 // The engraving, as the viewer has it on the page.
 import math { tau }
-import test_tabs { BrowserTab, TestColor, becomes_true, css, wait }
+import shading { Vec2, direction, vec2 }
+import test_tabs { BrowserTab, becomes_true, css, wait }
 import ./commands { Action }
-import ./picture { saved_color, saved_file }
-import ./png_reader { read_png }
-import ./world { strokes_of }
-import ./app {
-  amounts, color_of, first_drawn, first_moon, has_color_of, is_moon, is_sand, open_world, pixel_of,
-}
+import ./compass { Kind }
+import ./page_tests/helpers/colors { has_color_of, is_green, is_moon, is_sand, look }
+import ./page_tests/helpers/opening { first_drawn, open_world, twin_with_a_heap }
+import ./page_tests/helpers/places { first_moon, pixel_of, scatter }
+import ./page_tests/helpers/png_reader { read_png }
+import ./page_tests/helpers/readings { amounts, is_pressed, is_unbegun, noted, turn_on_dial }
+import ./page_tests/helpers/saved { saved_color, saved_file }
+import ./page_tests/helpers/steps { go_on_for, press_all }
+import ./world { World, strokes_of }
 
 with test_tabs
-
-fn is_pressed(tab: BrowserTab, button: Str) -> Bool {
-  tab.attribute(button, "aria-pressed") == "true"
-}
-
-fn press_all(tab: BrowserTab, keys: Str) {
-  for key in keys.words() { tab.press(key) }
-}
-
-// Places that are spread evenly over a disk.
-fn scatter(count: Size, radius: F32) -> List<Vec2> {
-  List.filled_by(
-    count,
-    k => direction(F32(k) * tau * 0.382) * (F32(k) / F32(count)).sqrt() * radius,
-  )
-}
-
-// Draws the next frame, and returns its colors at these places.
-fn look(tab: BrowserTab, places: [Vec2]) -> List<TestColor> {
-  tab.set_gpu_drawing(true)
-  wait(100ms)
-  colors = places.map(place => color_of(tab, place))
-  tab.set_gpu_drawing(false)
-  colors
-}
-
-fn is_unbegun(tab: BrowserTab) -> Bool {
-  amounts(tab) == [0, 0, 0, 0] and tab.is_visible("8 of 8 heaps left") and tab.is_disabled("Undo")
-}
 
 test "E opens on bare sand with the Dung tool, and nothing happens there by itself" {
   set_time_limit(16m)
@@ -52,7 +27,7 @@ test "E opens on bare sand with the Dung tool, and nothing happens there by itse
   places = scatter(100, 80) + [first_moon, vec2(136, -38)]
   at_first = look(tab, places)
   expect at_first[..100].all(is_sand) and is_moon(at_first[100]) and at_first[101].r > 80
-  app.drag(tab, vec2(130, 20), vec2(130, 20))
+  steps.drag(tab, vec2(130, 20), vec2(130, 20))
   tab.press("f")
   wait(1m)
   expect look(tab, places) == at_first
@@ -110,9 +85,9 @@ test "switching shows the whole plain, stops following and lets go of a drag, bu
 
   // The camera is all the way out at once, so a tap at the edge of the window is in the sky.
   tab.press("e")
-  app.drag(tab, vec2(110, 0), vec2(110, 0))
+  steps.drag(tab, vec2(110, 0), vec2(110, 0))
   expect amounts(tab)[3] == 0
-  app.drag(tab, vec2(90, 0), vec2(90, 0))
+  steps.drag(tab, vec2(90, 0), vec2(90, 0))
   expect amounts(tab)[3] == 8000
 
   // Once there's a heap, the tool is left alone.
@@ -126,7 +101,7 @@ test "there are eight drops, counting those that join a heap, and each can be un
   tab = open_world()
   press_all(tab, "e p d g d d d d d d d d")
   expect amounts(tab) == [64_000, 0, 0, 64_000] and tab.is_visible("0 of 8 heaps left")
-  app.drag(tab, vec2(50, 0), vec2(50, 0))
+  steps.drag(tab, vec2(50, 0), vec2(50, 0))
   expect amounts(tab) == [64_000, 0, 0, 64_000]
 
   // A key that's held down undoes only one.
@@ -218,7 +193,7 @@ test "the arrows all repeat, so four presses the other way take back three repea
     hold(tab, key, 3)
     for _ in 0..4 { tab.press(opposite) }
     wait(1s)
-    expect app.turn_on_dial(tab).is_near(0, 0.001)
+    expect turn_on_dial(tab).is_near(0, 0.001)
 
     tab.key_down("shift")
     hold(tab, key, 3)
@@ -284,15 +259,6 @@ test "Undo stops following and lets go of a drag, but leaves the pace, zoom, too
   expect tab.is_visible("7 of 8 heaps left")
 }
 
-// The same steps always give the same engraving. This is the one that E and D begin.
-pub fn twin_with_a_heap() -> World {
-  var twin = Plains(World(beetle_count, 1))
-  twin.switch()
-  twin.fit(vec2(330, 236))
-  twin.drop_dung(vec2(0, 0), :star_follower)
-  twin.shown.world
-}
-
 // Places on the deepest straight tracks of one kind that were begun after some time, well away from
 // any seedling.
 fn on_tracks(twin: World, kind: Kind, since: F32) -> List<Vec2> {
@@ -302,9 +268,6 @@ fn on_tracks(twin: World, kind: Kind, since: F32) -> List<Vec2> {
     .map(one => one.from.mix(one.to, 0.8))
     .filter(at => twin.seedlings.all(seedling => (seedling.at - at).length() > 2.5))[..12]
 }
-
-// Leaves are narrow where they meet, so some of the blue track below shows through.
-fn is_green(color: TestColor) -> Bool { color.g > color.r + 20 and color.g > color.b - 15 }
 
 test "a sunburst is as bright ten minutes later, can be saved, and stays when another is undone" {
   set_time_limit(32m)
@@ -334,7 +297,7 @@ test "a sunburst is as bright ten minutes later, can be saved, and stays when an
   expect sand.all(at => is_sand(saved_color(png, at)))
 
   tab.press("g")
-  app.drag(tab, vec2(50, 0), vec2(50, 0))
+  steps.drag(tab, vec2(50, 0), vec2(50, 0))
   twin.drop_chosen(vec2(50, 0), 8000, :moon_follower)
   tab.press("f")
   wait(40s)
@@ -370,16 +333,6 @@ fn pause_in_a_fight(tab: BrowserTab) -> List<Vec2> {
   fights + scatter(100, 50) + scatter(50, 117) + [first_moon, vec2(130, -60)]
 }
 
-fn noted(tab: BrowserTab, places: [Vec2]) -> (List<Text>, List<TestColor>) {
-  (tab.texts(css(".tally, .heaps p")), look(tab, places))
-}
-
-fn go_on_for(tab: BrowserTab, time: Duration) {
-  tab.press("p")
-  wait(time)
-  tab.press("p")
-}
-
 test "Undo goes back into the middle of a fight, and on as if the heap had never fallen" {
   set_time_limit(32m)
   plain_tab = open_world()
@@ -393,7 +346,7 @@ test "Undo goes back into the middle of a fight, and on as if the heap had never
   press_all(tab, "d p")
   wait(30s)
   tab.click("Sky")
-  app.drag(tab, first_moon, vec2(130, -60))
+  steps.drag(tab, first_moon, vec2(130, -60))
   tab.press("p")
   expect is_moon(look(tab, [vec2(130, -60)])[0]) and amounts(tab)[3] == 16_000
   tab.press("u")
