@@ -8,32 +8,26 @@ import ./draw/light { Light }
 import ./draw/shapes
 import ./hand { Hand, Tool }
 import ./page_tests/helpers/colors {
-  color_of, has_color_of, is_dung, is_moon, is_night, is_sand, mostly,
+  color_of, draw, has_color_of, is_dung, is_moon, is_night, is_sand, mostly,
 }
 import ./page_tests/helpers/opening {
   first_drawn, lone_roller, open_at_dusk, open_paused, open_world,
 }
-import ./page_tests/helpers/places { first_moon, pixel_of }
+import ./page_tests/helpers/places { first_moon, large_window, pixel_of }
 import ./page_tests/helpers/readings {
   amounts, buried_soon, card_of, counts, dropped_at_pause, moonlight_on_dial, outcome, turn_on_dial,
 }
-import ./page_tests/helpers/steps { drag }
+import ./page_tests/helpers/steps { drag, press_all, tap }
 import ./plain
 import ./stage
 import ./world { World, strokes_of }
 
 with test_tabs
 
-// Drawing is slow without a real GPU, so it's only turned on for the frames that a test looks at.
-fn draw(tab: BrowserTab) {
-  tab.set_gpu_drawing(true)
-  wait(200ms)
-}
-
 test "a ball has its beetle behind it, and then a track, both in the color of its kind" {
   set_time_limit(8m)
   (tab, twin) = (open_world(), first_drawn())
-  draw(tab)
+  draw(tab, frames: 2)
   for kind in Kind.all {
     roller = lone_roller(twin, kind)
     expect is_dung(color_of(tab, roller.at))
@@ -50,7 +44,7 @@ test "a ball has its beetle behind it, and then a track, both in the color of it
 test "seedlings, old tracks and beetles in flight are all drawn" {
   set_time_limit(8m)
   (tab, twin) = (open_world(), first_drawn())
-  draw(tab)
+  draw(tab, frames: 2)
   walkers = twin.colony.beetles.filter(one => one.activity != :resting)
   grown = twin.seedlings
     .filter(seedling => seedling.sown < 36)
@@ -86,7 +80,7 @@ test "a fight raises red dust" {
     wait(100ms)
   }
 
-  draw(tab)
+  draw(tab, frames: 2)
   one = lone_defender(twin) else panic("the loop found one")
   beside = color_of(tab, one.at + direction(one.facing + 1.57) * (one.size * 0.7 + 0.6))
   expect beside.r > beside.g + 40
@@ -95,7 +89,7 @@ test "a fight raises red dust" {
 test "the first screen has the sand, the moon, the Milky Way and an elephant in their places" {
   set_time_limit(8m)
   tab = open_world()
-  draw(tab)
+  draw(tab, frames: 2)
   expect is_sand(color_of(tab, vec2(-78, 30)))
   expect is_moon(color_of(tab, first_moon))
   expect is_night(color_of(tab, vec2(-150, -70)))
@@ -109,7 +103,7 @@ test "dragging the sky turns the Milky Way and the stars, and dragging the moon 
   tab = open_world()
   drag(tab, vec2(130, 0), direction(0.7) * 130)
   drag(tab, first_moon, vec2(130, -60))
-  draw(tab)
+  draw(tab, frames: 2)
   expect is_moon(color_of(tab, vec2(130, -60))) and not is_moon(color_of(tab, first_moon))
   expect color_of(tab, vec2(136, -38).rotate(direction(0.7))).r > 80
   orions_belt = direction(2.72 + 0.7) * 146
@@ -123,29 +117,11 @@ test "a wiped cloud covers the moon, and a tap drops a heap" {
   expect tab.is_visible("Wipe clouds over the lights, or over the beetles themselves.")
   drag(tab, vec2(-150, -70), first_moon)
   tab.click("Dung")
-  drag(tab, vec2(-78, 30), vec2(-78, 30))
+  tap(tab, vec2(-78, 30))
   wait(500ms)
-  draw(tab)
+  draw(tab, frames: 2)
   expect color_of(tab, first_moon).r < 215 and color_of(tab, vec2(-150, -70)).r > 55
   expect is_dung(color_of(tab, vec2(-80, 31)))
-}
-
-const large_window = vec2(1280, 800)
-
-fn in_large_window(place: Vec2) -> Vec2 { large_window / 2 + place / 0.295 }
-
-// Lets this many frames pass, on the page and in its twin, and draws the last of them.
-fn pass_frames(tab: BrowserTab, edit twin: World, frames: Int) {
-  tab.set_gpu_drawing(false)
-  wait(100ms * (frames - 1))
-  tab.set_gpu_drawing(true)
-  wait(100ms)
-  for _ in 0..frames { twin.step(0.1) }
-}
-
-fn large_color_of(tab: BrowserTab, place: Vec2) -> TestColor {
-  pixel = in_large_window(place)
-  tab.color_at(css("canvas"), F64(pixel.x), F64(pixel.y))
 }
 
 // The places where there's nothing but sand, which would look the same all night but for clouds.
@@ -169,24 +145,26 @@ fn difference(a: TestColor, b: TestColor) -> Int {
 test "C's cloud is plain to see wherever it blinds, shows the tracks through it, and then goes" {
   set_time_limit(48m)
   tab = open_at_dusk()
-  tab.resize(1280, 800)
+  tab.resize(large_window.width, large_window.height)
   wait(100ms)
   var twin = stage.opening_scene()
   twin.step(0.1)
   if each(false, true) { set_moon(tab, edit twin) }
-  pass_frames(tab, edit twin, 1)
+  draw(tab)
+  twin.step(0.1)
   grid = List.filled_by(2400, k => vec2(F32(k % 60) * 1.8 - 40, F32(k / 60) * 1.6 - 30))
   bare_at_first = bare(twin, grid)
-  sand = Map.of(bare_at_first, at => ("{at}", large_color_of(tab, at)))
+  sand = Map.of(bare_at_first, at => ("{at}", color_of(tab, at, window: large_window)))
 
   tab.press("c")
   twin.sky.clouds.puff(vec2(0, 0), 75, 1)
   twin.weather.hold_off()
   for frames in [30, 30, 30, 110] {
-    pass_frames(tab, edit twin, frames)
+    draw(tab, frames: frames)
+    for _ in 0..frames { twin.step(0.1) }
     places = bare(twin, bare_at_first)
     for at in places {
-      change = difference(large_color_of(tab, at), sand["{at}"])
+      change = difference(color_of(tab, at, window: large_window), sand["{at}"])
       clearness = twin.sky.clouds.clearness(at)
       if clearness < 0.25 { expect change >= 40 }
       if clearness > 0.75 { expect change <= 20 }
@@ -195,18 +173,21 @@ test "C's cloud is plain to see wherever it blinds, shows the tracks through it,
 
     expect places.size > 10
     if frames == 110 { break }
-    veiled =
-      places.filter(at => twin.sky.clouds.clearness(at) < 0.25).map(at => large_color_of(tab, at))
+    veiled = places
+      .filter(at => twin.sky.clouds.clearness(at) < 0.25)
+      .map(at => color_of(tab, at, window: large_window))
     expect veiled.size > 10
     for kind in Kind.all {
-      tracks = deepest_under_cloud(twin, kind)[..5].map(at => large_color_of(tab, at))
+      tracks =
+        deepest_under_cloud(twin, kind)[..5].map(at => color_of(tab, at, window: large_window))
       expect tracks.count(track => veiled.all(color => difference(track, color) >= 25)) >= 3
     }
   }
 }
 
 fn set_moon(tab: BrowserTab, edit twin: World) {
-  (camera, from, to) = (Camera(large_window), vec2(206, 271), vec2(500, 400))
+  camera = Camera(vec2(F32(large_window.width), F32(large_window.height)))
+  (from, to) = (vec2(206, 271), vec2(500, 400))
   tab.point_at(css("canvas"), F64(from.x), F64(from.y))
   tab.pointer_down()
   tab.point_at(css("canvas"), F64(to.x), F64(to.y))
@@ -236,9 +217,9 @@ test "a tapped beetle fills the middle of the picture, and its card says what it
   (tab, twin) = (open_world(), first_drawn())
   roller = lone_roller(twin, :star_follower)
   tab.click("Follow")
-  drag(tab, roller.at, roller.at)
+  tap(tab, roller.at)
   wait(2s)
-  draw(tab)
+  draw(tab, frames: 2)
   expect tab.texts(css(".closeup h2")) == ["Rolling its ball away"]
   expect tab.texts(css(".closeup p")) == ["It has {roller.appetite()} g of dung."]
 
@@ -260,7 +241,7 @@ test "a tap on a beetle in flight follows that beetle" {
   tab.click("Follow")
   flier = all.first_where(one => one.activity is :seeking(:heap(_)) and one.at.length() < 30)
     else panic("nobody is flying")
-  drag(tab, flier.at, flier.at)
+  tap(tab, flier.at)
   expect tab.texts(css(".closeup h2")) == ["Flying to a heap"]
 }
 
@@ -286,7 +267,7 @@ test "on the night's first frame, a tap or T on the blue roller at (40.4, -1.0) 
   // The picture is 14 times as large when it's all the way in, so this brings it to the middle.
   while tab.is_enabled("Zoom in") { tab.scroll_by(css("canvas"), 0, -500) }
   for _ in 0..2 { drag(tab, roller * 3.5, roller * -3.5) }
-  if by_key { tab.press("t") } else { drag(tab, vec2(0, 0), vec2(0, 0)) }
+  if by_key { tab.press("t") } else { tap(tab, vec2(0, 0)) }
   expect tab.texts(css(".closeup :is(h2, p)")) == ["Rolling its ball away", "It has 35 g of dung."]
   expect tab.count(css(".closeup path.star_follower")) == 1
 }
@@ -323,9 +304,9 @@ test "a dancer is on top of its ball, and its dial parts sight from memory when 
     else panic("nobody is dancing")
   tab.click("Pause")
   tab.click("Follow")
-  drag(tab, dancer.at, dancer.at)
+  tap(tab, dancer.at)
   wait(2s)
-  draw(tab)
+  draw(tab, frames: 2)
   expect tab.texts(css(".closeup h2")) == ["Taking a bearing"]
 
   // The very middle of a shell is a dark seam, so this looks just around it.
@@ -350,7 +331,7 @@ test "a beetle's dial has no dots while it rests underground, and has them again
   digger = diggers.min_by(one => all.count(other => (other.at - one.at).length() < 2))
     else panic("nobody is digging")
   tab.click("Follow")
-  drag(tab, digger.at, digger.at)
+  tap(tab, digger.at)
   expect becomes_true(3s, () => tab.is_visible("Resting underground"))
   expect dots_on_dial(tab) == 0
   expect becomes_true(20s, () => tab.is_visible("Flying to a heap"))
@@ -394,7 +375,7 @@ test "fast forward is three times as fast, on slow screens and fast ones" {
   tab = open_world()
   tab.set_frame_rate(each(12, 25, 60))
   wait(200ms)
-  for key in ["right", "b", "f"] { tab.press(key) }
+  press_all(tab, "right b f")
   wait(2s)
   expect turn_on_dial(tab).is_near(0.5, 0.02)
 }
@@ -403,7 +384,7 @@ test "the keys drop a heap, follow a beetle and open the help" {
   set_time_limit(8m)
   tab = open_world()
   dropped = dropped_at_pause(tab)
-  for key in ["d", "b"] { tab.press(key) }
+  press_all(tab, "d b")
   wait(500ms)
   expect amounts(tab)[3] >= dropped + 7000 and tab.is_visible("Stop following")
   tab.press("?")
@@ -417,7 +398,7 @@ test "a cloud from the keyboard holds off the sky's own moods" {
   tab = open_world()
   tab.press("c")
   wait(13s)
-  draw(tab)
+  draw(tab, frames: 2)
   expect is_moon(color_of(tab, first_moon))
 }
 
@@ -440,7 +421,7 @@ test "the keys alone can pull the moon behind the horizon" {
   ring = tab.bounding_box(css(".marker.holding"))
   expect (ring.x + ring.width / 2, ring.y + ring.height / 2) == pixel_of(vec2(-128, -40))
   move_marker(tab, 8, 0)
-  for key in ["h", "b"] { tab.press(key) }
+  press_all(tab, "h b")
   expect moonlight_on_dial(tab) < 0.001
 }
 
@@ -451,7 +432,7 @@ test "with every tool, a drag and a tap by the keys do just what they do by the 
   untouched = outcome(mouse)
   mouse.press("escape")
   drag(mouse, vec2(128, -48), vec2(64, 16))
-  drag(mouse, vec2(40, -32), vec2(40, -32))
+  tap(mouse, vec2(40, -32))
   by_mouse = outcome(mouse)
   mouse.close()
 
@@ -585,7 +566,7 @@ test "a flick carries the stars on after the pointer has let go" {
   tab.pointer_up()
   tab.set_frame_rate(10)
   wait(3s)
-  draw(tab)
+  draw(tab, frames: 2)
 
   // This is as far as the drag itself took the core of the Milky Way.
   expect color_of(tab, vec2(136, -38).rotate(direction(0.09))).r < 50
@@ -620,7 +601,7 @@ test "at any size, the words and buttons are on the screen, apart, and clear of 
   tab = open_world()
   is_engraving = each(false, true)
   if is_engraving {
-    for key in ["e", "d"] { tab.press(key) }
+    press_all(tab, "e d")
     wait(5s)
   }
 
@@ -724,7 +705,7 @@ test "while night is falling, the help opens and closes, and D and C do nothing"
   set_time_limit(8m)
   tab = open_at_dusk()
   expect tab.is_visible(falling)
-  for key in ["d", "c", "?"] { tab.press(key) }
+  press_all(tab, "d c ?")
   expect tab.is_visible("How a beetle finds its way")
   tab.click("Close")
   expect not tab.is_visible("How a beetle finds its way")
@@ -798,7 +779,7 @@ test "the picture comes back after the GPU is lost" {
   tab = open_world()
   tab.lose_gpu(missing_for: 1s)
   wait(2.5s)
-  draw(tab)
+  draw(tab, frames: 2)
   expect is_moon(color_of(tab, first_moon))
 }
 
@@ -806,7 +787,7 @@ test "the night doesn't start over when the GPU comes back" {
   set_time_limit(8m)
   tab = open_world()
   at_first = amounts(tab)
-  for key in ["p", "d"] { tab.press(key) }
+  press_all(tab, "p d")
   wait(500ms)
   before = amounts(tab)
   tab.lose_gpu(missing_for: 1s)

@@ -4,7 +4,8 @@ import test_tabs { BoundingBox, BrowserTab, css, wait }
 import ./app { middle_of }
 import ./draw/beetles { pose_of }
 import ./page_tests/helpers/opening { open_world, twin_with_a_heap }
-import ./page_tests/helpers/places { pixel_of }
+import ./page_tests/helpers/places { usual_window }
+import ./page_tests/helpers/steps { press_all, tap }
 import ./stage
 import ./world { World }
 
@@ -16,7 +17,7 @@ const lost = "Lost, and taking a new bearing"
 fn pause_in_a_muddle(tab: BrowserTab, is_engraving: Bool) -> World {
   var twin = if is_engraving { twin_with_a_heap() } else { stage.opening_scene() }
   if is_engraving {
-    for key in ["e", "d"] { tab.press(key) }
+    press_all(tab, "e d")
     wait(20s)
     twin.run_for(20)
 
@@ -40,15 +41,13 @@ fn pause_in_a_muddle(tab: BrowserTab, is_engraving: Bool) -> World {
 // It tries the largest first, whose grams take the most room. The camera glides only while time
 // passes, so the whole plain is still showing after each try.
 fn follow_one_that_says(tab: BrowserTab, twin: World, heading: Str) {
-  tab.resize(660, 472)
+  tab.resize(usual_window.width, usual_window.height)
   for beetle in twin.colony.beetles.sorted_by(one => -one.size) {
     pose = pose_of(beetle, 0) else continue
     if describe(beetle) != heading or pose.at.length() > 80 { continue }
     tab.press("escape")
     wait(100ms)
-    tab.point_at(css("canvas"), pixel_of(pose.at).0, pixel_of(pose.at).1)
-    tab.pointer_down()
-    tab.pointer_up()
+    tap(tab, pose.at, held: 0s)
     if tab.texts(css(".closeup h2")) == [heading] { return }
   }
 

@@ -3,8 +3,10 @@ import test_tabs { css, wait }
 import ./compass { Kind }
 import ./page_tests/helpers/colors { has_color_of, is_moon, is_sand }
 import ./page_tests/helpers/opening { first_drawn, open_world }
+import ./page_tests/helpers/places { usual_window }
 import ./page_tests/helpers/png_reader { read_png }
 import ./page_tests/helpers/saved { saved_color, saved_file }
+import ./page_tests/helpers/steps { press_all }
 import ./world { strokes_of }
 
 with test_tabs
@@ -47,8 +49,8 @@ test "S saves the whole plain and its sky, whatever the window and the zoom, and
   }
 
   // With no beetle followed, and the keyboard's pointer in view, the file is just the same.
-  tab.resize(660, 472)
-  for key in ["escape", "shift+left"] { tab.press(key) }
+  tab.resize(usual_window.width, usual_window.height)
+  press_all(tab, "escape shift+left")
   wait(1s)
   expect saved_file(tab) == file
 }

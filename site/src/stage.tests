@@ -6,11 +6,11 @@ import ./commands { Action }
 import ./compass { Kind }
 import ./page_tests/helpers/colors { has_color_of, is_green, is_moon, is_sand, look }
 import ./page_tests/helpers/opening { first_drawn, open_world, twin_with_a_heap }
-import ./page_tests/helpers/places { first_moon, pixel_of, scatter }
+import ./page_tests/helpers/places { first_moon, scatter }
 import ./page_tests/helpers/png_reader { read_png }
 import ./page_tests/helpers/readings { amounts, is_pressed, is_unbegun, noted, turn_on_dial }
 import ./page_tests/helpers/saved { saved_color, saved_file }
-import ./page_tests/helpers/steps { go_on_for, press_all }
+import ./page_tests/helpers/steps { go_on_for, press_all, press_at, tap }
 import ./world { World, strokes_of }
 
 with test_tabs
@@ -27,7 +27,7 @@ test "E opens on bare sand with the Dung tool, and nothing happens there by itse
   places = scatter(100, 80) + [first_moon, vec2(136, -38)]
   at_first = look(tab, places)
   expect at_first[..100].all(is_sand) and is_moon(at_first[100]) and at_first[101].r > 80
-  steps.drag(tab, vec2(130, 20), vec2(130, 20))
+  tap(tab, vec2(130, 20))
   tab.press("f")
   wait(1m)
   expect look(tab, places) == at_first
@@ -75,8 +75,7 @@ test "switching shows the whole plain, stops following and lets go of a drag, bu
 
   // This dung is picked up in the engraving, and let go in the night.
   tab.press("p")
-  tab.point_at(css("canvas"), pixel_of(vec2(40, 0)).0, pixel_of(vec2(40, 0)).1)
-  tab.pointer_down()
+  press_at(tab, vec2(40, 0))
   tab.press("e")
   dropped = amounts(tab)[3]
   tab.pointer_up()
@@ -85,9 +84,9 @@ test "switching shows the whole plain, stops following and lets go of a drag, bu
 
   // The camera is all the way out at once, so a tap at the edge of the window is in the sky.
   tab.press("e")
-  steps.drag(tab, vec2(110, 0), vec2(110, 0))
+  tap(tab, vec2(110, 0))
   expect amounts(tab)[3] == 0
-  steps.drag(tab, vec2(90, 0), vec2(90, 0))
+  tap(tab, vec2(90, 0))
   expect amounts(tab)[3] == 8000
 
   // Once there's a heap, the tool is left alone.
@@ -101,7 +100,7 @@ test "there are eight drops, counting those that join a heap, and each can be un
   tab = open_world()
   press_all(tab, "e p d g d d d d d d d d")
   expect amounts(tab) == [64_000, 0, 0, 64_000] and tab.is_visible("0 of 8 heaps left")
-  steps.drag(tab, vec2(50, 0), vec2(50, 0))
+  tap(tab, vec2(50, 0))
   expect amounts(tab) == [64_000, 0, 0, 64_000]
 
   // A key that's held down undoes only one.
@@ -297,7 +296,7 @@ test "a sunburst is as bright ten minutes later, can be saved, and stays when an
   expect sand.all(at => is_sand(saved_color(png, at)))
 
   tab.press("g")
-  steps.drag(tab, vec2(50, 0), vec2(50, 0))
+  tap(tab, vec2(50, 0))
   twin.drop_chosen(vec2(50, 0), 8000, :moon_follower)
   tab.press("f")
   wait(40s)

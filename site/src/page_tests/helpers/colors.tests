@@ -2,20 +2,26 @@
 import shading { Vec2 }
 import test_tabs { BrowserTab, TestColor, css, wait }
 import ../../compass { Kind }
-import ./places { pixel_of }
+import ./places { WindowSize, pixel_of, usual_window }
 
-pub fn color_of(tab: BrowserTab, place: Vec2) -> TestColor {
-  (x, y) = pixel_of(place)
+// Lets some frames pass, and draws only the last, since drawing is slow without a real GPU.
+pub fn draw(tab: BrowserTab, frames: Int = 1) {
+  wait(100ms * (frames - 1))
+  tab.set_gpu_drawing(true)
+  wait(100ms)
+  tab.set_gpu_drawing(false)
+}
+
+// This reads the frame that has just been drawn.
+pub fn color_of(tab: BrowserTab, place: Vec2, window: WindowSize = usual_window) -> TestColor {
+  (x, y) = pixel_of(place, window: window)
   tab.color_at(css("canvas"), x, y)
 }
 
-// Draws the next frame, and returns its colors at these places.
+// The colors at these places in the next frame.
 pub fn look(tab: BrowserTab, places: [Vec2]) -> List<TestColor> {
-  tab.set_gpu_drawing(true)
-  wait(100ms)
-  colors = places.map(place => color_of(tab, place))
-  tab.set_gpu_drawing(false)
-  colors
+  draw(tab)
+  places.map(place => color_of(tab, place))
 }
 
 // Beetles pass over everything, so any one of these may be hidden.

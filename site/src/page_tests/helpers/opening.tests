@@ -8,12 +8,13 @@ import ../../hand { Tool }
 import ../../plains { Plains }
 import ../../stage
 import ../../world { World }
+import ./places { usual_window }
 
 // Night is still falling.
 pub fn open_at_dusk() -> BrowserTab {
   tab = open_blank_tab()
   tab.add_gpu()
-  tab.resize(660, 472)
+  tab.resize(usual_window.width, usual_window.height)
   tab.set_frame_rate(10)
   tab.set_gpu_drawing(false)
   tab.visit("/")
