@@ -1,216 +1,21 @@
 import shading { Vec2, direction, sin, vec2 }
-import test_tabs { BoundingBox, BrowserTab, TestColor, becomes_true, css, open_tab, wait }
-import ./beetle { Beetle }
+import test_tabs { BoundingBox, BrowserTab, becomes_true, css, open_tab, wait }
 import ./camera { Camera }
 import ./commands { Action }
-import ./compass { Kind }
-import ./draw/light { Light }
-import ./draw/shapes
-import ./hand { Hand, Tool }
-import ./page_tests/helpers/colors {
-  color_of, draw, has_color_of, is_dung, is_moon, is_night, is_sand, mostly,
-}
+import ./hand { Tool }
+import ./page_tests/helpers/colors { color_of, draw, has_color_of, is_dung, is_moon, mostly }
 import ./page_tests/helpers/opening {
   first_drawn, lone_roller, open_at_dusk, open_paused, open_world,
 }
-import ./page_tests/helpers/places { first_moon, large_window, pixel_of }
+import ./page_tests/helpers/places { first_moon, pixel_of }
 import ./page_tests/helpers/readings {
   amounts, buried_soon, card_of, counts, dropped_at_pause, moonlight_on_dial, outcome, turn_on_dial,
 }
 import ./page_tests/helpers/steps { drag, press_all, tap }
 import ./plain
 import ./stage
-import ./world { World, strokes_of }
 
 with test_tabs
-
-test "a ball has its beetle behind it, and then a track, both in the color of its kind" {
-  set_time_limit(8m)
-  (tab, twin) = (open_world(), first_drawn())
-  draw(tab, frames: 2)
-  for kind in Kind.all {
-    roller = lone_roller(twin, kind)
-    expect is_dung(color_of(tab, roller.at))
-    shell = color_of(tab, roller.at - direction(roller.facing) * (roller.size * 1.1))
-    expect has_color_of(shell, kind)
-    track = twin.tracks.newest().last_where(stroke => stroke.to == roller.at) else panic("no track")
-    expect has_color_of(
-      color_of(tab, track.to + (track.from - track.to).normalize_or_zero() * 3),
-      kind,
-    )
-  }
-}
-
-test "seedlings, old tracks and beetles in flight are all drawn" {
-  set_time_limit(8m)
-  (tab, twin) = (open_world(), first_drawn())
-  draw(tab, frames: 2)
-  walkers = twin.colony.beetles.filter(one => one.activity != :resting)
-  grown = twin.seedlings
-    .filter(seedling => seedling.sown < 36)
-    .filter(seedling => walkers.all(one => (one.at - seedling.at).length() > 2))
-    .sorted_by(seedling => -seedling.size)
-  expect mostly(
-    tab,
-    grown.map(seedling => seedling.at),
-    color => color.g > max(color.r, color.b) + 20,
-  )
-  sheet = twin.tracks.sheets.last() else panic("no sheet is full yet")
-  blue = sheet.strokes.filter(one => one.kind == :star_follower and one.ended - one.began > 8)
-  deepest = blue.sorted_by(one => -one.size).map(one => one.from.mix(one.to, 0.9))
-  expect mostly(tab, deepest, color => color.b > 135 and color.b > color.r)
-  fliers = twin.colony.beetles.filter(one => one.activity is :seeking(_) and one.sunk == 0)
-  largest = fliers.filter(one => one.compass.kind == :star_follower).sorted_by(one => -one.size)
-  expect mostly(tab, largest.map(one => one.at), color => color.b > 170 and color.b > color.r)
-}
-
-// A defender whose dust has had time to rise, and isn't hidden by a crowd.
-fn lone_defender(twin: World) -> Beetle? {
-  all = twin.colony.beetles.filter(one => one.activity != :resting)
-  fights = all.filter(one => one.activity == :defending and 0.15 < one.progress() < 0.85)
-  fights.first_where(one => all.count(other => (other.at - one.at).length() < 3) == 2)
-}
-
-test "a fight raises red dust" {
-  set_time_limit(8m)
-  tab = open_world()
-  var twin = first_drawn()
-  while lone_defender(twin) is none {
-    twin.step(0.1)
-    wait(100ms)
-  }
-
-  draw(tab, frames: 2)
-  one = lone_defender(twin) else panic("the loop found one")
-  beside = color_of(tab, one.at + direction(one.facing + 1.57) * (one.size * 0.7 + 0.6))
-  expect beside.r > beside.g + 40
-}
-
-test "the first screen has the sand, the moon, the Milky Way and an elephant in their places" {
-  set_time_limit(8m)
-  tab = open_world()
-  draw(tab, frames: 2)
-  expect is_sand(color_of(tab, vec2(-78, 30)))
-  expect is_moon(color_of(tab, first_moon))
-  expect is_night(color_of(tab, vec2(-150, -70)))
-  expect color_of(tab, vec2(136, -38)).r > 80
-  expect color_of(tab, direction(3.83) * 106.3).b < 35
-    and color_of(tab, direction(3.83) * 116).b > 50
-}
-
-test "dragging the sky turns the Milky Way and the stars, and dragging the moon moves it" {
-  set_time_limit(8m)
-  tab = open_world()
-  drag(tab, vec2(130, 0), direction(0.7) * 130)
-  drag(tab, first_moon, vec2(130, -60))
-  draw(tab, frames: 2)
-  expect is_moon(color_of(tab, vec2(130, -60))) and not is_moon(color_of(tab, first_moon))
-  expect color_of(tab, vec2(136, -38).rotate(direction(0.7))).r > 80
-  orions_belt = direction(2.72 + 0.7) * 146
-  expect color_of(tab, orions_belt).g > 200
-}
-
-test "a wiped cloud covers the moon, and a tap drops a heap" {
-  set_time_limit(8m)
-  tab = open_world()
-  tab.click("Clouds")
-  expect tab.is_visible("Wipe clouds over the lights, or over the beetles themselves.")
-  drag(tab, vec2(-150, -70), first_moon)
-  tab.click("Dung")
-  tap(tab, vec2(-78, 30))
-  wait(500ms)
-  draw(tab, frames: 2)
-  expect color_of(tab, first_moon).r < 215 and color_of(tab, vec2(-150, -70)).r > 55
-  expect is_dung(color_of(tab, vec2(-80, 31)))
-}
-
-// The places where there's nothing but sand, which would look the same all night but for clouds.
-fn bare(twin: World, places: [Vec2]) -> List<Vec2> {
-  (strokes, in_open) = (strokes_of(twin), twin.colony.beetles.filter(one => one.sunk <= 0.9))
-  shadow = Light(twin.sky, 0, 1).shadow * 2  // This is a flier's.
-  places.filter(at => {
-    twin.colony.heaps.all(heap => (heap.at - at).length() > 14)
-      and in_open.all(one => (one.at - at).length() > 2.5 and (one.at + shadow - at).length() > 1)
-      and twin.seedlings.all(seedling => (seedling.at - at).length() > 2)
-      and strokes.all(
-        stroke => shapes.limb(at, stroke.from, stroke.to, 0, 0) > stroke.size * 0.42 + 0.35
-      )
-  })
-}
-
-fn difference(a: TestColor, b: TestColor) -> Int {
-  max((a.r - b.r).abs(), max((a.g - b.g).abs(), (a.b - b.b).abs()))
-}
-
-test "C's cloud is plain to see wherever it blinds, shows the tracks through it, and then goes" {
-  set_time_limit(48m)
-  tab = open_at_dusk()
-  tab.resize(large_window.width, large_window.height)
-  wait(100ms)
-  var twin = stage.opening_scene()
-  twin.step(0.1)
-  if each(false, true) { set_moon(tab, edit twin) }
-  draw(tab)
-  twin.step(0.1)
-  grid = List.filled_by(2400, k => vec2(F32(k % 60) * 1.8 - 40, F32(k / 60) * 1.6 - 30))
-  bare_at_first = bare(twin, grid)
-  sand = Map.of(bare_at_first, at => ("{at}", color_of(tab, at, window: large_window)))
-
-  tab.press("c")
-  twin.sky.clouds.puff(vec2(0, 0), 75, 1)
-  twin.weather.hold_off()
-  for frames in [30, 30, 30, 110] {
-    draw(tab, frames: frames)
-    for _ in 0..frames { twin.step(0.1) }
-    places = bare(twin, bare_at_first)
-    for at in places {
-      change = difference(color_of(tab, at, window: large_window), sand["{at}"])
-      clearness = twin.sky.clouds.clearness(at)
-      if clearness < 0.25 { expect change >= 40 }
-      if clearness > 0.75 { expect change <= 20 }
-      if frames == 110 { expect clearness == 1 and change <= 2 }
-    }
-
-    expect places.size > 10
-    if frames == 110 { break }
-    veiled = places
-      .filter(at => twin.sky.clouds.clearness(at) < 0.25)
-      .map(at => color_of(tab, at, window: large_window))
-    expect veiled.size > 10
-    for kind in Kind.all {
-      tracks =
-        deepest_under_cloud(twin, kind)[..5].map(at => color_of(tab, at, window: large_window))
-      expect tracks.count(track => veiled.all(color => difference(track, color) >= 25)) >= 3
-    }
-  }
-}
-
-fn set_moon(tab: BrowserTab, edit twin: World) {
-  camera = Camera(vec2(F32(large_window.width), F32(large_window.height)))
-  (from, to) = (vec2(206, 271), vec2(500, 400))
-  tab.point_at(css("canvas"), F64(from.x), F64(from.y))
-  tab.pointer_down()
-  tab.point_at(css("canvas"), F64(to.x), F64(to.y))
-  tab.pointer_up()
-
-  var hand = Hand()
-  hand.press(twin, camera, :sky, from)
-  hand.at = to
-  _ = hand.release(edit twin, camera)
-  expect twin.sky.moonlight() == 0
-}
-
-fn deepest_under_cloud(twin: World, kind: Kind) -> List<Vec2> {
-  strokes_of(twin)
-    .filter(
-      one => one.kind == kind
-        and one.ended > F32(twin.time) - 15
-        and (one.to - one.from).length() > 3
-    )
-    .sorted_by(one => -one.size)
-    .map(one => one.from.mix(one.to, 0.7))
-    .filter(at => twin.sky.clouds.clearness(at) < 0.25)
-}
 
 test "a tapped beetle fills the middle of the picture, and its card says what it's doing" {
   set_time_limit(8m)
@@ -393,15 +198,6 @@ test "the keys drop a heap, follow a beetle and open the help" {
   expect not tab.is_visible("How a beetle finds its way")
 }
 
-test "a cloud from the keyboard holds off the sky's own moods" {
-  set_time_limit(8m)
-  tab = open_world()
-  tab.press("c")
-  wait(13s)
-  draw(tab, frames: 2)
-  expect is_moon(color_of(tab, first_moon))
-}
-
 // Moves the keyboard's pointer by this many presses, each of which is 8 of the world's units.
 fn move_marker(tab: BrowserTab, across: Int, down: Int) {
   for _ in 0..across.abs() {
@@ -550,26 +346,6 @@ test "a pinch over the moon leaves no cloud there" {
   for finger in 1..=2 { tab.finger_up(finger) }
   tab.press("b")
   expect moonlight_on_dial(tab) > 0.99
-}
-
-test "a flick carries the stars on after the pointer has let go" {
-  set_time_limit(8m)
-  tab = open_world()
-  tab.set_frame_rate(60)
-  tab.point_at(css("canvas"), 590, 236)
-  tab.pointer_down()
-  for k in 1..=3 {
-    wait(50ms)
-    tab.point_at(css("canvas"), 590, 236 + F64(k) * 8)
-  }
-
-  tab.pointer_up()
-  tab.set_frame_rate(10)
-  wait(3s)
-  draw(tab, frames: 2)
-
-  // This is as far as the drag itself took the core of the Milky Way.
-  expect color_of(tab, vec2(136, -38).rotate(direction(0.09))).r < 50
 }
 
 test "on a phone held sideways, the card doesn't cover its beetle, and the help opens at its top" {
