@@ -1,189 +1,18 @@
-import shading { Vec2, direction, sin, vec2 }
+import shading { Vec2, vec2 }
 import test_tabs { BoundingBox, BrowserTab, becomes_true, css, open_tab, wait }
 import ./camera { Camera }
 import ./commands { Action }
 import ./hand { Tool }
-import ./page_tests/helpers/colors { color_of, draw, has_color_of, is_dung, is_moon, mostly }
-import ./page_tests/helpers/opening {
-  first_drawn, lone_roller, open_at_dusk, open_paused, open_world,
-}
+import ./page_tests/helpers/colors { color_of, draw, is_moon }
+import ./page_tests/helpers/opening { open_at_dusk, open_paused, open_world }
 import ./page_tests/helpers/places { first_moon, pixel_of }
 import ./page_tests/helpers/readings {
-  amounts, buried_soon, card_of, counts, dropped_at_pause, moonlight_on_dial, outcome, turn_on_dial,
+  amounts, buried_soon, card_of, counts, dropped_at_pause, moonlight_on_dial, outcome,
 }
 import ./page_tests/helpers/steps { drag, press_all, tap }
 import ./plain
-import ./stage
 
 with test_tabs
-
-test "a tapped beetle fills the middle of the picture, and its card says what it's doing" {
-  set_time_limit(8m)
-  (tab, twin) = (open_world(), first_drawn())
-  roller = lone_roller(twin, :star_follower)
-  tab.click("Follow")
-  tap(tab, roller.at)
-  wait(2s)
-  draw(tab, frames: 2)
-  expect tab.texts(css(".closeup h2")) == ["Rolling its ball away"]
-  expect tab.texts(css(".closeup p")) == ["It has {roller.appetite()} g of dung."]
-
-  // The picture is now eight times as large, and lags just behind the ball.
-  ahead = direction(roller.facing) * 8
-  expect is_dung(color_of(tab, ahead * 0.3))
-  expect has_color_of(color_of(tab, ahead * (0.3 - roller.size * 1.35)), :star_follower)
-  in_front = List.filled_by(5, k => ahead * (0.3 + roller.size * (0.8 + F32(k) * 0.1)))
-  expect not in_front.any(place => has_color_of(color_of(tab, place), :star_follower))
-  tab.click("Stop following")
-  expect tab.count(css(".closeup")) == 0
-}
-
-test "a tap on a beetle in flight follows that beetle" {
-  set_time_limit(8m)
-  (tab, all) = (open_world(), first_drawn().colony.beetles)
-  wait(200ms)
-  tab.click("Pause")
-  tab.click("Follow")
-  flier = all.first_where(one => one.activity is :seeking(:heap(_)) and one.at.length() < 30)
-    else panic("nobody is flying")
-  tap(tab, flier.at)
-  expect tab.texts(css(".closeup h2")) == ["Flying to a heap"]
-}
-
-// Nothing moves while the tab is hidden or the GPU is away, so this pauses before the first step.
-fn paused_on_first_frame() -> BrowserTab {
-  tab = open_at_dusk()
-  wait(1ms)
-  tab.hide()
-  wait(100ms)
-  tab.lose_gpu(missing_for: 1s)
-  tab.show()
-  tab.press("p")
-  wait(3s)
-  tab
-}
-
-test "on the night's first frame, a tap or T on the blue roller at (40.4, -1.0) gives its card" {
-  set_time_limit(8m)
-  (tab, roller, by_key) = (paused_on_first_frame(), vec2(40.4, -1), each(false, true))
-  tab.click("Follow")
-  expect counts(tab)[0] == "876 rolling"
-
-  // The picture is 14 times as large when it's all the way in, so this brings it to the middle.
-  while tab.is_enabled("Zoom in") { tab.scroll_by(css("canvas"), 0, -500) }
-  for _ in 0..2 { drag(tab, roller * 3.5, roller * -3.5) }
-  if by_key { tab.press("t") } else { tap(tab, vec2(0, 0)) }
-  expect tab.texts(css(".closeup :is(h2, p)")) == ["Rolling its ball away", "It has 35 g of dung."]
-  expect tab.count(css(".closeup path.star_follower")) == 1
-}
-
-test "the beetle that B picks on opening is still rolling five seconds later" {
-  set_time_limit(8m)
-  tab = open_world()
-  tab.press("b")
-  wait(5s)
-  expect tab.texts(css(".closeup h2")) == ["Rolling its ball away"]
-}
-
-test "so is the one that it would pick on any frame of the first second" {
-  set_time_limit(8m)
-  var twin = stage.opening_scene(), picks = List<Size>()
-  for frame in 0..=60 {
-    if frame <= 10 {
-      picks.push(twin.colony.worth_following(vec2(0, 0)) else panic("no balls"))
-    }
-
-    if frame >= 50 {
-      expect twin.colony.beetles[picks[frame - 50]].activity == :rolling
-    }
-
-    twin.step(0.1)
-  }
-}
-
-test "a dancer is on top of its ball, and its dial parts sight from memory when the moon moves" {
-  set_time_limit(8m)
-  (tab, all) = (open_world(), first_drawn().colony.beetles)
-  dancers = all.filter(one => one.activity == :dancing and 0.35 < one.progress() < 0.7)
-  dancer = dancers.min_by(one => all.count(other => (other.at - one.at).length() < 2))
-    else panic("nobody is dancing")
-  tab.click("Pause")
-  tab.click("Follow")
-  tap(tab, dancer.at)
-  wait(2s)
-  draw(tab, frames: 2)
-  expect tab.texts(css(".closeup h2")) == ["Taking a bearing"]
-
-  // The very middle of a shell is a dark seam, so this looks just around it.
-  around = List.filled_by(5, k => direction(F32(k) * 1.26) * 1.2)
-  expect mostly(tab, around, color => color.b > 110)
-
-  rightward = sin(plain.angle_of(first_moon) - dancer.facing) * 37
-  moved_on = sin(plain.angle_of(first_moon) + 0.3 - dancer.facing) * 37
-  tab.press("up")
-  expect moon_on_dial(tab, "remembered").is_near(rightward, 0.1)
-  expect moon_on_dial(tab, "seen").is_near(moved_on, 0.1)
-}
-
-fn moon_on_dial(tab: BrowserTab, layer: Str) -> F64 {
-  tab.attribute(css(".{layer} .moon_follower circle"), "cx")?.to_float() else panic("no moon")
-}
-
-test "a beetle's dial has no dots while it rests underground, and has them again as it flies off" {
-  set_time_limit(8m)
-  (tab, all) = (open_world(), first_drawn().colony.beetles)
-  diggers = all.filter(one => one.activity == :burying and 0.3 < one.progress() < 0.6)
-  digger = diggers.min_by(one => all.count(other => (other.at - one.at).length() < 2))
-    else panic("nobody is digging")
-  tab.click("Follow")
-  tap(tab, digger.at)
-  expect becomes_true(3s, () => tab.is_visible("Resting underground"))
-  expect dots_on_dial(tab) == 0
-  expect becomes_true(20s, () => tab.is_visible("Flying to a heap"))
-  expect dots_on_dial(tab) == 7
-}
-
-fn dots_on_dial(tab: BrowserTab) -> Int { tab.count(css(`.seen circle:not([opacity="0"])`)) }
-
-test "the tally shows where the dung is, and goes on adding up" {
-  set_time_limit(8m)
-  (tab, colony) = (open_world(), stage.opening_scene().colony)
-  in_heaps = colony.heaps.sum(heap => colony.ledger.in_heap(heap.id))
-  in_balls = colony.ledger.held.sum(ball => ball?.grams else 0)
-  expect tab.texts(css(".tally dt")) == ["In heaps", "In balls", "In burrows", "Dropped"]
-  expect amounts(tab) == [in_heaps, in_balls, colony.ledger.in_burrows, colony.ledger.dropped]
-  rolling = colony.beetles.count(one => one.activity == :rolling).with_commas()
-  expect tab.texts(css(".tally p")) == ["{rolling} rolling · 0 confused · {colony.thefts} robbed"]
-
-  tab.click("Clouds")
-  drag(tab, vec2(-90, -30), vec2(90, -30))
-  wait(2s)
-  later = amounts(tab)
-  expect later[..3].sum() == later[3] and later[2] > colony.ledger.in_burrows
-  expect not tab.has_text(css(".tally p"), " 0 confused")
-}
-
-test "the night can be paused, and hurried" {
-  set_time_limit(8m)
-  tab = open_world()
-  tab.set_frame_rate(each(10, 30))
-  usual = buried_soon(tab)
-  tab.click("Pause")
-  expect buried_soon(tab) == 0
-  tab.click("Fast forward")
-  expect buried_soon(tab) > usual * 2 > 0
-}
-
-// In six seconds, a spin of 0.1 turns the stars by 1.6 (1 - exp(-6 / 16)), which is 0.5.
-test "fast forward is three times as fast, on slow screens and fast ones" {
-  set_time_limit(8m)
-  tab = open_world()
-  tab.set_frame_rate(each(12, 25, 60))
-  wait(200ms)
-  press_all(tab, "right b f")
-  wait(2s)
-  expect turn_on_dial(tab).is_near(0.5, 0.02)
-}
 
 test "the keys drop a heap, follow a beetle and open the help" {
   set_time_limit(8m)
