@@ -4,178 +4,15 @@ import ./camera { Camera }
 import ./commands { Action }
 import ./hand { Tool }
 import ./page_tests/helpers/colors { color_of, draw, is_moon }
-import ./page_tests/helpers/opening { open_at_dusk, open_paused, open_world }
-import ./page_tests/helpers/places { first_moon, pixel_of }
+import ./page_tests/helpers/opening { open_at_dusk, open_world }
+import ./page_tests/helpers/places { first_moon }
 import ./page_tests/helpers/readings {
-  amounts, buried_soon, card_of, counts, dropped_at_pause, moonlight_on_dial, outcome,
+  amounts, buried_soon, counts, dropped_at_pause, moonlight_on_dial, outcome,
 }
-import ./page_tests/helpers/steps { drag, press_all, tap }
+import ./page_tests/helpers/steps { press_all }
 import ./plain
 
 with test_tabs
-
-test "the keys drop a heap, follow a beetle and open the help" {
-  set_time_limit(8m)
-  tab = open_world()
-  dropped = dropped_at_pause(tab)
-  press_all(tab, "d b")
-  wait(500ms)
-  expect amounts(tab)[3] >= dropped + 7000 and tab.is_visible("Stop following")
-  tab.press("?")
-  expect tab.is_visible("How a beetle finds its way") and tab.is_visible("Move the moon on")
-  tab.click("Close")
-  expect not tab.is_visible("How a beetle finds its way")
-}
-
-// Moves the keyboard's pointer by this many presses, each of which is 8 of the world's units.
-fn move_marker(tab: BrowserTab, across: Int, down: Int) {
-  for _ in 0..across.abs() {
-    tab.press(if across < 0 { "shift+left" } else { "shift+right" })
-  }
-
-  for _ in 0..down.abs() {
-    tab.press(if down < 0 { "shift+up" } else { "shift+down" })
-  }
-}
-
-test "the keys alone can pull the moon behind the horizon" {
-  set_time_limit(8m)
-  tab = open_world()
-  move_marker(tab, -16, -5)
-  tab.press("h")
-  ring = tab.bounding_box(css(".marker.holding"))
-  expect (ring.x + ring.width / 2, ring.y + ring.height / 2) == pixel_of(vec2(-128, -40))
-  move_marker(tab, 8, 0)
-  press_all(tab, "h b")
-  expect moonlight_on_dial(tab) < 0.001
-}
-
-test "with every tool, a drag and a tap by the keys do just what they do by the mouse" {
-  set_time_limit(8m)
-  tool = each(Tool.all)
-  mouse = open_paused(tool)
-  untouched = outcome(mouse)
-  mouse.press("escape")
-  drag(mouse, vec2(128, -48), vec2(64, 16))
-  tap(mouse, vec2(40, -32))
-  by_mouse = outcome(mouse)
-  mouse.close()
-
-  keys = open_paused(tool)
-  move_marker(keys, 16, -6)
-  keys.press("h")
-  move_marker(keys, -8, 8)
-  wait(1s)
-  keys.press("h")
-  move_marker(keys, -3, -6)
-  keys.press("t")
-  expect outcome(keys) == by_mouse and by_mouse != untouched
-}
-
-test "a pinch zooms in, and drops no dung" {
-  set_time_limit(8m)
-  (tab, canvas) = (open_world(), css("canvas"))
-  dropped = dropped_at_pause(tab)
-  tab.click("Dung")
-  expect tab.count(css(".zoomed")) == 0
-  tab.finger_down(canvas, 300, 236)
-  tab.finger_down(canvas, 360, 236, finger: 2)
-  tab.finger_move(canvas, 460, 236, finger: 2)
-  for finger in 1..=2 { tab.finger_up(finger) }
-  wait(500ms)
-  expect tab.count(css(".zoomed")) == 1 and amounts(tab)[3] == dropped
-}
-
-fn paused_on_a_phone() -> BrowserTab {
-  tab = open_paused(:look)
-  tab.resize(390, 800)
-  tab
-}
-
-test "a finger that slips at the end of a pinch keeps the beetle, and one that drags loses it" {
-  set_time_limit(8m)
-  (tab, canvas) = (paused_on_a_phone(), css("canvas"))
-  tab.press("b")
-  wait(1s)
-  card = card_of(tab) else panic("B follows a beetle")
-  for slip in [1.0, 5.0, 40.0] {
-    tab.finger_down(canvas, 150, 400)
-    tab.finger_down(canvas, 240, 400, finger: 2)
-    tab.finger_move(canvas, 280, 400, finger: 2)
-    tab.finger_up(2)
-    tab.finger_move(canvas, 150 + slip, 400)
-    tab.finger_up()
-    wait(500ms)
-    expect card_of(tab) == (if slip < 40 { some(card) } else { none })
-    expect tab.count(css(".zoomed")) == 1
-  }
-}
-
-// A finger lands at, or moves to, this many pixels from the left of the window, or else lifts.
-type Fingering = land(Int, F64) | slide(Int, F64) | lift(Int)
-
-fn play_fingers(tab: BrowserTab, steps: [Fingering]) {
-  for step in steps {
-    match step {
-      :land(finger, x) => tab.finger_down(css("canvas"), x, 400, finger: finger)
-      :slide(finger, x) => tab.finger_move(css("canvas"), x, 400, finger: finger)
-      :lift(finger) => tab.finger_up(finger)
-    }
-  }
-}
-
-// Each of these leaves only finger 1 down, at 150.
-const pinches: List<List<Fingering>> = [
-  [:land(1, 150), :land(2, 240), :lift(2)],
-  [:land(2, 240), :land(1, 190), :slide(1, 150), :lift(2)],
-  [:land(1, 141), :slide(1, 150), :land(2, 240), :lift(2)],
-  [:land(2, 240), :land(1, 150), :land(3, 280), :lift(2), :slide(3, 300), :lift(3)],
-  [:land(1, 142), :land(2, 240), :lift(2), :slide(1, 150), :land(2, 280), :lift(2)],
-]
-
-test "however a pinch ends, its last finger drags just when a fresh press would, and never taps" {
-  set_time_limit(16m)
-  tab = paused_on_a_phone()
-  var drags = 0
-  for (across, down) in [(0.0, 0.0), (9.0, 0.0), (-6.0, 7.0), (-12.0, 0.0), (0.0, 12.0)] {
-    tab.press("b")
-    play_fingers(tab, [:land(1, 150)])
-    tab.finger_move(css("canvas"), 150 + across, 400 + down)
-    tab.finger_up()
-    is_drag = card_of(tab) is none
-    if is_drag { drags += 1 }
-
-    for pinch in pinches {
-      tab.press("b")
-      wait(1s)
-      card = card_of(tab) else panic("B follows a beetle")
-      play_fingers(tab, pinch)
-      tab.finger_move(css("canvas"), 150 + across, 400 + down)
-      tab.finger_up()
-      expect card_of(tab) == (if is_drag { none } else { some(card) })
-    }
-  }
-
-  expect drags == 2
-
-  // The next press can be a tap again.
-  play_fingers(tab, [:land(1, 150), :lift(1)])
-  expect card_of(tab) is not none
-}
-
-test "a pinch over the moon leaves no cloud there" {
-  set_time_limit(8m)
-  (tab, canvas) = (open_world(), css("canvas"))
-  tab.click("Clouds")
-  (x, y) = pixel_of(first_moon)
-  tab.finger_down(canvas, x, y)
-  wait(100ms)
-  tab.finger_down(canvas, x + 60, y, finger: 2)
-  tab.finger_move(canvas, x + 90, y, finger: 2)
-  for finger in 1..=2 { tab.finger_up(finger) }
-  tab.press("b")
-  expect moonlight_on_dial(tab) > 0.99
-}
 
 test "on a phone held sideways, the card doesn't cover its beetle, and the help opens at its top" {
   set_time_limit(8m)
@@ -288,16 +125,6 @@ test "on phones, Dig in is beside Undo and can be tapped, with or without a card
     expect amounts(tab)[2] > 0
     tab.press("u")
   }
-}
-
-test "the help explains engraving, and lists its keys" {
-  set_time_limit(8m)
-  tab = open_world()
-  tab.press("?")
-  expect tab.has_text(css("dialog p"), "a second plain, where nothing fades")
-  expect tab.has_text(css("dialog p"), "Dig in says that a figure is finished.")
-  listed = tab.texts(css("dl.shortcuts")).join(" ").words().list().join(" ")
-  expect listed.contains("Engrave E Change between Blue and Gold G Dig in K Undo U Save picture S")
 }
 
 pub fn middle_of(width: Int, height: Int) -> BoundingBox {

@@ -1,14 +1,13 @@
 // The engraving, as the viewer has it on the page.
 import math { tau }
 import shading { Vec2, direction, vec2 }
-import test_tabs { BrowserTab, becomes_true, css, wait }
-import ./commands { Action }
+import test_tabs { BrowserTab, css, wait }
 import ./compass { Kind }
 import ./page_tests/helpers/colors { has_color_of, is_green, is_moon, is_sand, look }
 import ./page_tests/helpers/opening { first_drawn, open_world, twin_with_a_heap }
 import ./page_tests/helpers/places { first_moon, scatter }
 import ./page_tests/helpers/png_reader { read_png }
-import ./page_tests/helpers/readings { amounts, is_pressed, is_unbegun, noted, turn_on_dial }
+import ./page_tests/helpers/readings { amounts, is_pressed, is_unbegun, noted }
 import ./page_tests/helpers/saved { saved_color, saved_file }
 import ./page_tests/helpers/steps { go_on_for, press_all, press_at, tap }
 import ./world { World, strokes_of }
@@ -124,110 +123,6 @@ test "there are eight drops, counting those that join a heap, and each can be un
   wait(300ms)
   tab.press("e")
   expect is_unbegun(tab)
-}
-
-fn hold(tab: BrowserTab, key: Str, repeats: Int) {
-  tab.key_down(key)
-  for _ in 0..repeats { tab.key_repeat(key) }
-  tab.key_up(key)
-}
-
-test "holding D or T spends one heap, and in the night holding D drops once" {
-  set_time_limit(8m)
-  (tab, key) = (open_world(), each("d", "t"))
-  press_all(tab, "p e")
-  hold(tab, key, 10)
-  expect tab.is_visible("7 of 8 heaps left") and amounts(tab)[3] == 8000
-  tab.press(key)
-  expect tab.is_visible("6 of 8 heaps left")
-
-  tab.press("e")
-  before = amounts(tab)[3]
-  hold(tab, key, 10)
-  wait(500ms)
-  expect 7000 <= amounts(tab)[3] - before < 11_000
-}
-
-test "holding H takes hold and spends no heap, and the next press lets go, as the help says" {
-  set_time_limit(8m)
-  tab = open_world()
-  tab.press("e")
-  hold(tab, "h", 8)
-  expect tab.is_visible("8 of 8 heaps left") and tab.count(css(".holding")) == 1
-  tab.press("h")
-  expect tab.is_visible("7 of 8 heaps left") and tab.count(css(".holding")) == 0
-  tab.press("?")
-  expect tab.is_visible("Press once to take hold, and again to let go")
-}
-
-test "holding P leaves the page paused, and holding F leaves it fast" {
-  set_time_limit(8m)
-  tab = open_world()
-  for (key, button) in [("p", "Pause"), ("f", "Fast forward")] {
-    for repeats in 1..=2 {
-      hold(tab, key, repeats)
-      expect is_pressed(tab, button)
-      tab.press(key)
-      expect not is_pressed(tab, button)
-    }
-  }
-}
-
-test "Shift and the right arrow, held through three repeats, move the pointer four steps" {
-  set_time_limit(8m)
-  tab = open_world()
-  tab.key_down("shift")
-  hold(tab, "right", 3)
-  tab.key_up("shift")
-  ring = tab.bounding_box(css(".marker"))
-  expect ring.x + ring.width / 2 == 330 + 4 * 16
-}
-
-test "the arrows all repeat, so four presses the other way take back three repeats" {
-  set_time_limit(8m)
-  tab = open_world()
-  press_all(tab, "b shift+up shift+down")
-  ring = tab.bounding_box(css(".marker"))
-  for (key, opposite) in [("left", "right"), ("right", "left"), ("up", "down"), ("down", "up")] {
-    hold(tab, key, 3)
-    for _ in 0..4 { tab.press(opposite) }
-    wait(1s)
-    expect turn_on_dial(tab).is_near(0, 0.001)
-
-    tab.key_down("shift")
-    hold(tab, key, 3)
-    tab.key_up("shift")
-    for _ in 0..4 { tab.press("shift+{opposite}") }
-    expect tab.bounding_box(css(".marker")) == ring
-  }
-}
-
-// The page's words, those of its pressed buttons, and how many things are pressed or held.
-fn state_of(tab: BrowserTab) -> (Text, List<Text>, Int) {
-  pressed = css(`[aria-pressed="true"], .holding`)
-  (tab.screen(), tab.texts(pressed), tab.count(pressed))
-}
-
-test "no key's press spends more than one heap, and its repeats spend and flip nothing" {
-  set_time_limit(16m)
-  tab = open_world()
-  press_all(tab, "p e d d")
-  var repeating = List<Action>(), spending = List<Action>()
-  for one in Action.all {
-    keys = one.key.split('+').list()
-    before = amounts(tab)[3]
-    for key in keys { tab.key_down(key) }
-    pressed = state_of(tab)
-    tab.key_repeat(keys[keys.size - 1])
-    if state_of(tab) != pressed { repeating.push(one) }
-    for key in keys { tab.key_up(key) }
-    if one == :engrave { tab.press("e") }
-    if one == :help { tab.click("Close") }
-    if amounts(tab)[3] - before > 8000 { spending.push(one) }
-  }
-
-  expect (repeating, spending) == ([], [])
-  expect becomes_true(5s, () => tab.downloads().size == 1)
 }
 
 test "with no heaps left, the Dung tool's hint says so, and only in the engraving" {

@@ -1,0 +1,55 @@
+// The keyboard's pointer, with which every tool works without a mouse.
+import shading { vec2 }
+import test_tabs { BrowserTab, css, wait }
+import ../hand { Tool }
+import ./helpers/opening { open_paused, open_world }
+import ./helpers/places { pixel_of }
+import ./helpers/readings { moonlight_on_dial, outcome }
+import ./helpers/steps { drag, press_all, tap }
+
+with test_tabs
+
+// Moves the keyboard's pointer by this many presses, each of which is 8 of the world's units.
+fn move_marker(tab: BrowserTab, across: Int, down: Int) {
+  for _ in 0..across.abs() {
+    tab.press(if across < 0 { "shift+left" } else { "shift+right" })
+  }
+
+  for _ in 0..down.abs() {
+    tab.press(if down < 0 { "shift+up" } else { "shift+down" })
+  }
+}
+
+test "the keys alone can pull the moon behind the horizon" {
+  set_time_limit(8m)
+  tab = open_world()
+  move_marker(tab, -16, -5)
+  tab.press("h")
+  ring = tab.bounding_box(css(".marker.holding"))
+  expect (ring.x + ring.width / 2, ring.y + ring.height / 2) == pixel_of(vec2(-128, -40))
+  move_marker(tab, 8, 0)
+  press_all(tab, "h b")
+  expect moonlight_on_dial(tab) < 0.001
+}
+
+test "with every tool, a drag and a tap by the keys do just what they do by the mouse" {
+  set_time_limit(8m)
+  tool = each(Tool.all)
+  mouse = open_paused(tool)
+  untouched = outcome(mouse)
+  mouse.press("escape")
+  drag(mouse, vec2(128, -48), vec2(64, 16))
+  tap(mouse, vec2(40, -32))
+  by_mouse = outcome(mouse)
+  mouse.close()
+
+  keys = open_paused(tool)
+  move_marker(keys, 16, -6)
+  keys.press("h")
+  move_marker(keys, -8, 8)
+  wait(1s)
+  keys.press("h")
+  move_marker(keys, -3, -6)
+  keys.press("t")
+  expect outcome(keys) == by_mouse and by_mouse != untouched
+}
