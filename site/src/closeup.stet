@@ -6,7 +6,7 @@ import ./beetle { Beetle }
 import ./compass { View }
 import ./world { Portrait }
 
-fn describe(beetle: Beetle) -> Str {
+pub fn describe(beetle: Beetle) -> Str {
   match beetle.activity {
     :resting => "Resting underground"
     :seeking(:heap(_)) => "Flying to a heap"

@@ -5,6 +5,10 @@ import ../../plain
 import ./colors { look }
 import ./places { first_moon }
 
+pub const falling = "Night is falling…"
+pub const waiting = "Waiting for the graphics to come back…"
+pub const lacking = "This page needs a browser with WebGPU."
+
 pub fn is_pressed(tab: BrowserTab, button: Str) -> Bool {
   tab.attribute(button, "aria-pressed") == "true"
 }
