@@ -2,9 +2,9 @@
 import shading { vec2 }
 import test_tabs { css, wait }
 import ../stage
-import ./helpers/opening { open_world }
-import ./helpers/readings { amounts }
-import ./helpers/steps { drag }
+import ./helpers/opening { open_world, paused_in_a_sunburst }
+import ./helpers/readings { all_in_burrows, amounts }
+import ./helpers/steps { drag, press_all }
 
 with test_tabs
 
@@ -24,4 +24,13 @@ test "the tally shows where the dung is, and goes on adding up" {
   later = amounts(tab)
   expect later[..3].sum() == later[3] and later[2] > colony.ledger.in_burrows
   expect not tab.has_text(css(".tally p"), " 0 confused")
+}
+
+test "the tally has all the dung in burrows three seconds after K, whenever it was last updated" {
+  set_time_limit(8m)
+  tab = paused_in_a_sunburst()
+  wait(100ms * each(0..5))
+  press_all(tab, "k p")
+  wait(3s)
+  expect amounts(tab) == all_in_burrows
 }

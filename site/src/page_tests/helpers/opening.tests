@@ -9,6 +9,8 @@ import ../../plains { Plains }
 import ../../stage
 import ../../world { World }
 import ./places { usual_window }
+import ./readings { amounts }
+import ./steps { press_all }
 
 // Night is still falling.
 pub fn open_at_dusk() -> BrowserTab {
@@ -31,6 +33,16 @@ pub fn open_paused(tool: Tool) -> BrowserTab {
   tab = open_world()
   tab.press("p")
   tab.click(tool.label)
+  tab
+}
+
+// In the engraving, its one heap is gone, and all its dung is in balls or burrows.
+pub fn paused_in_a_sunburst() -> BrowserTab {
+  tab = open_world()
+  press_all(tab, "e d")
+  wait(25s)
+  tab.press("p")
+  expect amounts(tab)[0] == 0 and amounts(tab)[1] > 7000
   tab
 }
 

@@ -23,6 +23,9 @@ pub fn noted(tab: BrowserTab, places: [Vec2]) -> (List<Text>, List<TestColor>) {
 
 // ## The tally
 
+// The amounts once an engraving's one heap has all been buried.
+pub const all_in_burrows = [0, 0, 8000, 8000]
+
 pub fn amounts(tab: BrowserTab) -> List<Int> {
   tab.texts(css(".tally dd")).filter_map(text => text.replace(",", "").replace(" g", "").to_int())
 }

@@ -1,13 +1,14 @@
+// Saving a picture.
 import shading { direction, vec2 }
 import test_tabs { css, wait }
-import ./compass { Kind }
-import ./page_tests/helpers/colors { has_color_of, is_moon, is_sand }
-import ./page_tests/helpers/opening { first_drawn, open_world }
-import ./page_tests/helpers/places { usual_window }
-import ./page_tests/helpers/png_reader { read_png }
-import ./page_tests/helpers/saved { saved_color, saved_file }
-import ./page_tests/helpers/steps { press_all }
-import ./world { strokes_of }
+import ../compass { Kind }
+import ../world { strokes_of }
+import ./helpers/colors { has_color_of, is_moon, is_sand }
+import ./helpers/opening { first_drawn, open_world }
+import ./helpers/places { usual_window }
+import ./helpers/png_reader { read_png }
+import ./helpers/saved { saved_color, saved_file }
+import ./helpers/steps { press_all }
 
 with test_tabs
 
