@@ -1,6 +1,7 @@
 import shading { direction, vec2 }
 import ./beetle { Activity }
 import ./dung { Totals }
+import ./heaps { radius_of }
 import ./plain
 import ./world { strokes_of }
 
@@ -108,6 +109,39 @@ test "dung that lands on two heaps joins the one whose center is nearer" {
   (first, second) = (vec2(0, 0), vec2(10, 0))
   expect heaps_from([(first, blue_kind), (second, gold_kind), (vec2(6, 6), blue_kind)])
     == [(first, blue_kind, 8000), (second, gold_kind, 16_000)]
+}
+
+test "engraved dung joins a small heap within 9 units, and the older of two that are as near" {
+  (middle, beside) = (vec2(0, 0), vec2(10, 0))
+  expect heaps_from([(middle, blue_kind), (vec2(8.5, 0), gold_kind)])
+    == [(middle, blue_kind, 16_000)]
+  expect heaps_from([(middle, blue_kind), (vec2(9, 0), gold_kind)])
+    == [(middle, blue_kind, 8000), (vec2(9, 0), gold_kind, 8000)]
+  expect heaps_from([(middle, blue_kind), (beside, gold_kind), (vec2(5, 0), gold_kind)])
+    == [(middle, blue_kind, 16_000), (beside, gold_kind, 8000)]
+}
+
+// The place and weight of each heap that these drops make in a night that has none yet.
+fn night_heaps_from(drops: [Vec2]) -> List<(Vec2, Int)> {
+  var plains = Plains(World(1, 1))
+  for at in drops { plains.drop_dung(at, blue_kind) }
+  colony = plains.shown.world.colony
+  colony.heaps.map(heap => (heap.at, colony.ledger.in_heap(heap.id)))
+}
+
+test "dung that's near two heaps joins the older in the night, and the nearer in the engraving" {
+  (older, nearer, between) = (vec2(0, 0), vec2(10, 0), vec2(8, 0))
+  (before, after) = (night_heaps_from([older, nearer]), night_heaps_from([older, nearer, between]))
+  expect after.map(heap => heap.0) == [older, nearer]
+  expect after[0].1 >= before[0].1 + 7000 and after[1] == before[1]
+  expect heaps_from([(older, blue_kind), (nearer, gold_kind), (between, blue_kind)])
+    == [(older, blue_kind, 8000), (nearer, gold_kind, 16_000)]
+}
+
+test "in the night, dung that lands on the edge of a large heap starts one of its own" {
+  pile = List.filled(5, vec2(0, 0))
+  expect night_heaps_from(pile).map(heap => radius_of(heap.1)) == [12]
+  expect night_heaps_from(pile + [vec2(10, 0)]).map(heap => heap.0) == [vec2(0, 0), vec2(10, 0)]
 }
 
 // The drops crowd together on both sides of where the sand ends, and some fall in the last one's

@@ -1,8 +1,9 @@
-// Pinches.
+// Pinches, and touches that the browser cancels.
 import test_tabs { BrowserTab, css, wait }
 import ./helpers/opening { open_paused, open_world }
 import ./helpers/places { first_moon, pixel_of }
-import ./helpers/readings { amounts, card_of, dropped_at_pause, moonlight_on_dial }
+import ./helpers/readings { amounts, card_of, dropped_at_pause, is_unbegun, moonlight_on_dial }
+import ./helpers/steps { press_all }
 
 with test_tabs
 
@@ -109,4 +110,28 @@ test "however a pinch ends, its last finger drags just when a fresh press would,
   // The next press can be a tap again.
   play_fingers(tab, [:land(1, 150), :lift(1)])
   expect card_of(tab) is not none
+}
+
+test "a touch that's canceled at the end of a pinch keeps the beetle, and the zoom" {
+  set_time_limit(8m)
+  tab = paused_on_a_phone()
+  tab.press("b")
+  wait(1s)
+  card = card_of(tab) else panic("B follows a beetle")
+  play_fingers(tab, [:land(1, 150), :land(2, 240), :slide(2, 280), :lift(2), :slide(1, 155)])
+  tab.cancel_touch()
+  wait(500ms)
+  expect card_of(tab) == card and tab.count(css(".zoomed")) == 1
+}
+
+test "a touch that's canceled drops no dung, and the next tap does" {
+  set_time_limit(8m)
+  tab = open_world()
+  press_all(tab, "e p")
+  play_fingers(tab, [:land(1, 330)])
+  wait(500ms)
+  tab.cancel_touch()
+  expect is_unbegun(tab)
+  play_fingers(tab, [:land(1, 330), :lift(1)])
+  expect tab.is_visible("7 of 8 heaps left") and amounts(tab)[3] == 8000
 }

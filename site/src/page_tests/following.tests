@@ -1,4 +1,4 @@
-// Which beetle a tap or B follows.
+// Which beetle a tap or B follows, and when that ends.
 import shading { direction, vec2 }
 import test_tabs { BrowserTab, css, wait }
 import ../stage
@@ -90,5 +90,26 @@ test "a beetle that B would pick on any frame of the first second is rolling fiv
     }
 
     twin.step(0.1)
+  }
+}
+
+test "following ends once the view goes all the way out, whatever takes it there" {
+  set_time_limit(8m)
+  tab = open_world()
+  for way in ["key", "card", "button", "wheel"] {
+    tab.press("b")
+    wait(1s)
+    tab.click("Zoom out")
+    wait(100ms)
+    expect tab.count(css(".closeup")) == 1
+    match way {
+      "key" => tab.press("escape")
+      "card" => tab.click("Stop following")
+      "button" => while tab.is_enabled("Zoom out") { tab.click("Zoom out") }
+      else => while tab.is_enabled("Zoom out") { tab.scroll_by(css("canvas"), 0, 500) }
+    }
+
+    wait(100ms)
+    expect tab.count(css(".closeup, .zoomed")) == 0
   }
 }

@@ -2,7 +2,7 @@
 import test_tabs { BrowserTab, becomes_true, css, wait }
 import ../commands { Action }
 import ./helpers/opening { open_world }
-import ./helpers/readings { amounts, dropped_at_pause, is_pressed, turn_on_dial }
+import ./helpers/readings { amounts, dropped_at_pause, is_pressed, pointer_pixel, turn_on_dial }
 import ./helpers/steps { press_all }
 
 with test_tabs
@@ -85,8 +85,7 @@ test "Shift and the right arrow, held through three repeats, move the pointer fo
   tab.key_down("shift")
   hold(tab, "right", 3)
   tab.key_up("shift")
-  ring = tab.bounding_box(css(".marker"))
-  expect ring.x + ring.width / 2 == 330 + 4 * 16
+  expect pointer_pixel(tab) == (330 + 4 * 16, 236)
 }
 
 test "the arrows all repeat, so four presses the other way take back three repeats" {

@@ -136,6 +136,28 @@ test "on phones, Dig in is beside Undo and can be tapped, with or without a card
   }
 }
 
+// Whether a part of the page shows in each of these windows.
+fn shows_in(tab: BrowserTab, part: Str, windows: [(Int, Int)]) -> List<Bool> {
+  windows.map(((width, height)) => {
+    tab.resize(width, height)
+    tab.is_visible(css(part))
+  })
+}
+
+test "where room is short, the hint gives way to the heaps, and the title and tally to the card" {
+  set_time_limit(8m)
+  tab = open_world()
+  tab.press("e")
+  expect shows_in(tab, ".hint", [(620, 701), (621, 441), (620, 700), (621, 440)])
+    == [true, true, false, false]
+  tab.press("e")
+  expect shows_in(tab, ".hint", [(620, 441), (621, 440), (620, 440)]) == [true, true, false]
+  tab.press("b")
+  windows = [(621, 441), (621, 440), (620, 701)]
+  expect shows_in(tab, ".title", windows) == [true, true, false]
+  expect shows_in(tab, ".tally", windows) == [true, false, false]
+}
+
 // ## The card
 
 test "on a phone held sideways, the card doesn't cover its beetle, and the help opens at its top" {

@@ -4,7 +4,7 @@ import test_tabs { BrowserTab, css, wait }
 import ../hand { Tool }
 import ./helpers/opening { open_paused, open_world }
 import ./helpers/places { pixel_of }
-import ./helpers/readings { moonlight_on_dial, outcome }
+import ./helpers/readings { is_unbegun, moonlight_on_dial, outcome, pointer_pixel }
 import ./helpers/steps { drag, press_all, tap }
 
 with test_tabs
@@ -25,8 +25,7 @@ test "the keys alone can pull the moon behind the horizon" {
   tab = open_world()
   move_marker(tab, -16, -5)
   tab.press("h")
-  ring = tab.bounding_box(css(".marker.holding"))
-  expect (ring.x + ring.width / 2, ring.y + ring.height / 2) == pixel_of(vec2(-128, -40))
+  expect pointer_pixel(tab) == pixel_of(vec2(-128, -40)) and tab.count(css(".marker.holding")) == 1
   move_marker(tab, 8, 0)
   press_all(tab, "h b")
   expect moonlight_on_dial(tab) < 0.001
@@ -52,4 +51,26 @@ test "with every tool, a drag and a tap by the keys do just what they do by the 
   move_marker(keys, -3, -6)
   keys.press("t")
   expect outcome(keys) == by_mouse and by_mouse != untouched
+}
+
+test "the pointer stops at the window's edge, and after a click it starts again from the middle" {
+  set_time_limit(8m)
+  tab = open_world()
+  move_marker(tab, -30, 0)
+  expect pointer_pixel(tab) == (0, 236)
+  move_marker(tab, 1, 0)
+  expect pointer_pixel(tab) == (16, 236)
+  tap(tab, vec2(130, 20))
+  expect tab.count(css(".marker")) == 0
+  move_marker(tab, 1, 0)
+  expect pointer_pixel(tab) == (346, 236)
+}
+
+test "choosing another tool lets go of the dung that the pointer holds, and drops none" {
+  set_time_limit(8m)
+  tab = open_world()
+  press_all(tab, "e p h")
+  expect tab.count(css(".holding")) == 1
+  tab.click("Clouds")
+  expect tab.count(css(".holding")) == 0 and is_unbegun(tab)
 }

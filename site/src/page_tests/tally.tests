@@ -34,3 +34,17 @@ test "the tally has all the dung in burrows three seconds after K, whenever it w
   wait(3s)
   expect amounts(tab) == all_in_burrows
 }
+
+test "the tally catches up on a pause at once, and on the night's drops within half a second" {
+  set_time_limit(8m)
+  tab = open_world()
+  at_first = amounts(tab)[3]
+  tab.press("d")
+  expect amounts(tab)[3] == at_first
+  tab.press("p")
+  at_pause = amounts(tab)[3]
+  press_all(tab, "d p")
+  expect amounts(tab)[3] == at_pause >= at_first + 7000
+  wait(500ms)
+  expect amounts(tab)[3] >= at_pause + 7000
+}

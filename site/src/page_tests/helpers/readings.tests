@@ -21,6 +21,12 @@ pub fn noted(tab: BrowserTab, places: [Vec2]) -> (List<Text>, List<TestColor>) {
   (tab.texts(css(".tally, .heaps p")), look(tab, places))
 }
 
+// The pixel that the keyboard's pointer is on.
+pub fn pointer_pixel(tab: BrowserTab) -> (F64, F64) {
+  ring = tab.bounding_box(css(".marker"))
+  (ring.x + ring.width / 2, ring.y + ring.height / 2)
+}
+
 // ## The tally
 
 // The amounts once an engraving's one heap has all been buried.
