@@ -48,7 +48,7 @@ view Page() {
         if not stage.has_begun { <p>"Night is falling…"</p> }
         if device.graphics == :away { <p>"Waiting for the graphics to come back…"</p> }
       </div>
-      if stage.census is some(census) { <Tally census={census}/> }
+      <Tally/>
       <Controls/>
       <Help/>
       if stage.portrait is some(portrait) {

@@ -5,7 +5,6 @@ import shading { Vec2, direction, vec2 }
 import worker
 import extra/gestures
 import ./camera { Camera }
-import ./colony { Census }
 import ./compass { Kind }
 import ./draw/painter { Painter }
 import ./dung { BeetleId }
@@ -14,6 +13,7 @@ import ./hand { Hand, Tool }
 import ./picture
 import ./plains { Plains, heap_allowance }
 import ./sky { moon_distance }
+import ./tally
 import ./world { World, longest_step }
 
 const beetle_count = 2400
@@ -25,8 +25,12 @@ pub table Pace | speed: F32 {
   fast         | 3
 }
 
-var plains = Plains(World(0, 1))  // They're empty until night has fallen.
-var is_cut = false                // Whether the scene has been replaced since it was last drawn.
+// Until the night has begun the plains are stand-ins, and the viewer can't touch them or the
+// camera.
+pub var has_begun = false
+pub var plains = Plains(World(0, 1))
+
+var is_cut = false  // Whether the scene has been replaced since it was last drawn.
 var camera = Camera(vec2(960, 600))
 var hand = Hand()
 var fingers = Fingers()
@@ -35,10 +39,7 @@ var marker_at: Vec2? = none
 pub var tool = Tool.sky
 pub var heap_kind = Kind.star_follower  // Whom the engraving's next heap suits.
 pub var pace = Pace.normal
-pub var census: Census? = none
 
-// Until the night has begun, the viewer can't touch the world or the camera.
-pub live has_begun = @is_engraving or @plains.shown.world.time > 0
 pub live is_engraving = @plains.is_engraving()
 pub live heaps_left = @plains.heaps_left()
 pub live can_undo = @plains.can_undo()
@@ -57,24 +58,6 @@ pub fn opening_scene() -> World {
   night
 }
 
-// Figures that changed on every frame couldn't be read.
-task take_census {
-  run while @has_begun
-
-  loop {
-    update_census()
-    await sleep(500ms)
-  }
-}
-
-fn update_census() { @census = @plains.shown.world.colony.census() }
-
-// The tally is up to half a second behind, which shows when hundreds of balls go down at once.
-fn has_tally_missed_the_last_ball() -> Bool {
-  (@census?.dung.in_balls else 0) > 0
-    and @plains.shown.world.colony.ledger.held.all(ball => ball is none)
-}
-
 // Moves the world and draws it, on every frame from now on.
 pub fn play(canvas: HTMLCanvasElement) {
   var painter = Painter()
@@ -83,7 +66,7 @@ pub fn play(canvas: HTMLCanvasElement) {
   // This takes a few seconds, so it's only done on the page's own thread if no worker will load.
   if not @has_begun {
     night = await worker.run(() => opening_scene()) else opening_scene()
-    @plains = Plains(night)
+    (@plains, @has_begun) = (Plains(night), true)
   }
 
   loop {
@@ -105,7 +88,7 @@ fn advance(seconds: F32) {
   passing = seconds * @pace.speed
   steps = (passing / longest_step).ceil().to_int() else panic("a frame's length is limited")
   for _ in 0..steps { @plains.step(passing / F32(steps)) }
-  if @is_engraving and has_tally_missed_the_last_ball() { update_census() }
+  tally.hear(:frame)
   if not @can_zoom_out { @followed = none }
   @camera.step(@portrait?.beetle.at, seconds)
 }
@@ -114,7 +97,7 @@ fn advance(seconds: F32) {
 
 pub fn toggle_pace(chosen: Pace) {
   @pace = if @pace == chosen { :normal } else { chosen }
-  if @pace == :paused { update_census() }
+  tally.hear(:change_of_pace)
 }
 
 pub fn switch_plains() {
@@ -126,7 +109,7 @@ pub fn switch_plains() {
 
 pub fn dig_in() {
   @plains.dig_in()
-  update_census()
+  tally.hear(:dig_in)
 }
 
 pub fn undo() {
@@ -138,7 +121,7 @@ pub fn undo() {
 fn cut() {
   (@is_cut, @followed) = (true, none)
   (@hand, @fingers) = (Hand(), Fingers())
-  update_census()
+  tally.hear(:cut)
 }
 
 pub fn save_picture() { picture.save(@plains.shown) }
@@ -162,7 +145,7 @@ pub fn drop_heap() { drop_dung(@camera.center) }
 
 fn drop_dung(at: Vec2) {
   @plains.drop_dung(at, @heap_kind)
-  if @is_engraving { update_census() }
+  tally.hear(:drop)
 }
 
 pub fn choose_heap_kind(chosen: Kind) { @heap_kind = chosen }

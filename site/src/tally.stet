@@ -1,7 +1,44 @@
-// The account of where all the dung is, and of what the beetles are up to.
+// The account of where all the dung is, and of what the beetles are up to, and when it's fresh.
 import ./colony { Census }
+import ./stage
 
-pub view Tally(census: Census) {
+// Figures that changed on every frame couldn't be read, so the tally shows the latest census.
+var latest: Census? = none
+
+pub type Occasion = half_second | change_of_pace | cut | dig_in | drop | frame
+
+// The tally is fresh just after these, and otherwise it's up to half a second old.
+fn needs_census(occasion: Occasion) -> Bool {
+  match occasion {
+    :half_second | :cut | :dig_in => true
+    // A plain that's left while it's paused then has the same tally on return.
+    :change_of_pace => stage.pace == :paused
+    :drop => stage.is_engraving
+    // The lag would show as a figure is finished, when hundreds of balls go down at once.
+    :frame => stage.is_engraving and has_last_ball_gone_down()
+  }
+}
+
+fn has_last_ball_gone_down() -> Bool {
+  (@latest?.dung.in_balls else 0) > 0
+    and stage.plains.shown.world.colony.ledger.held.all(ball => ball is none)
+}
+
+pub fn hear(occasion: Occasion) {
+  if needs_census(occasion) { @latest = stage.plains.shown.world.colony.census() }
+}
+
+task keep_time {
+  run while stage.has_begun
+
+  loop {
+    hear(:half_second)
+    await sleep(500ms)
+  }
+}
+
+pub view Tally() {
+  census = @latest else return
   dung = census.dung
 
   <section class="tally" aria-label="Tally">
