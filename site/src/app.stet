@@ -8,6 +8,7 @@ import ./controls { Controls }
 import ./device
 import ./stage
 import ./tally { Tally }
+import ./viewpoint
 
 // No handler can give a beetle a new memory except by stepping the colony.
 claim never uses Compass.take_bearing except [Colony.step]
@@ -24,7 +25,7 @@ task play {
 }
 
 view Page() {
-  <main class="dark" class.zoomed={stage.can_zoom_out} on.keydown={commands.press(event)}>
+  <main class="dark" class.zoomed={viewpoint.can_zoom_out} on.keydown={commands.press(event)}>
     <canvas
       class="tool-{stage.tool.name}"
       role="img"
@@ -51,8 +52,8 @@ view Page() {
       <Tally/>
       <Controls/>
       <Help/>
-      if stage.portrait is some(portrait) {
-        <Closeup portrait={portrait} on.close={stage.stop_following()}/>
+      if viewpoint.portrait is some(portrait) {
+        <Closeup portrait={portrait} on.close={viewpoint.show_all()}/>
       }
     }
   </main>

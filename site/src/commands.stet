@@ -4,6 +4,7 @@ import widgets/dialog { Dialog }
 import widgets/shortcuts { Command, Keys }
 import ./device
 import ./stage
+import ./viewpoint
 
 // A key that's held a little too long mustn't spend every heap, flip a switch back, undo the whole
 // engraving, or save a dozen files. So each says whether it `repeats`.
@@ -61,14 +62,14 @@ pub fn perform(chosen: Action) {
     :moon_back => stage.swing_moon(-0.3)
     :cloud => stage.cloud_over()
     :drop => stage.drop_heap()
-    :follow => stage.follow_any()
+    :follow => viewpoint.follow_any()
     :aim_left => stage.move_marker(vec2(-1, 0))
     :aim_right => stage.move_marker(vec2(1, 0))
     :aim_up => stage.move_marker(vec2(0, -1))
     :aim_down => stage.move_marker(vec2(0, 1))
     :tap => stage.tap_marker()
     :hold => stage.toggle_hold()
-    :show_all => stage.stop_following()
+    :show_all => viewpoint.show_all()
     :pause => stage.toggle_pace(:paused)
     :hurry => stage.toggle_pace(:fast)
     :engrave => stage.switch_plains()

@@ -7,6 +7,7 @@ import ./compass { Kind }
 import ./hand { Tool }
 import ./plains { heap_allowance }
 import ./stage
+import ./viewpoint
 
 table icon_of(tool: Tool) -> icons.Drawing {
   :sky    => icons.moon_star
@@ -42,9 +43,9 @@ pub view Controls() {
     <ActionButton does={:hurry} icon={icons.fast_forward} aria-pressed={stage.pace == :fast}/>
     <ActionButton does={:help} icon={icons.info}/>
     <buttons.Buttons
-      can_zoom_in={stage.can_zoom_in}
-      can_zoom_out={stage.can_zoom_out}
-      on.zoom={stage.zoom_by(value)}
+      can_zoom_in={viewpoint.can_zoom_in}
+      can_zoom_out={viewpoint.can_zoom_out}
+      on.zoom={viewpoint.zoom_by(value)}
     />
   </div>
   if stage.marker is some(at) {

@@ -4,16 +4,15 @@ import graphics
 import shading { Vec2, direction, vec2 }
 import worker
 import extra/gestures
-import ./camera { Camera }
 import ./compass { Kind }
 import ./draw/painter { Painter }
-import ./dung { BeetleId }
 import ./fingers { Fingers }
 import ./hand { Hand, Tool }
 import ./picture
 import ./plains { Plains, heap_allowance }
 import ./sky { moon_distance }
 import ./tally
+import ./viewpoint
 import ./world { World, longest_step }
 
 const beetle_count = 2400
@@ -31,10 +30,8 @@ pub var has_begun = false
 pub var plains = Plains(World(0, 1))
 
 var is_cut = false  // Whether the scene has been replaced since it was last drawn.
-var camera = Camera(vec2(960, 600))
 var hand = Hand()
 var fingers = Fingers()
-var followed: BeetleId? = none
 var marker_at: Vec2? = none
 pub var tool = Tool.sky
 pub var heap_kind = Kind.star_follower  // Whom the engraving's next heap suits.
@@ -43,12 +40,9 @@ pub var pace = Pace.normal
 pub live is_engraving = @plains.is_engraving()
 pub live heaps_left = @plains.heaps_left()
 pub live can_undo = @plains.can_undo()
-pub live portrait = @followed.map(id => @plains.shown.world.portrait(id))
-pub live can_zoom_in = @has_begun and @camera.can_zoom_in()
-pub live can_zoom_out = @camera.wanted_zoom > 1
 
 // The pixel that the keyboard's pointer is on, while that's in use.
-pub live marker = @marker_at.map(at => at.min(@camera.window).max(vec2(0, 0)))
+pub live marker = @marker_at.map(at => at.min(viewpoint.camera.window).max(vec2(0, 0)))
 pub live is_holding = @hand.is_down()
 
 // The night is already under way when the viewer arrives.
@@ -72,25 +66,26 @@ pub fn play(canvas: HTMLCanvasElement) {
   loop {
     now = await Window.next_frame()
     graphics.resize_to_display(canvas)
-    @camera.window = vec2(F32(max(canvas.client_width, 1)), F32(max(canvas.client_height, 1)))
+    viewpoint.resize(vec2(F32(max(canvas.client_width, 1)), F32(max(canvas.client_height, 1))))
 
     // A hidden tab gets no frames, so the gap is limited.
     advance(F32(min(now - last_frame, 100) / 1000))
     last_frame = now
     if replace(edit @is_cut, false) { painter.forget_tracks() }
-    @plains.keep_figures(painter.draw(canvas, @plains.shown, @camera.view(), @followed))
+    @plains.keep_figures(
+      painter.draw(canvas, @plains.shown, viewpoint.camera.view(), viewpoint.followed)
+    )
   }
 }
 
 fn advance(seconds: F32) {
-  @plains.fit(@camera.whole_size())
-  @plains.feel(edit @hand, @camera, seconds)
+  @plains.fit(viewpoint.camera.whole_size())
+  @plains.feel(edit @hand, viewpoint.camera, seconds)
   passing = seconds * @pace.speed
   steps = (passing / longest_step).ceil().to_int() else panic("a frame's length is limited")
   for _ in 0..steps { @plains.step(passing / F32(steps)) }
   tally.hear(:frame)
-  if not @can_zoom_out { @followed = none }
-  @camera.step(@portrait?.beetle.at, seconds)
+  viewpoint.glide(seconds)
 }
 
 // ## Keys and buttons
@@ -102,7 +97,7 @@ pub fn toggle_pace(chosen: Pace) {
 
 pub fn switch_plains() {
   @plains.switch()
-  @camera = Camera(@camera.window)
+  viewpoint.cut_to_whole_plain()
   if @is_engraving and @heaps_left == heap_allowance { @tool = :dung }
   cut()
 }
@@ -119,7 +114,8 @@ pub fn undo() {
 
 // Lets nothing carry over from the scene that has just been replaced.
 fn cut() {
-  (@is_cut, @followed) = (true, none)
+  @is_cut = true
+  viewpoint.stop_following()
   (@hand, @fingers) = (Hand(), Fingers())
   tally.hear(:cut)
 }
@@ -137,11 +133,11 @@ pub fn swing_moon(angle: F32) {
 }
 
 pub fn cloud_over() {
-  center = @camera.center
+  center = viewpoint.camera.center
   @plains.touch_sky((edit sky) => sky.clouds.puff(center, 75, 1))
 }
 
-pub fn drop_heap() { drop_dung(@camera.center) }
+pub fn drop_heap() { drop_dung(viewpoint.camera.center) }
 
 fn drop_dung(at: Vec2) {
   @plains.drop_dung(at, @heap_kind)
@@ -154,23 +150,14 @@ pub fn toggle_heap_kind() {
   @heap_kind = if @heap_kind == :star_follower { :moon_follower } else { :star_follower }
 }
 
-pub fn follow_any() {
-  follow(@plains.shown.world.colony.worth_following(@camera.center))
-}
-
 // This lets go of whatever the old tool held.
 pub fn choose(chosen: Tool) { (@tool, @hand) = (chosen, Hand()) }
-
-// A scale of 0 goes all the way out.
-pub fn zoom_by(scale: F64) { @camera.glide_to_zoom(@camera.wanted_zoom * F32(scale)) }
-
-pub fn stop_following() { zoom_by(0) }
 
 // ## The keyboard's pointer, which works the same hand as a mouse does
 
 // It starts in the middle of the window.
 fn show_marker() -> Vec2 {
-  at = @marker else (@camera.window / 2)
+  at = @marker else (viewpoint.camera.window / 2)
   @marker_at = at
   at
 }
@@ -184,15 +171,15 @@ pub fn move_marker(way: Vec2) {
 
 pub fn tap_marker() {
   at = show_marker()
-  @hand.press(@plains.shown.world, @camera, @tool, at)
+  @hand.press(@plains.shown.world, viewpoint.camera, @tool, at)
   let_go()
-  if @tool == :look { follow_at(at) }
+  if @tool == :look { viewpoint.follow_at(at) }
 }
 
 pub fn toggle_hold() {
   at = show_marker()
   if @is_holding { return let_go() }
-  @hand.press(@plains.shown.world, @camera, @tool, at)
+  @hand.press(@plains.shown.world, viewpoint.camera, @tool, at)
 }
 
 // ## The pointer
@@ -205,7 +192,7 @@ pub fn press(event: PointerEvent) {
   @marker_at = none
   @fingers.press(event)
   if @fingers.count() == 1 {
-    @hand.press(@plains.shown.world, @camera, @tool, pixel(event.x, event.y))
+    @hand.press(@plains.shown.world, viewpoint.camera, @tool, pixel(event.x, event.y))
   } else {
     @hand = Hand()
   }
@@ -220,19 +207,19 @@ pub fn move(event: PointerEvent) {
 fn drag(to: Vec2, slide: Vec2) {
   @hand.at = to
   if @tool == :look {
-    @followed = none
-    @camera.adjust(to, slide, 1)
+    viewpoint.stop_following()
+    viewpoint.adjust(to, slide, 1)
   }
 }
 
 fn let_go() {
-  if @plains.release(edit @hand, @camera) is some(at) { drop_dung(at) }
+  if @plains.release(edit @hand, viewpoint.camera) is some(at) { drop_dung(at) }
 }
 
 pub fn lift(event: PointerEvent) {
   let_go()
   was_tap = @fingers.lift(event)
-  if was_tap and @tool == :look { follow_at(pixel(event.x, event.y)) }
+  if was_tap and @tool == :look { viewpoint.follow_at(pixel(event.x, event.y)) }
 }
 
 pub fn cancel(event: PointerEvent) {
@@ -245,12 +232,5 @@ pub fn turn_wheel(event: PointerEvent) {
 }
 
 fn move_camera(motion: gestures.Motion) {
-  @camera.adjust(pixel(motion.x, motion.y), pixel(motion.dx, motion.dy), F32(motion.scale))
-}
-
-fn follow_at(tapped: Vec2) { follow(@plains.shown.tapped_at(@camera.place_under(tapped))) }
-
-fn follow(beetle: BeetleId?) {
-  @followed = beetle
-  if @followed is not none { @camera.glide_to_zoom(max(@camera.wanted_zoom, 8)) }
+  viewpoint.adjust(pixel(motion.x, motion.y), pixel(motion.dx, motion.dy), F32(motion.scale))
 }
