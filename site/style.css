@@ -45,8 +45,8 @@ h1 { margin: 0 0 0.3rem; font: italic 400 clamp(1.3rem, 3.6vmin, 2.2rem) / 1.1 G
 .extras > div { display: contents; }
 .extras button, .heaps .icon { width: 34px; height: 34px; min-height: 0; border: 0; color: inherit; }
 
-.marker { position: fixed; z-index: 1; width: 22px; height: 22px; translate: -50% -50%; border: 2px solid #fbf1da; border-radius: 50%; box-shadow: 0 0 0 2px #02030c; pointer-events: none; }
-.marker.holding { background: #fbf1da99; }
+.pointer { position: fixed; z-index: 1; width: 22px; height: 22px; translate: -50% -50%; border: 2px solid #fbf1da; border-radius: 50%; box-shadow: 0 0 0 2px #02030c; pointer-events: none; }
+.pointer.holding { background: #fbf1da99; }
 
 .closeup {
   position: fixed; right: var(--margin); bottom: calc(var(--margin) + 3rem);

@@ -6,6 +6,8 @@ import ./commands { Help }
 import ./compass { Compass }
 import ./controls { Controls }
 import ./device
+import ./handling
+import ./mouse
 import ./stage
 import ./tally { Tally }
 import ./viewpoint
@@ -27,15 +29,15 @@ task play {
 view Page() {
   <main class="dark" class.zoomed={viewpoint.can_zoom_out} on.keydown={commands.press(event)}>
     <canvas
-      class="tool-{stage.tool.name}"
+      class="tool-{handling.tool.name}"
       role="img"
       aria-label="Dung beetles rolling their balls across a round plain, with the night sky all around it."
       on.mount={@screen = element}
-      on.pointerdown={stage.press(event)}
-      on.pointermove={stage.move(event)}
-      on.pointerup={stage.lift(event)}
-      on.pointercancel={stage.cancel(event)}
-      on.wheel.prevent={stage.turn_wheel(event)}
+      on.pointerdown={mouse.press(event)}
+      on.pointermove={mouse.move(event)}
+      on.pointerup={mouse.lift(event)}
+      on.pointercancel={mouse.cancel(event)}
+      on.wheel.prevent={mouse.turn_wheel(event)}
     ></canvas>
     <header class="title">
       <h1>"Rolling by the Stars"</h1>

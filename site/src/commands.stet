@@ -3,6 +3,7 @@ import shading { vec2 }
 import widgets/dialog { Dialog }
 import widgets/shortcuts { Command, Keys }
 import ./device
+import ./pointer
 import ./stage
 import ./viewpoint
 
@@ -16,10 +17,10 @@ pub table Action | label: Str                                     | key: Str    
   cloud          | "Cloud over the plain"                         | "c"           | true
   drop           | "Drop a heap"                                  | "d"           | false
   follow         | "Follow a beetle"                              | "b"           | true
-  aim_left       | "Move the pointer left"                        | "shift+left"  | true
-  aim_right      | "Move the pointer right"                       | "shift+right" | true
-  aim_up         | "Move the pointer up"                          | "shift+up"    | true
-  aim_down       | "Move the pointer down"                        | "shift+down"  | true
+  pointer_left   | "Move the pointer left"                        | "shift+left"  | true
+  pointer_right  | "Move the pointer right"                       | "shift+right" | true
+  pointer_up     | "Move the pointer up"                          | "shift+up"    | true
+  pointer_down   | "Move the pointer down"                        | "shift+down"  | true
   tap            | "Tap with the tool"                            | "t"           | false
   hold           | "Press once to take hold, and again to let go" | "h"           | false
   show_all       | "Show the whole plain"                         | "escape"      | true
@@ -63,12 +64,12 @@ pub fn perform(chosen: Action) {
     :cloud => stage.cloud_over()
     :drop => stage.drop_heap()
     :follow => viewpoint.follow_any()
-    :aim_left => stage.move_marker(vec2(-1, 0))
-    :aim_right => stage.move_marker(vec2(1, 0))
-    :aim_up => stage.move_marker(vec2(0, -1))
-    :aim_down => stage.move_marker(vec2(0, 1))
-    :tap => stage.tap_marker()
-    :hold => stage.toggle_hold()
+    :pointer_left => pointer.move(vec2(-1, 0))
+    :pointer_right => pointer.move(vec2(1, 0))
+    :pointer_up => pointer.move(vec2(0, -1))
+    :pointer_down => pointer.move(vec2(0, 1))
+    :tap => pointer.tap()
+    :hold => pointer.toggle_hold()
     :show_all => viewpoint.show_all()
     :pause => stage.toggle_pace(:paused)
     :hurry => stage.toggle_pace(:fast)

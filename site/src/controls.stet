@@ -5,7 +5,9 @@ import widgets/tooltips { Tooltips }
 import ./commands { Action, is_offered, perform }
 import ./compass { Kind }
 import ./hand { Tool }
+import ./handling
 import ./plains { heap_allowance }
+import ./pointer
 import ./stage
 import ./viewpoint
 
@@ -26,11 +28,11 @@ table hint_for(tool: Tool, is_out_of_heaps: Bool) -> Str {
 
 pub view Controls() {
   <div class="controls">
-    <p class="hint">{hint_for(stage.tool, stage.is_engraving and stage.heaps_left == 0)}</p>
+    <p class="hint">{hint_for(handling.tool, stage.is_engraving and stage.heaps_left == 0)}</p>
     if stage.is_engraving { <Heaps/> }
     <div class="segmented" role="group" aria-label="Tools">
       for tool in Tool.all {
-        <button aria-pressed={stage.tool == tool} on.click={stage.choose(tool)}>
+        <button aria-pressed={handling.tool == tool} on.click={handling.choose(tool)}>
           <Icon name={icon_of(tool)}/>{tool.label}
         </button>
       }
@@ -48,10 +50,10 @@ pub view Controls() {
       on.zoom={viewpoint.zoom_by(value)}
     />
   </div>
-  if stage.marker is some(at) {
+  if pointer.pixel is some(at) {
     <div
-      class="marker"
-      class.holding={stage.is_holding}
+      class="pointer"
+      class.holding={handling.is_holding}
       style.left="{at.x}px"
       style.top="{at.y}px"
     ></div>

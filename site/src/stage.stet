@@ -3,11 +3,12 @@ import browser
 import graphics
 import shading { Vec2, direction, vec2 }
 import worker
-import extra/gestures
+import ./camera { Camera }
 import ./compass { Kind }
 import ./draw/painter { Painter }
-import ./fingers { Fingers }
-import ./hand { Hand, Tool }
+import ./hand { Hand }
+import ./handling
+import ./mouse
 import ./picture
 import ./plains { Plains, heap_allowance }
 import ./sky { moon_distance }
@@ -16,7 +17,6 @@ import ./viewpoint
 import ./world { World, longest_step }
 
 const beetle_count = 2400
-const marker_step: F32 = 16  // In pixels.
 
 pub table Pace | speed: F32 {
   paused       | 0
@@ -30,20 +30,12 @@ pub var has_begun = false
 pub var plains = Plains(World(0, 1))
 
 var is_cut = false  // Whether the scene has been replaced since it was last drawn.
-var hand = Hand()
-var fingers = Fingers()
-var marker_at: Vec2? = none
-pub var tool = Tool.sky
 pub var heap_kind = Kind.star_follower  // Whom the engraving's next heap suits.
 pub var pace = Pace.normal
 
 pub live is_engraving = @plains.is_engraving()
 pub live heaps_left = @plains.heaps_left()
 pub live can_undo = @plains.can_undo()
-
-// The pixel that the keyboard's pointer is on, while that's in use.
-pub live marker = @marker_at.map(at => at.min(viewpoint.camera.window).max(vec2(0, 0)))
-pub live is_holding = @hand.is_down()
 
 // The night is already under way when the viewer arrives.
 pub fn opening_scene() -> World {
@@ -80,7 +72,7 @@ pub fn play(canvas: HTMLCanvasElement) {
 
 fn advance(seconds: F32) {
   @plains.fit(viewpoint.camera.whole_size())
-  @plains.feel(edit @hand, viewpoint.camera, seconds)
+  handling.act(seconds)
   passing = seconds * @pace.speed
   steps = (passing / longest_step).ceil().to_int() else panic("a frame's length is limited")
   for _ in 0..steps { @plains.step(passing / F32(steps)) }
@@ -98,7 +90,7 @@ pub fn toggle_pace(chosen: Pace) {
 pub fn switch_plains() {
   @plains.switch()
   viewpoint.cut_to_whole_plain()
-  if @is_engraving and @heaps_left == heap_allowance { @tool = :dung }
+  if @is_engraving and @heaps_left == heap_allowance { handling.choose(:dung) }
   cut()
 }
 
@@ -116,7 +108,8 @@ pub fn undo() {
 fn cut() {
   @is_cut = true
   viewpoint.stop_following()
-  (@hand, @fingers) = (Hand(), Fingers())
+  handling.abandon()
+  mouse.ignore_presses_so_far()
   tally.hear(:cut)
 }
 
@@ -139,7 +132,7 @@ pub fn cloud_over() {
 
 pub fn drop_heap() { drop_dung(viewpoint.camera.center) }
 
-fn drop_dung(at: Vec2) {
+pub fn drop_dung(at: Vec2) {
   @plains.drop_dung(at, @heap_kind)
   tally.hear(:drop)
 }
@@ -150,87 +143,8 @@ pub fn toggle_heap_kind() {
   @heap_kind = if @heap_kind == :star_follower { :moon_follower } else { :star_follower }
 }
 
-// This lets go of whatever the old tool held.
-pub fn choose(chosen: Tool) { (@tool, @hand) = (chosen, Hand()) }
-
-// ## The keyboard's pointer, which works the same hand as a mouse does
-
-// It starts in the middle of the window.
-fn show_marker() -> Vec2 {
-  at = @marker else (viewpoint.camera.window / 2)
-  @marker_at = at
-  at
+pub fn feel(edit hand: Hand, camera: Camera, seconds: F32) {
+  @plains.feel(edit hand, camera, seconds)
 }
 
-pub fn move_marker(way: Vec2) {
-  from = show_marker()
-  @marker_at = from + way * marker_step
-  to = show_marker()
-  if @is_holding { drag(to, to - from) }
-}
-
-pub fn tap_marker() {
-  at = show_marker()
-  @hand.press(@plains.shown.world, viewpoint.camera, @tool, at)
-  let_go()
-  if @tool == :look { viewpoint.follow_at(at) }
-}
-
-pub fn toggle_hold() {
-  at = show_marker()
-  if @is_holding { return let_go() }
-  @hand.press(@plains.shown.world, viewpoint.camera, @tool, at)
-}
-
-// ## The pointer
-
-fn pixel(x: F64, y: F64) -> Vec2 { vec2(F32(x), F32(y)) }
-
-// A second finger lets go of the sky, and starts a pinch.
-pub fn press(event: PointerEvent) {
-  if event.button != 0 or not @has_begun { return }
-  @marker_at = none
-  @fingers.press(event)
-  if @fingers.count() == 1 {
-    @hand.press(@plains.shown.world, viewpoint.camera, @tool, pixel(event.x, event.y))
-  } else {
-    @hand = Hand()
-  }
-}
-
-pub fn move(event: PointerEvent) {
-  motion = @fingers.move(event) else return
-  if motion.pointer_count > 1 { return move_camera(motion) }
-  drag(pixel(event.x, event.y), pixel(motion.dx, motion.dy))
-}
-
-fn drag(to: Vec2, slide: Vec2) {
-  @hand.at = to
-  if @tool == :look {
-    viewpoint.stop_following()
-    viewpoint.adjust(to, slide, 1)
-  }
-}
-
-fn let_go() {
-  if @plains.release(edit @hand, viewpoint.camera) is some(at) { drop_dung(at) }
-}
-
-pub fn lift(event: PointerEvent) {
-  let_go()
-  was_tap = @fingers.lift(event)
-  if was_tap and @tool == :look { viewpoint.follow_at(pixel(event.x, event.y)) }
-}
-
-pub fn cancel(event: PointerEvent) {
-  @hand = Hand()
-  @fingers.cancel(event)
-}
-
-pub fn turn_wheel(event: PointerEvent) {
-  if @has_begun { move_camera(gestures.wheel(event, always_zooms: true)) }
-}
-
-fn move_camera(motion: gestures.Motion) {
-  viewpoint.adjust(pixel(motion.x, motion.y), pixel(motion.dx, motion.dy), F32(motion.scale))
-}
+pub fn release(edit hand: Hand, camera: Camera) -> Vec2? { @plains.release(edit hand, camera) }

@@ -92,7 +92,7 @@ test "the arrows all repeat, so four presses the other way take back three repea
   set_time_limit(8m)
   tab = open_world()
   press_all(tab, "b shift+up shift+down")
-  ring = tab.bounding_box(css(".marker"))
+  ring = tab.bounding_box(css(".pointer"))
   for (key, opposite) in [("left", "right"), ("right", "left"), ("up", "down"), ("down", "up")] {
     hold(tab, key, 3)
     for _ in 0..4 { tab.press(opposite) }
@@ -103,7 +103,7 @@ test "the arrows all repeat, so four presses the other way take back three repea
     hold(tab, key, 3)
     tab.key_up("shift")
     for _ in 0..4 { tab.press("shift+{opposite}") }
-    expect tab.bounding_box(css(".marker")) == ring
+    expect tab.bounding_box(css(".pointer")) == ring
   }
 }
 

@@ -31,7 +31,7 @@ test "while night is falling, the help opens and closes, and D and C do nothing"
 // All that the page says a second after it opens, and then the dial of the beetle that B picks.
 fn opening_of(tab: BrowserTab) -> (Text, List<Text>, Vec2, Vec2) {
   wait(1s)
-  said = "{tab.screen()} {tab.count(css(".zoomed, .marker"))}"
+  said = "{tab.screen()} {tab.count(css(".zoomed, .pointer"))}"
   tab.press("b")
   wait(1s)
   (_, card, moon, stars) = outcome(tab)

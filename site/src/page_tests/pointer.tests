@@ -10,7 +10,7 @@ import ./helpers/steps { drag, press_all, tap }
 with test_tabs
 
 // Moves the keyboard's pointer by this many presses, each of which is 8 of the world's units.
-fn move_marker(tab: BrowserTab, across: Int, down: Int) {
+fn move_pointer(tab: BrowserTab, across: Int, down: Int) {
   for _ in 0..across.abs() {
     tab.press(if across < 0 { "shift+left" } else { "shift+right" })
   }
@@ -23,10 +23,10 @@ fn move_marker(tab: BrowserTab, across: Int, down: Int) {
 test "the keys alone can pull the moon behind the horizon" {
   set_time_limit(8m)
   tab = open_world()
-  move_marker(tab, -16, -5)
+  move_pointer(tab, -16, -5)
   tab.press("h")
-  expect pointer_pixel(tab) == pixel_of(vec2(-128, -40)) and tab.count(css(".marker.holding")) == 1
-  move_marker(tab, 8, 0)
+  expect pointer_pixel(tab) == pixel_of(vec2(-128, -40)) and tab.count(css(".pointer.holding")) == 1
+  move_pointer(tab, 8, 0)
   press_all(tab, "h b")
   expect moonlight_on_dial(tab) < 0.001
 }
@@ -43,12 +43,12 @@ test "with every tool, a drag and a tap by the keys do just what they do by the 
   mouse.close()
 
   keys = open_paused(tool)
-  move_marker(keys, 16, -6)
+  move_pointer(keys, 16, -6)
   keys.press("h")
-  move_marker(keys, -8, 8)
+  move_pointer(keys, -8, 8)
   wait(1s)
   keys.press("h")
-  move_marker(keys, -3, -6)
+  move_pointer(keys, -3, -6)
   keys.press("t")
   expect outcome(keys) == by_mouse and by_mouse != untouched
 }
@@ -56,13 +56,13 @@ test "with every tool, a drag and a tap by the keys do just what they do by the 
 test "the pointer stops at the window's edge, and after a click it starts again from the middle" {
   set_time_limit(8m)
   tab = open_world()
-  move_marker(tab, -30, 0)
+  move_pointer(tab, -30, 0)
   expect pointer_pixel(tab) == (0, 236)
-  move_marker(tab, 1, 0)
+  move_pointer(tab, 1, 0)
   expect pointer_pixel(tab) == (16, 236)
   tap(tab, vec2(130, 20))
-  expect tab.count(css(".marker")) == 0
-  move_marker(tab, 1, 0)
+  expect tab.count(css(".pointer")) == 0
+  move_pointer(tab, 1, 0)
   expect pointer_pixel(tab) == (346, 236)
 }
 

@@ -23,7 +23,7 @@ pub fn noted(tab: BrowserTab, places: [Vec2]) -> (List<Text>, List<TestColor>) {
 
 // The pixel that the keyboard's pointer is on.
 pub fn pointer_pixel(tab: BrowserTab) -> (F64, F64) {
-  ring = tab.bounding_box(css(".marker"))
+  ring = tab.bounding_box(css(".pointer"))
   (ring.x + ring.width / 2, ring.y + ring.height / 2)
 }
 
