@@ -6,6 +6,7 @@ import ./commands { Help }
 import ./compass { Compass }
 import ./controls { Controls }
 import ./device
+import ./frames
 import ./handling
 import ./mouse
 import ./stage
@@ -23,7 +24,7 @@ var screen: HTMLCanvasElement? = none
 task play {
   run while device.graphics == :present and @screen is some(canvas)
 
-  await stage.play(canvas)
+  await frames.play(canvas)
 }
 
 view Page() {

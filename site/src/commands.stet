@@ -1,9 +1,15 @@
 // What the keys and the buttons can do, and the page of help that lists it.
-import shading { vec2 }
+import shading { direction, vec2 }
 import widgets/dialog { Dialog }
 import widgets/shortcuts { Command, Keys }
 import ./device
+import ./frames
+import ./handling
+import ./mouse
+import ./picture
+import ./plains { heap_allowance }
 import ./pointer
+import ./sky { moon_distance }
 import ./stage
 import ./viewpoint
 
@@ -57,12 +63,12 @@ pub fn is_offered(one: Action) -> Bool {
 pub fn perform(chosen: Action) {
   if not is_offered(chosen) { return }
   match chosen {
-    :spin_left => stage.spin_stars(-0.1)
-    :spin_right => stage.spin_stars(0.1)
-    :moon_on => stage.swing_moon(0.3)
-    :moon_back => stage.swing_moon(-0.3)
-    :cloud => stage.cloud_over()
-    :drop => stage.drop_heap()
+    :spin_left => spin_stars(-0.1)
+    :spin_right => spin_stars(0.1)
+    :moon_on => swing_moon(0.3)
+    :moon_back => swing_moon(-0.3)
+    :cloud => cloud_over()
+    :drop => stage.drop_dung(viewpoint.camera.center)
     :follow => viewpoint.follow_any()
     :pointer_left => pointer.move(vec2(-1, 0))
     :pointer_right => pointer.move(vec2(1, 0))
@@ -73,13 +79,46 @@ pub fn perform(chosen: Action) {
     :show_all => viewpoint.show_all()
     :pause => stage.toggle_pace(:paused)
     :hurry => stage.toggle_pace(:fast)
-    :engrave => stage.switch_plains()
+    :engrave => switch_plains()
     :change_kind => stage.toggle_heap_kind()
     :dig_in => stage.dig_in()
-    :undo => stage.undo()
-    :save => stage.save_picture()
+    :undo => undo()
+    :save => picture.save(stage.plains.shown)
     :help => @shows_help = true
   }
+}
+
+fn spin_stars(change: F32) { stage.touch_sky((edit sky) => sky.coast(sky.spin + change)) }
+
+fn swing_moon(angle: F32) {
+  stage.touch_sky((edit sky) => {
+    sky.move_moon(sky.moon.normalize_or_zero().rotate(direction(angle)) * moon_distance)
+  })
+}
+
+fn cloud_over() {
+  center = viewpoint.camera.center
+  stage.touch_sky((edit sky) => sky.clouds.puff(center, 75, 1))
+}
+
+fn switch_plains() {
+  stage.switch_plains()
+  viewpoint.cut_to_whole_plain()
+  if stage.is_engraving and stage.heaps_left == heap_allowance { handling.choose(:dung) }
+  forget_old_scene()
+}
+
+fn undo() {
+  stage.undo()
+  forget_old_scene()
+}
+
+// Lets nothing carry over from the scene that has just been replaced.
+fn forget_old_scene() {
+  frames.cut()
+  viewpoint.stop_following()
+  handling.abandon()
+  mouse.ignore_presses_so_far()
 }
 
 pub view Help() {
