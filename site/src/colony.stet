@@ -9,13 +9,11 @@ import ./compass { Kind, View }
 import ./course { Senses, all_steer_by }
 import ./dung { BeetleId, Grams, HeapId, Ledger, Totals }
 import ./heaps { Heap, radius_of }
+import ./landing
 import ./owners
 import ./plain
 import ./sky { Sky }
 import ./turns
-
-// Dung that falls this near to a heap's center lands on that heap.
-const heap_spacing: F32 = 9
 
 // A hungry beetle can smell a standing ball from this far away.
 const thieving_range: F32 = 22
@@ -68,36 +66,16 @@ pub fn Colony.new(count: Size, seed: Int) -> Colony {
   Colony { beetles, ledger: Ledger(count), rng }
 }
 
-pub fn Colony.drop_dung(edit self, near: Vec2, grams: Grams, favored_by: Kind) {
+// The dung joins a heap by the given plain's rule, or else starts one that's `favored_by` a kind.
+pub fn Colony.land_dung(edit self, aim: Vec2, grams: Grams, favored_by: Kind, rule: landing.Rule) {
   claim @ledger.dropped == old @ledger.dropped + grams
   claim @heaps.size >= old @heaps.size and identical(@heaps[..old @heaps.size], (old @heaps)[..])
   claim identical(@beetles, old @beetles) and @ledger.held == old @ledger.held
 
-  at = landing_place(near)
-  below = @heaps.first_where(heap => (heap.at - at).length() < heap_spacing)
-  @land_dung(at, below?.id, grams, favored_by)
-}
-
-// This is for the engraving, where a few drops in one place make a heap that's wider than the
-// spacing.
-pub fn Colony.drop_on_nearest(edit self, near: Vec2, grams: Grams, favored_by: Kind) {
-  at = landing_place(near)
-  below = @heaps.filter(heap => @lands_on(heap, at)).min_by(heap => (heap.at - at).length())
-  @land_dung(at, below?.id, grams, favored_by)
-}
-
-fn Colony.lands_on(self, heap: Heap, at: Vec2) -> Bool {
-  distance = (heap.at - at).length()
-  distance < heap_spacing or distance < radius_of(@ledger.in_heap(heap.id))
-}
-
-// Dung that's dropped near the grass comes down farther in.
-fn landing_place(near: Vec2) -> Vec2 { plain.within(near, plain.sand_radius - heap_spacing) }
-
-fn Colony.land_dung(edit self, at: Vec2, below: HeapId?, grams: Grams, favored_by: Kind) {
-  proved require below is none or @heaps.any(heap => heap.id == below)
-
-  if below is some(joined) { return @ledger.drop_on(joined, grams) }
+  at = landing.place_for(aim)
+  if landing.heap_joined(rule, at, @heaps, @ledger) is some(joined) {
+    return @ledger.drop_on(joined, grams)
+  }
 
   // The total that's been dropped only grows, so no two heaps get the same id.
   id = @ledger.dropped

@@ -5,7 +5,7 @@ const heap_place = vec2(20, -10)
 
 fn fed_colony(count: Size, grams: Grams) -> Colony {
   var colony = Colony(count, 1)
-  colony.drop_dung(heap_place, grams, :star_follower)
+  colony.land_dung(heap_place, grams, :star_follower, :night)
   colony
 }
 
@@ -41,8 +41,8 @@ test "a heap is carried off in all directions, and buried to the last gram" {
 
 test "dung that falls on a heap joins it, and dung beyond the horizon lands on the sand" {
   var colony = fed_colony(0, 500)
-  colony.drop_dung(heap_place + vec2(3, 3), 200, :moon_follower)
-  colony.drop_dung(vec2(0, 400), 50, :moon_follower)
+  colony.land_dung(heap_place + vec2(3, 3), 200, :moon_follower, :night)
+  colony.land_dung(vec2(0, 400), 50, :moon_follower, :night)
   expect colony.heaps.map(heap => colony.ledger.in_heap(heap.id)) == [700, 50]
   expect colony.heaps[1].at == vec2(0, 87.5)
 }
@@ -50,7 +50,10 @@ test "dung that falls on a heap joins it, and dung beyond the horizon lands on t
 test "among several heaps, dung lands on the one below it, and a ball comes from the one beside it" {
   var colony = Colony(100, each(0..3))
   places = [vec2(-40, 0), vec2(0, 30), vec2(20, 30)]
-  for k, place in places[..] + places { colony.drop_dung(place, 100 + k * 20, :star_follower) }
+  for k, place in places[..] + places {
+    colony.land_dung(place, 100 + k * 20, :star_follower, :night)
+  }
+
   expect colony.heaps.map(heap => colony.ledger.in_heap(heap.id)) == [260, 300, 340]
 
   night_sky = Sky()
@@ -74,7 +77,7 @@ test "among several heaps, dung lands on the one below it, and a ball comes from
 
 test "no ball is rolled off the sand" {
   var colony = Colony(40, 1)
-  colony.drop_dung(vec2(85, 0), 400, :moon_follower)
+  colony.land_dung(vec2(85, 0), 400, :moon_follower, :night)
   expect run(edit colony, Sky(), 90).all(burial => burial.at.length() < 97)
 }
 
@@ -131,7 +134,7 @@ test "between sniffs, a beetle in flight holds its course by the sky" {
 test "a colony that's moved aside, heaps and all, makes just the same choices" {
   shift = each(vec2(20, 0), vec2(0, -20))
   var colony = Colony(100, 1)
-  colony.drop_dung(vec2(0, 0), 3000, :star_follower)
+  colony.land_dung(vec2(0, 0), 3000, :star_follower, :night)
   for edit one in colony.beetles { one.at *= 0.4 }  // This keeps them all clear of the grass.
   night_sky = Sky()
   for _ in 0..450 {
@@ -154,7 +157,7 @@ test "a colony that's moved aside, heaps and all, makes just the same choices" {
 
 test "under a still sky, a beetle keeps one course from the heap to its burrow" {
   var colony = Colony(1, each(0..8))
-  colony.drop_dung(heap_place, 3, :star_follower)
+  colony.land_dung(heap_place, 3, :star_follower, :night)
   night_sky = Sky()
   while colony.beetles[0].activity != :shaping { colony.step(night_sky, 0.1) }
   (start, way) = (colony.beetles[0].at, direction(colony.beetles[0].facing))
@@ -164,7 +167,7 @@ test "under a still sky, a beetle keeps one course from the heap to its burrow" 
 
 test "under a still sky, no ball ever turns back toward its heap, whoever has it" {
   var colony = Colony(300, each(0..4)), made_at = Map<Int, Vec2>(), farthest = Map<Int, F32>()
-  colony.drop_dung(heap_place, 9000, :star_follower)
+  colony.land_dung(heap_place, 9000, :star_follower, :night)
   night_sky = Sky()
   for _ in 0..600 {
     colony.step(night_sky, 0.1)
@@ -255,7 +258,7 @@ test "in a crowd, each fight leaves one dancing and one on its back" {
 // Beetle 0 has a ball of 12 g, and beetle 1 has just flown up to it.
 fn thief_at_ball(owner_is: Activity, seed: Int = 1) -> Colony {
   var colony = Colony(2, seed)
-  colony.drop_dung(heap_place, 12, :star_follower)
+  colony.land_dung(heap_place, 12, :star_follower, :night)
   _ = colony.ledger.shape_ball(0, colony.heaps[0].id, 12)
   colony.beetles[0].begin(owner_is, 1)
   colony.beetles[1].at = colony.beetles[0].at
@@ -381,14 +384,14 @@ test "whatever the viewer does, every gram is accounted for, and no beetle leave
 ) {
   set_time_limit(4m)
   var colony = Colony(20, seed), night_sky = Sky(), dropped = 100, buried = 0
-  colony.drop_dung(heap_place, dropped, :star_follower)
+  colony.land_dung(heap_place, dropped, :star_follower, :night)
   for meddling in meddlings {
     match meddling {
       :turn(angle) => night_sky.turn(F32(angle))
       :move_moon(x, y) => night_sky.move_moon(vec2(F32(x), F32(y)))
       :cloud(x, y) => night_sky.clouds.puff(vec2(F32(x), F32(y)), 60, 1)
       :drop(x, y, grams) => {
-        colony.drop_dung(vec2(F32(x), F32(y)), Int(grams) + 1, :moon_follower)
+        colony.land_dung(vec2(F32(x), F32(y)), Int(grams) + 1, :moon_follower, :night)
         dropped += Int(grams) + 1
       }
       :dig_in => colony.dig_in()

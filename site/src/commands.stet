@@ -68,7 +68,7 @@ pub fn perform(chosen: Action) {
     :moon_on => swing_moon(0.3)
     :moon_back => swing_moon(-0.3)
     :cloud => cloud_over()
-    :drop => stage.drop_dung(viewpoint.camera.center)
+    :drop => stage.drop_at(viewpoint.camera.center)
     :follow => viewpoint.follow_any()
     :pointer_left => pointer.move(vec2(-1, 0))
     :pointer_right => pointer.move(vec2(1, 0))

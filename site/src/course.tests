@@ -9,7 +9,7 @@ import ./world { World }
 fn busy_night() -> World {
   var world = World(400, 1)
   for quarter in 0..4 {
-    world.drop_dung(direction(F32(quarter) * tau / 4 + 0.5) * 45)
+    world.drop_in_night(direction(F32(quarter) * tau / 4 + 0.5) * 45)
   }
 
   world.run_for(24)

@@ -11,7 +11,7 @@ fn drag(edit world: World, path: [Vec2], tool: Tool = :sky) {
     hand.act(edit world, camera, 0.1)
   }
 
-  if hand.release(edit world, camera) is some(at) { world.drop_dung(at) }
+  if hand.release(edit world, camera) is some(at) { world.drop_in_night(at) }
 }
 
 test "the stars follow a drag, and coast on if they're let go while moving" {

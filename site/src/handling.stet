@@ -34,7 +34,7 @@ pub fn act(seconds: F32) { stage.feel(edit @hand, viewpoint.camera, seconds) }
 
 // Dung falls, and stars that were flicked coast on.
 pub fn let_go() {
-  if stage.release(edit @hand, viewpoint.camera) is some(at) { stage.drop_dung(at) }
+  if stage.release(edit @hand, viewpoint.camera) is some(at) { stage.drop_at(at) }
 }
 
 pub fn finish_tap(at: Vec2) {

@@ -23,7 +23,7 @@ pub fn Herd.step(edit self, edit beetles: Colony, seconds: F32) {
 pub fn Herd.drop_at(edit self, edit beetles: Colony, at: Vec2) {
   starry = beetles.heaps.count(heap => heap.favored_by == :star_follower)
   taste: Kind = if starry * 2 <= beetles.heaps.size { :star_follower } else { :moon_follower }
-  beetles.drop_dung(at, 7000 + @rng.below(4000), taste)
+  beetles.land_dung(at, 7000 + @rng.below(4000), taste, :night)
   @wait = least_wait
   @recent.push(at)
   if @recent.size > most_heaps { _ = @recent.remove(0) }

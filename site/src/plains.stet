@@ -21,7 +21,8 @@ pub fn Scene.tapped_at(self, place: Vec2) -> BeetleId? {
   @figures.beetle_at(place) else @world.colony.owner_nearest(place)
 }
 
-// `earlier` has the engraving as it was just before each of its heaps fell.
+// `earlier` has the engraving as it was just before each of its heaps fell. This file's claims
+// write out the README's 8 and 8000, so that a slip in the constants above can't change them too.
 pub type Plains { pub readonly shown: Scene, hidden: Scene, earlier: List<Scene> = [] }
   claim @shown.world.is_engraving != @hidden.world.is_engraving
   // The engraving has had 8,000 g for each of its drops and no more, and so has each earlier
@@ -66,6 +67,7 @@ pub fn Plains.switch(edit self) {
 }
 
 // In the night it's the herd that chooses a heap's weight and kind, and there's no limit.
+// landing.stet has each plain's rule for which heap the dung joins.
 pub fn Plains.drop_dung(edit self, at: Vec2, favored_by: Kind) {
   claim if not @is_engraving() {
     identical(@earlier, old @earlier)
@@ -75,10 +77,10 @@ pub fn Plains.drop_dung(edit self, at: Vec2, favored_by: Kind) {
     identical(self, old self)
   }
 
-  if not @is_engraving() { return @shown.world.drop_dung(at) }
+  if not @is_engraving() { return @shown.world.drop_in_night(at) }
   if @heaps_left() == 0 { return }
   @earlier.push(@shown)
-  @shown.world.drop_chosen(at, heap_grams, favored_by)
+  @shown.world.drop_in_engraving(at, heap_grams, favored_by)
 }
 
 pub fn Plains.undo(edit self) {

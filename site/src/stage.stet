@@ -70,7 +70,7 @@ pub fn toggle_heap_kind() {
   @heap_kind = if @heap_kind == :star_follower { :moon_follower } else { :star_follower }
 }
 
-pub fn drop_dung(at: Vec2) {
+pub fn drop_at(at: Vec2) {
   @plains.drop_dung(at, @heap_kind)
   tally.hear(:drop)
 }

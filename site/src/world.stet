@@ -91,19 +91,20 @@ pub fn World.run_for(edit self, seconds: Int) {
   for _ in 0..seconds * 10 { @step(0.1) }
 }
 
-pub fn World.drop_dung(edit self, at: Vec2) {
+// The herd chooses its weight and kind.
+pub fn World.drop_in_night(edit self, at: Vec2) {
   claim identical(@colony.beetles, old @colony.beetles)
 
   @herd.drop_at(edit @colony, at)
 }
 
-// Drops a heap whose weight and kind aren't left to the herd.
-pub fn World.drop_chosen(edit self, at: Vec2, grams: Grams, favored_by: Kind) {
+pub fn World.drop_in_engraving(edit self, at: Vec2, grams: Grams, favored_by: Kind) {
   claim identical(self, World { ..old self, colony: @colony })
   claim identical(@colony.beetles, old @colony.beetles)
   claim @colony.ledger.dropped == old @colony.ledger.dropped + grams
 
   // Dung that comes down on a heap joins one that it's on, and any other starts a heap right there.
+  // The README's 87.5 is written out, so that a slip in landing.stet can't change this too.
   spec landing = plain.within(at, 87.5)
   spec before = old @colony
   claim if before.heaps.any(heap => is_under(landing, heap, before)) {
@@ -118,9 +119,11 @@ pub fn World.drop_chosen(edit self, at: Vec2, grams: Grams, favored_by: Kind) {
     )
   }
 
-  @colony.drop_on_nearest(at, grams, favored_by)
+  @colony.land_dung(at, grams, favored_by, :engraving)
 }
 
+// Keep this and its 9 apart from landing.stet, which it checks. If it used that file's functions or
+// constants, one slip would change both, and the claim would still be proved.
 spec fn is_under(place: Vec2, heap: Heap, colony: Colony) -> Bool {
   distance = (heap.at - place).length()
   distance < 9 or distance < radius_of(colony.ledger.in_heap(heap.id))

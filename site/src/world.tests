@@ -73,7 +73,7 @@ test "in an engraving a spin dies away, and a cloud drifts and clears" {
 test "an engraving keeps every stroke and seedling, long after the night's would have gone" {
   set_time_limit(2m)
   var world = World(200, 1, is_engraving: true)
-  world.drop_chosen(vec2(0, 0), 1500, :star_follower)
+  world.drop_in_engraving(vec2(0, 0), 1500, :star_follower)
   world.run_for(10)
   world.sky.coast(0.5)
   world.run_for(140)
@@ -87,9 +87,9 @@ test "an engraving keeps every stroke and seedling, long after the night's would
 // These figures were recorded before there was a way to dig in, which mustn't change them.
 test "the same engraving under the same sky gives the same tracks, seedlings and tally" {
   var world = World(400, 2, is_engraving: true)
-  world.drop_chosen(vec2(0, 0), 8000, :star_follower)
+  world.drop_in_engraving(vec2(0, 0), 8000, :star_follower)
   world.run_for(20)
-  world.drop_chosen(vec2(80, 0), 8000, :moon_follower)
+  world.drop_in_engraving(vec2(80, 0), 8000, :moon_follower)
   world.sky.clouds.puff(vec2(0, 0), 75, 1)
   world.run_for(30)
   world.sky.coast(0.2)

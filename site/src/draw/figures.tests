@@ -71,7 +71,7 @@ test "whatever the viewer does, no ball swells and no beetle jumps" (
       :turn(angle) => night.sky.turn(F32(angle))
       :move_moon(x, y) => night.sky.move_moon(vec2(F32(x), F32(y)))
       :cloud(x, y) => night.sky.clouds.puff(vec2(F32(x), F32(y)), 75, 1)
-      :drop(x, y) => night.drop_dung(vec2(F32(x), F32(y)))
+      :drop(x, y) => night.drop_in_night(vec2(F32(x), F32(y)))
       :dig_in => night.dig_in()
     }
   })

@@ -178,7 +178,7 @@ test "a sunburst is as bright ten minutes later, can be saved, and stays when an
 
   tab.press("g")
   tap(tab, vec2(50, 0))
-  twin.drop_chosen(vec2(50, 0), 8000, :moon_follower)
+  twin.drop_in_engraving(vec2(50, 0), 8000, :moon_follower)
   tab.press("f")
   wait(40s)
   twin.run_for(120)

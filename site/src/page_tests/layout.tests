@@ -182,7 +182,7 @@ fn pause_in_a_muddle(tab: BrowserTab, is_engraving: Bool) -> World {
 
     // The first heap is gone by now, and this one brings beetles flying again.
     tab.press("d")
-    twin.drop_chosen(vec2(0, 0), 8000, :star_follower)
+    twin.drop_in_engraving(vec2(0, 0), 8000, :star_follower)
   } else {
     for _ in 0..3 { twin.step(0.1) }
   }
