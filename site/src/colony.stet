@@ -119,31 +119,6 @@ pub fn Colony.census(self) -> Census {
   }
 }
 
-// The nearest beetle that has a ball.
-pub fn Colony.owner_nearest(self, place: Vec2) -> BeetleId? {
-  holders = List.filled_by(@beetles.size, id => id).filter(id => @ledger.held[id] is not none)
-  holders.min_by(id => (@beetles[id].at - place).length())
-}
-
-// The beetle to show a viewer who's looking at this place, and asks for any one.
-pub fn Colony.worth_following(self, place: Vec2) -> BeetleId? {
-  // It isn't one that's about to go underground, so long as there's another.
-  spec are_all_spent = every id in 0..@beetles.size { not @has_far_to_roll(id) }
-  claim if are_all_spent {
-    result == @owner_nearest(place)
-  } else {
-    result is some(id) and @has_far_to_roll(id)
-  }
-
-  fresh = List.filled_by(@beetles.size, id => id).filter(id => @has_far_to_roll(id))
-  if fresh.is_empty() { return @owner_nearest(place) }
-  fresh.min_by(id => (@beetles[id].at - place).length())
-}
-
-fn Colony.has_far_to_roll(self, id: BeetleId) -> Bool {
-  @ledger.held[id] is not none and @beetles[id].activity != :burying and @beetles[id].stamina >= 10
-}
-
 pub fn Colony.step(edit self, night_sky: Sky, seconds: F32) {
   // Every beetle steers by the sky, and not by its place.
   claim all_steer_by(night_sky, old @beetles, @beetles, seconds)

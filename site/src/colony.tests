@@ -1,7 +1,7 @@
 import shading { vec2 }
 import ./beetle { Activity }
 
-const heap_place = vec2(20, -10)
+pub const heap_place = vec2(20, -10)
 
 fn fed_colony(count: Size, grams: Grams) -> Colony {
   var colony = Colony(count, 1)
@@ -195,7 +195,7 @@ test "a thief smells a dancer only from nearby" {
 
 // Each beetle has a ball, is busy as given with that much strength left, and is farther from the
 // heap's place than the one before.
-fn in_a_row(owners_are: [(Activity, F32)]) -> Colony {
+pub fn in_a_row(owners_are: [(Activity, F32)]) -> Colony {
   var colony = fed_colony(owners_are.size, 500)
   for id, (activity, stamina) in owners_are {
     _ = colony.ledger.shape_ball(id, colony.heaps[0].id, 12)
@@ -205,22 +205,6 @@ fn in_a_row(owners_are: [(Activity, F32)]) -> Colony {
   }
 
   colony
-}
-
-test "the beetle to follow is the nearest with ten seconds of rolling left, or else the nearest" {
-  expect in_a_row([(:burying, 15), (:rolling, 4), (:rolling, 12)]).worth_following(heap_place) == 2
-  expect in_a_row([(:burying, 15), (:rolling, 4)]).worth_following(heap_place) == 0
-  expect in_a_row([]).worth_following(heap_place) is none
-  row = in_a_row([
-    (:rolling, 9.9),
-    (each(Activity.shaping, :dancing, :rolling), 10),
-    (:rolling, 20),
-  ])
-  expect row.worth_following(heap_place) == 1 and row.worth_following(heap_place + vec2(20, 0)) == 2
-}
-
-test "a tap that misses picks the nearest beetle with a ball, however tired that is" {
-  expect in_a_row([(:burying, 0), (:rolling, 12)]).owner_nearest(heap_place) == 0
 }
 
 fn dancers(colony: Colony) -> Int { colony.beetles.count(one => one.activity == :dancing) }

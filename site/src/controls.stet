@@ -15,7 +15,7 @@ table icon_of(tool: Tool) -> icons.Drawing {
   :sky    => icons.moon_star
   :clouds => icons.cloud
   :dung   => icons.shovel
-  :look   => icons.bug
+  :follow => icons.bug
 }
 
 table hint_for(tool: Tool, is_out_of_heaps: Bool) -> Str {
@@ -23,7 +23,7 @@ table hint_for(tool: Tool, is_out_of_heaps: Bool) -> Str {
   :clouds | _     => "Wipe clouds over the lights, or over the beetles themselves."
   :dung   | false => "Tap the sand to drop a fresh heap."
   :dung   | true  => "No heaps left. Undo gives one back."
-  :look   | _     => "Tap a beetle to follow it, or drag to look around."
+  :follow | _     => "Tap a beetle to follow it, or drag to look around."
 }
 
 pub view Controls() {

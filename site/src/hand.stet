@@ -1,4 +1,4 @@
-// What the viewer's pointer does to the world.
+// What a press does to the world, whether it's by the mouse, a finger or the keyboard's pointer.
 import shading { Vec2, clamp, exp, mix, smoothstep, vec2 }
 import ./camera { Camera }
 import ./plain
@@ -14,12 +14,12 @@ pub table Tool | label: Str {
   sky          | "Sky"
   clouds       | "Clouds"
   dung         | "Dung"
-  look         | "Follow"
+  follow       | "Follow"
 }
 
 type Grip = nothing | stars | moon(offset: Vec2) | brush | scoop | ground
 
-// `at` is the pixel that the pointer is on, and `acted_at` is where it was when it last took
+// `at` is the pixel that the hand is on, and `acted_at` is where it was when it last took
 // effect. A press may be the start of a pinch, so it takes none until it moves, is let go, or has
 // waited out its `hesitation`.
 pub type Hand {
@@ -41,7 +41,7 @@ pub fn Hand.press(edit self, world: World, camera: Camera, tool: Tool, pixel: Ve
     :sky => :stars
     :clouds => :brush
     :dung => :scoop
-    :look => :ground
+    :follow => :ground
   }
 
   self = Hand { grip, at: pixel, acted_at: pixel, hesitation: pinch_time }

@@ -21,7 +21,7 @@ pub fn press(at: Vec2) {
 
 pub fn drag(to: Vec2, slide: Vec2) {
   @hand.at = to
-  if @tool == :look {
+  if @tool == :follow {
     viewpoint.stop_following()
     viewpoint.adjust(to, slide, 1)
   }
@@ -39,7 +39,7 @@ pub fn let_go() {
 
 pub fn finish_tap(at: Vec2) {
   let_go()
-  if @tool == :look { viewpoint.follow_at(at) }
+  if @tool == :follow { viewpoint.follow_at(at) }
 }
 
 // Nothing more comes of it.

@@ -3,7 +3,6 @@ import shading { Vec2 }
 import ./camera { Camera }
 import ./compass { Kind }
 import ./draw/figures { Figures }
-import ./dung { BeetleId }
 import ./hand { Hand }
 import ./sky { Sky }
 import ./world { World }
@@ -14,12 +13,6 @@ const heap_grams = 8000
 // The picture lags a little behind its world, so the `figures` that were last drawn are kept with
 // it. A scene that's put away then comes back looking just as it did.
 pub data Scene { world: World, figures: Figures = Figures() }
-
-// A tap is aimed at the picture. One that misses was likelier meant for a beetle with a ball than
-// for one that's flying past.
-pub fn Scene.tapped_at(self, place: Vec2) -> BeetleId? {
-  @figures.beetle_at(place) else @world.colony.owner_nearest(place)
-}
 
 // `earlier` has the engraving as it was just before each of its heaps fell. This file's claims
 // write out the README's 8 and 8000, so that a slip in the constants above can't change them too.

@@ -2,6 +2,7 @@
 import shading { Vec2, vec2 }
 import ./camera { Camera }
 import ./dung { BeetleId }
+import ./following
 import ./stage
 
 pub var camera = Camera(vec2(960, 600))
@@ -26,14 +27,14 @@ pub fn show_all() { zoom_by(0) }
 
 pub fn cut_to_whole_plain() { @camera = Camera(@camera.window) }
 
-// ## Following
+// ## Following the beetle that following.stet picks
 
 pub fn follow_at(pixel: Vec2) {
-  follow(stage.plains.shown.tapped_at(@camera.place_under(pixel)))
+  follow(following.tapped(stage.plains.shown, @camera.place_under(pixel)))
 }
 
 pub fn follow_any() {
-  follow(stage.plains.shown.world.colony.worth_following(@camera.center))
+  follow(following.suggested(stage.plains.shown.world.colony, @camera.center))
 }
 
 fn follow(beetle: BeetleId?) {

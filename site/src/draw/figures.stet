@@ -1,7 +1,6 @@
 // Everything of the colony's that's above the ground in one frame.
 import gpu { Buffer }
 import graphics { RenderPass }
-import shading { Vec2 }
 import ../beetle { Beetle }
 import ../dung { Ball, BeetleId }
 import ../heaps { Heap, fall_time }
@@ -17,12 +16,12 @@ import ./signs { Sign }
 // ids. `spheres` are by the ids of the balls' owners.
 pub type Figures {
   time: F64 = 0,
-  radii: Map<Int, F32> = Map(),
+  pub readonly radii: Map<Int, F32> = Map(),
   shadows: List<Shadow> = [],
   signs: List<Sign> = [],
   mounds: List<Mound> = [],
-  spheres: Map<BeetleId, Sphere> = Map(),
-  poses: Map<BeetleId, Pose> = Map(),
+  pub readonly spheres: Map<BeetleId, Sphere> = Map(),
+  pub readonly poses: Map<BeetleId, Pose> = Map(),
 }
 
 pub fn Figures.new() -> Figures { Figures {} }
@@ -86,22 +85,6 @@ fn Figures.add_beetle(
   } else if beetle.activity == :defending {
     @signs.push(Sign { event: :fight, at, radius: ball_radius + 2.4, progress })
   }
-}
-
-// The beetle whose body is drawn at this place, or else the one whose ball is. Among several, it's
-// the one whose middle is nearest.
-pub fn Figures.beetle_at(self, place: Vec2) -> BeetleId? {
-  spec is_on_body = any _, pose in @poses { pose.covers(place) }
-  spec is_on_ball = any _, sphere in @spheres { sphere.covers(place) }
-  claim (result is none) == not (is_on_body or is_on_ball)
-  claim if result is some(id) {
-    if is_on_body { @poses[id].covers(place) } else { @spheres[id].covers(place) }
-  }
-
-  bodies = @poses.keys().filter(id => @poses[id].covers(place))
-  if not bodies.is_empty() { return bodies.min_by(id => (@poses[id].at - place).length()) }
-  balls = @spheres.keys().filter(id => @spheres[id].covers(place))
-  balls.min_by(id => (@spheres[id].at - place).length())
 }
 
 pub fn Figures.draw(self, edit pass: RenderPass, light: Light) {

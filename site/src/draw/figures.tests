@@ -1,13 +1,12 @@
-import shading { Vec2, direction, vec2 }
-import ../plains { Scene }
+import shading { Vec2, vec2 }
 import ../stage
 import ../world { World }
 
 // Where each beetle in the open is drawn, and how large each ball is, by their ids.
-data Still { places: Map<BeetleId, Vec2>, radii: Map<Int, F32> }
+pub data Still { places: Map<BeetleId, Vec2>, radii: Map<Int, F32> }
 
 // Draws the next frame, and reads it from the lists that go to the GPU.
-fn shoot(edit figures: Figures, world: World) -> Still {
+pub fn shoot(edit figures: Figures, world: World) -> Still {
   colony = world.colony
   figures = figures.next(world, none, Light(world.sky, F32(world.time), 1))
   in_open = List
@@ -107,84 +106,4 @@ test "at any frame rate, the picture catches up within a second of a beetle's st
 fn first_frame_of(world: World) -> Still {
   var figures = Figures()
   shoot(edit figures, world)
-}
-
-// ## Taps
-
-test "a tap on the middle of any of the opening scene's rollers follows that very beetle" {
-  set_time_limit(4m)
-  var scene = Scene { world: stage.opening_scene() }
-  rollers = shoot(edit scene.figures, scene.world).places
-    .filter((id, _) => scene.world.colony.beetles[id].activity == :rolling)
-  expect rollers.size == 876
-  expect rollers.count((id, at) => scene.tapped_at(at) != id) == 0
-}
-
-test "in a fight that's clear of other beetles, a tap on either rival follows that one" {
-  var scene = Scene { world: World(200, 1) }, taps = 0
-  scene.world.run_for(20)
-  for _ in 0..200 {
-    scene.world.sky.turn(0.2)
-    scene.world.step(0.1)
-    places = shoot(edit scene.figures, scene.world).places
-    for thief, beetle in scene.world.colony.beetles {
-      :attacking(owner) = beetle.activity else continue
-      if places.count((_, at) => (at - beetle.at).length() < 3) > 2 { continue }
-      for rival in [thief, owner] {
-        expect scene.tapped_at(places[rival]) == rival
-        taps += 1
-      }
-    }
-  }
-
-  expect taps > 100
-}
-
-// What a tap could mean, best first, each with how far off its middle is. First come the beetles
-// whose shaders paint this place solid, which legs and wings never are. Then come the owners of the
-// balls that lie there, and then those of all the balls.
-fn choices_at(scene: Scene, place: Vec2) -> List<List<(F32, BeetleId)>> {
-  light = Light(scene.world.sky, 0, 1e-7)
-  var choices = List.filled(3, List<(F32, BeetleId)>())
-  for id, pose in scene.figures.poses {
-    distance = (pose.at - place).length()
-    if distance < 2 and pose.color_at(place, light).a > 0.9 { choices[0].push((distance, id)) }
-  }
-
-  for id, beetle in scene.world.colony.beetles {
-    ball = scene.world.colony.ledger.held[id] else continue
-    distance = (beetle.at - place).length()
-    if distance < scene.figures.radii[ball.id] { choices[1].push((distance, id)) }
-    choices[2].push((distance, id))
-  }
-
-  choices
-}
-
-// The taps are all around each beetle, just after a jolt, while the picture still lags behind.
-test "a tap follows the nearest body that's drawn there, or else ball, or else owner of a ball" (
-  seed: u8,
-  jolt: i8,
-  frames: u8,
-) {
-  set_time_limit(4m)
-  var scene = Scene { world: World(120, seed) }, found = [0, 0, 0]
-  scene.world.run_for(12 + Int(seed) % 24)
-  scene.world.sky.turn(F32(jolt))
-  for _ in 0..=frames {
-    scene.world.step(1.0 / 60)
-    _ = shoot(edit scene.figures, scene.world)
-  }
-
-  for beetle in scene.world.colony.beetles {
-    for k in 0..16 {
-      place = beetle.at + direction(beetle.facing + F32(k) * 2.4) * (F32(k) * 0.1)
-      choices = choices_at(scene, place)
-      rank = choices.find_where(choice => not choice.is_empty()) else panic("balls are out")
-      expect scene.tapped_at(place) == choices[rank].min()?.1
-      found[rank] += 1
-    }
-  }
-
-  expect found.all(count => count > 0)
 }

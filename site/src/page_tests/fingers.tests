@@ -36,7 +36,7 @@ test "a pinch over the moon leaves no cloud there" {
 }
 
 fn paused_on_a_phone() -> BrowserTab {
-  tab = open_paused(:look)
+  tab = open_paused(:follow)
   tab.resize(390, 800)
   tab
 }

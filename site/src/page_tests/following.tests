@@ -1,7 +1,6 @@
 // Which beetle a tap or B follows, and when that ends.
 import shading { direction, vec2 }
 import test_tabs { BrowserTab, css, wait }
-import ../stage
 import ./helpers/colors { color_of, draw, has_color_of, is_dung }
 import ./helpers/opening { first_drawn, lone_roller, open_at_dusk, open_world }
 import ./helpers/readings { counts }
@@ -75,22 +74,6 @@ test "the beetle that B picks on opening is still rolling five seconds later" {
   tab.press("b")
   wait(5s)
   expect tab.texts(css(".closeup h2")) == ["Rolling its ball away"]
-}
-
-test "a beetle that B would pick on any frame of the first second is rolling five seconds later" {
-  set_time_limit(8m)
-  var twin = stage.opening_scene(), picks = List<Size>()
-  for frame in 0..=60 {
-    if frame <= 10 {
-      picks.push(twin.colony.worth_following(vec2(0, 0)) else panic("no balls"))
-    }
-
-    if frame >= 50 {
-      expect twin.colony.beetles[picks[frame - 50]].activity == :rolling
-    }
-
-    twin.step(0.1)
-  }
 }
 
 test "following ends once the view goes all the way out, whatever takes it there" {
