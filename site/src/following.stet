@@ -15,10 +15,14 @@ pub fn tapped(scene: Scene, place: Vec2) -> BeetleId? {
 // the one whose middle is nearest.
 fn drawn_at(drawn: Figures, place: Vec2) -> BeetleId? {
   spec is_on_body = any _, pose in drawn.poses { pose.covers(place) }
-  spec is_on_ball = any _, sphere in drawn.spheres { sphere.covers(place) }
+  spec is_on_ball = any _, ball in drawn.balls { ball.sphere.covers(place) }
   claim (result is none) == not (is_on_body or is_on_ball)
   claim if result is some(id) {
-    if is_on_body { drawn.poses[id].covers(place) } else { drawn.spheres[id].covers(place) }
+    if is_on_body {
+      drawn.poses[id].covers(place)
+    } else {
+      any _, ball in drawn.balls { ball.owner == id and ball.sphere.covers(place) }
+    }
   }
 
   bodies = drawn.poses.keys().filter(id => drawn.poses[id].covers(place))
@@ -26,8 +30,8 @@ fn drawn_at(drawn: Figures, place: Vec2) -> BeetleId? {
     return bodies.min_by(id => (drawn.poses[id].at - place).length())
   }
 
-  balls = drawn.spheres.keys().filter(id => drawn.spheres[id].covers(place))
-  balls.min_by(id => (drawn.spheres[id].at - place).length())
+  balls = drawn.balls.values().filter(ball => ball.sphere.covers(place))
+  balls.min_by(ball => (ball.sphere.at - place).length())?.owner
 }
 
 // The beetle to show a viewer who's looking at this place, and asks for any one.

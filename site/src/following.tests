@@ -51,7 +51,7 @@ fn choices_at(scene: Scene, place: Vec2) -> List<List<(F32, BeetleId)>> {
   for id, beetle in scene.world.colony.beetles {
     ball = scene.world.colony.ledger.held[id] else continue
     distance = (beetle.at - place).length()
-    if distance < scene.figures.radii[ball.id] { choices[1].push((distance, id)) }
+    if distance < scene.figures.balls[ball.id].sphere.radius { choices[1].push((distance, id)) }
     choices[2].push((distance, id))
   }
 

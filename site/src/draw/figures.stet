@@ -11,16 +11,17 @@ import ./lumps { Mound, Sphere }
 import ./shadows { Shadow }
 import ./signs { Sign }
 
+pub data DrawnBall { owner: BeetleId, sphere: Sphere }
+
 // What a beetle is doing changes in an instant, but the picture mustn't. So the next frame goes on
-// from this one's `time`, its `poses` for beetles and its `radii` for balls, which are by their
-// ids. `spheres` are by the ids of the balls' owners.
+// from this one's `time`, `balls` and `poses`. A ball is kept under its own id, which stays the
+// same when it's stolen.
 pub type Figures {
   time: F64 = 0,
-  pub readonly radii: Map<Int, F32> = Map(),
   shadows: List<Shadow> = [],
   signs: List<Sign> = [],
   mounds: List<Mound> = [],
-  pub readonly spheres: Map<BeetleId, Sphere> = Map(),
+  pub readonly balls: Map<Int, DrawnBall> = Map(),
   pub readonly poses: Map<BeetleId, Pose> = Map(),
 }
 
@@ -68,11 +69,10 @@ fn Figures.add_beetle(
   var ball_radius: F32 = 0
   if held is some(ball) {
     var sphere = lumps.sphere_of(ball, beetle)
-    if before.radii.get(ball.id) is some(was) { sphere.grow_from(was, seconds) }
+    if before.balls.get(ball.id) is some(was) { sphere.grow_from(was.sphere.radius, seconds) }
     ball_radius = sphere.radius
-    @radii[ball.id] = ball_radius
     @shadows.push(Shadow(sphere.at, ball_radius, 0, ball_radius * 1.2, light))
-    @spheres[id] = sphere
+    @balls[ball.id] = DrawnBall { owner: id, sphere }
   }
 
   var pose = beetles.pose_of(beetle, ball_radius) else return
@@ -86,6 +86,8 @@ fn Figures.add_beetle(
     @signs.push(Sign { event: :fight, at, radius: ball_radius + 2.4, progress })
   }
 }
+
+fn Figures.spheres(self) -> List<Sphere> { @balls.map((_, ball) => ball.sphere) }
 
 pub fn Figures.draw(self, edit pass: RenderPass, light: Light) {
   pass.draw_quads(
@@ -107,7 +109,7 @@ pub fn Figures.draw(self, edit pass: RenderPass, light: Light) {
     (pixel, sign) => sign.color_at(pixel.position_2d(), light),
   )
   pass.draw_quads(
-    Buffer.of(@spheres.values()),
+    Buffer.of(@spheres()),
     :alpha,
     sphere => sphere.quad(light),
     (pixel, sphere) => sphere.color_at(pixel.position_2d(), light),

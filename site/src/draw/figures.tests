@@ -13,10 +13,10 @@ pub fn shoot(edit figures: Figures, world: World) -> Still {
     .filled_by(colony.beetles.size, id => BeetleId(id))
     .filter(id => colony.beetles[id].sunk <= 0.9)
   balls = colony.ledger.held.filter_map(ball => ball)
-  expect figures.poses.size == in_open.size and figures.spheres.size == balls.size
+  expect figures.poses.size == in_open.size and figures.balls.size == balls.size
 
   var still = Still { places: Map(), radii: Map() }
-  (poses, spheres) = (figures.poses.values(), figures.spheres.values())
+  (poses, spheres) = (figures.poses.values(), figures.spheres())
   for k, id in in_open { still.places[id] = poses[k].at }
   for k, ball in balls { still.radii[ball.id] = spheres[k].radius }
   still
