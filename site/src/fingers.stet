@@ -28,18 +28,24 @@ pub fn Fingers.move(edit self, event: PointerEvent) -> Motion? {
 // Returns whether it was a tap.
 pub fn Fingers.lift(edit self, event: PointerEvent) -> Bool {
   was_tap = @pointers.lift(event) and not @has_pinched
-  @forget(event.id)
+  @take_off(event.id)
   was_tap
 }
 
 pub fn Fingers.cancel(edit self, event: PointerEvent) {
   @pointers.cancel(event)
-  @forget(event.id)
+  @take_off(event.id)
 }
 
-fn Fingers.forget(edit self, id: Int) {
-  if @latest.swap_remove(id) is none { return }
-  [left] = @latest.values() else return
+// A pinch ends when the last finger but one comes off.
+fn Fingers.take_off(edit self, id: Int) {
+  was_down = @latest.swap_remove(id) is not none
+  if was_down and @latest.values() is [left] { @end_pinch(left) }
+}
+
+// `Pointers` would take the least slip of the finger that's left for a drag. So it starts over, as
+// if that finger had just landed where it now is. `has_pinched` stops that from becoming a tap.
+fn Fingers.end_pinch(edit self, left: PointerEvent) {
   @pointers = Pointers()
   @pointers.press(left)
 }
