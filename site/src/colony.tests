@@ -1,5 +1,6 @@
 import shading { vec2 }
 import ./beetle { Activity }
+import ./meddling { Jolt, meddle_with_sky }
 
 pub const heap_place = vec2(20, -10)
 
@@ -360,10 +361,8 @@ test "more balls are stolen under a sky that keeps the beetles confused" {
   expect dizzy.thefts > calm.thefts * 2 > 0
 }
 
-type Meddling = turn(i8) | move_moon(i8, i8) | cloud(i8, i8) | drop(i8, i8, u8) | dig_in
-
 test "whatever the viewer does, every gram is accounted for, and no beetle leaves the plain" (
-  meddlings: [Meddling; 8],
+  meddlings: [Jolt; 8],
   seed: u8,
 ) {
   set_time_limit(4m)
@@ -371,14 +370,12 @@ test "whatever the viewer does, every gram is accounted for, and no beetle leave
   colony.land_dung(heap_place, dropped, :star_follower, :night)
   for meddling in meddlings {
     match meddling {
-      :turn(angle) => night_sky.turn(F32(angle))
-      :move_moon(x, y) => night_sky.move_moon(vec2(F32(x), F32(y)))
-      :cloud(x, y) => night_sky.clouds.puff(vec2(F32(x), F32(y)), 60, 1)
-      :drop(x, y, grams) => {
-        colony.land_dung(vec2(F32(x), F32(y)), Int(grams) + 1, :moon_follower, :night)
-        dropped += Int(grams) + 1
+      :drop(x, y, _, weight) => {
+        colony.land_dung(vec2(F32(x), F32(y)), Int(weight) + 1, :moon_follower, :night)
+        dropped += Int(weight) + 1
       }
       :dig_in => colony.dig_in()
+      else => meddle_with_sky(edit night_sky, meddling, cloud_radius: 60)
     }
 
     buried += run(edit colony, night_sky, 7).sum(burial => burial.grams)

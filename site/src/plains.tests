@@ -1,6 +1,7 @@
 import shading { direction, vec2 }
 import ./beetle { Activity }
 import ./dung { Totals }
+import ./meddling { Touch, meddle }
 import ./world { strokes_of }
 
 pub fn engraving_of(beetle_count: Size) -> Plains {
@@ -155,26 +156,11 @@ test "whenever it's pressed, Dig in buries each ball that's out in its place wit
   )
 }
 
-type Touch = wait | spin(i8) | move_moon(i8, i8) | cloud(i8, i8) | drop(i8, i8, Kind) | dig_in
 type Move = touch(Touch) | switch | undo
 
-fn meddle(edit world: World, touch: Touch) {
-  match touch {
-    :wait => world.run_for(3)
-    :spin(rate) => world.sky.coast(F32(rate) / 100)
-    :move_moon(x, y) => world.sky.move_moon(vec2(F32(x), F32(y)))
-    :cloud(x, y) => world.sky.clouds.puff(vec2(F32(x), F32(y)), 75, 1)
-    :drop(x, y, kind) => {
-      at = vec2(F32(x), F32(y))
-      if world.is_engraving {
-        world.drop_in_engraving(at, 8000, kind)
-      } else {
-        world.drop_in_night(at)
-      }
-    }
-    :dig_in => if world.is_engraving { world.dig_in() }
-  }
-
+// This is the model's own way to do it, without a `Plains`.
+fn replay(edit world: World, touch: Touch) {
+  if world.is_engraving or touch != :dig_in { meddle(edit world, touch) }
   world.run_for(1)
 }
 
@@ -186,7 +172,7 @@ test "each plain is as if nothing had been done but what was done to it, and not
   set_time_limit(4m)
   var plains = Plains(World(40, 1)), is_engraving = false
   var to_night = List<Touch>(), to_engraving = List<Touch>()
-  for move in [Move.switch, :touch(:drop(0, 0, :star_follower)), :touch(:wait)][..] + moves {
+  for move in [Move.switch, :touch(:drop(0, 0, :star_follower, 0)), :touch(:wait)][..] + moves {
     match move {
       :switch => {
         plains.switch()
@@ -199,25 +185,24 @@ test "each plain is as if nothing had been done but what was done to it, and not
         }
       }
       :touch(touch) => {
-        if touch is :drop(x, y, kind) {
+        if touch is :drop(x, y, kind, _) {
           plains.drop_dung(vec2(F32(x), F32(y)), kind)
           if is_engraving and to_engraving.count(done => done is :drop(..)) == 8 { continue }
-          plains.shown.world.run_for(1)
         } else if touch == :dig_in {
           plains.dig_in()
-          plains.shown.world.run_for(1)
         } else {
           meddle(edit plains.shown.world, touch)
         }
 
+        plains.shown.world.run_for(1)
         if is_engraving { to_engraving.push(touch) } else { to_night.push(touch) }
       }
     }
   }
 
   var night = World(40, 1), engraving = World(40, 2, is_engraving: true)
-  for touch in to_night { meddle(edit night, touch) }
-  for touch in to_engraving { meddle(edit engraving, touch) }
+  for touch in to_night { replay(edit night, touch) }
+  for touch in to_engraving { replay(edit engraving, touch) }
   if is_engraving { plains.switch() }
   expect are_alike(plains.shown.world, night) and are_alike(plains.hidden.world, engraving)
   expect plains.heaps_left() == 8 - to_engraving.count(done => done is :drop(..))

@@ -1,4 +1,5 @@
-import shading { Vec2, vec2 }
+import shading { Vec2 }
+import ../meddling { Jolt, meddle }
 import ../stage
 import ../world { World }
 
@@ -26,11 +27,11 @@ pub fn shoot(edit figures: Figures, world: World) -> Still {
 data Snaps { swellings: Int = 0, jumps: Int = 0 }
 
 // Draws the world at 60 frames a second, and lets the viewer meddle before each frame.
-fn film(edit world: World, frames: Int, meddle: fn(edit World, Int)) -> Snaps {
+fn film(edit world: World, frames: Int, before_frame: fn(edit World, Int)) -> Snaps {
   var snaps = Snaps {}, figures = Figures()
   var before = shoot(edit figures, world)
   for frame in 0..frames {
-    meddle(edit world, frame)
+    before_frame(edit world, frame)
     world.step(1.0 / 60)
     after = shoot(edit figures, world)
     for id, radius in after.radii {
@@ -55,24 +56,15 @@ test "when the stars are jolted on opening, no ball swells and no beetle jumps" 
   expect film(edit world, 300, (edit _, _) => {}) == Snaps {}
 }
 
-type Meddling = turn(i8) | move_moon(i8, i8) | cloud(i8, i8) | drop(i8, i8) | dig_in
-
 test "whatever the viewer does, no ball swells and no beetle jumps" (
-  meddlings: [Meddling; 4],
+  meddlings: [Jolt; 4],
   seed: u8,
 ) {
   set_time_limit(4m)
   var world = World(200, seed)
   world.run_for(12)
   snaps = film(edit world, 720, (edit night, frame) => {
-    if frame % 180 != 0 { return }
-    match meddlings[frame / 180] {
-      :turn(angle) => night.sky.turn(F32(angle))
-      :move_moon(x, y) => night.sky.move_moon(vec2(F32(x), F32(y)))
-      :cloud(x, y) => night.sky.clouds.puff(vec2(F32(x), F32(y)), 75, 1)
-      :drop(x, y) => night.drop_in_night(vec2(F32(x), F32(y)))
-      :dig_in => night.dig_in()
-    }
+    if frame % 180 == 0 { meddle(edit night, meddlings[frame / 180]) }
   })
 
   expect snaps == Snaps {}
