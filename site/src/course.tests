@@ -3,6 +3,7 @@ import math { tau }
 import shading { direction, vec2 }
 import ./compass { Kind }
 import ./dung { BeetleId }
+import ./strokes { strokes_of }
 import ./world { World }
 
 // Balls are rolling out from heaps all over the plain, under a sky that has kept still.
@@ -78,7 +79,7 @@ test "a slow turn of the stars bends every blue course, and one of the moon ever
 // Follows a ball's track back through the sand, from where it is to where it was at some time.
 // Returns how far the track has bent since then.
 fn bend_of_track(world: World, id: BeetleId, since: F32) -> F32 {
-  strokes = world.tracks.sheets.flat_map(sheet => sheet.strokes) + world.tracks.newest()
+  strokes = strokes_of(world)
   var at = world.colony.beetles[id].at, way = direction(world.colony.beetles[id].facing)
   var bend: F32 = 0
   loop {

@@ -2,7 +2,7 @@ import shading { direction, vec2 }
 import ./beetle { Activity }
 import ./dung { Totals }
 import ./meddling { Touch, meddle }
-import ./world { strokes_of }
+import ./strokes { strokes_of }
 
 pub fn engraving_of(beetle_count: Size) -> Plains {
   var plains = Plains(World(beetle_count, 1))

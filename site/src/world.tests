@@ -1,7 +1,7 @@
 import shading { vec2 }
 import ./colony { Census }
 import ./dung { Totals }
-import ./tracks { Stroke }
+import ./strokes { strokes_of }
 
 test "the herd keeps the beetles supplied, and its heaps apart" {
   var world = World(800, 1)
@@ -43,10 +43,6 @@ test "the same night under the same sky gives the same tracks, thefts and tally"
   expect strokes.size == 2851 and ends.is_near(-13_336.19, 0.01)
   dung = Totals { in_heaps: 23_281, in_balls: 2508, in_burrows: 2289, dropped: 28_078 }
   expect world.colony.census() == Census { dung, rolling: 188, confused: 0, thefts: 29 }
-}
-
-pub fn strokes_of(world: World) -> List<Stroke> {
-  world.tracks.sheets.flat_map(sheet => sheet.strokes) + world.tracks.newest()
 }
 
 test "an engraving that's left alone stays bare, under a still and clear sky" {

@@ -7,7 +7,8 @@ import ../draw/light { Light }
 import ../draw/shapes
 import ../hand { Hand }
 import ../stage
-import ../world { World, strokes_of }
+import ../strokes { on_deepest, strokes_of }
+import ../world { World }
 import ./helpers/colors { color_of, draw, is_dung, is_moon }
 import ./helpers/opening { open_at_dusk, open_world }
 import ./helpers/places { first_moon, large_window }
@@ -72,15 +73,9 @@ fn set_moon(tab: BrowserTab, edit twin: World) {
 }
 
 fn deepest_under_cloud(twin: World, kind: Kind) -> List<Vec2> {
-  strokes_of(twin)
-    .filter(
-      one => one.kind == kind
-        and one.ended > F32(twin.time) - 15
-        and (one.to - one.from).length() > 3
-    )
-    .sorted_by(one => -one.size)
-    .map(one => one.from.mix(one.to, 0.7))
-    .filter(at => twin.sky.clouds.clearness(at) < 0.25)
+  fresh = strokes_of(twin)
+    .filter(one => one.ended > F32(twin.time) - 15 and (one.to - one.from).length() > 3)
+  on_deepest(fresh, kind, 0.7).filter(at => twin.sky.clouds.clearness(at) < 0.25)
 }
 
 test "C's cloud is plain to see wherever it blinds, shows the tracks through it, and then goes" {

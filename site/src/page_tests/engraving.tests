@@ -2,7 +2,8 @@
 import shading { Vec2, direction, vec2 }
 import test_tabs { css, wait }
 import ../compass { Kind }
-import ../world { World, strokes_of }
+import ../strokes { on_deepest, strokes_of }
+import ../world { World }
 import ./helpers/colors { has_color_of, is_green, is_moon, is_sand, look }
 import ./helpers/opening { first_drawn, open_world, twin_with_a_heap }
 import ./helpers/places { first_moon, scatter }
@@ -142,10 +143,8 @@ test "with no heaps left, the Dung tool's hint says so, and only in the engravin
 // Places on the deepest straight tracks of one kind that were begun after some time, well away from
 // any seedling.
 fn on_tracks(twin: World, kind: Kind, since: F32) -> List<Vec2> {
-  strokes_of(twin)
-    .filter(one => one.kind == kind and one.began > since and (one.to - one.from).length() > 20)
-    .sorted_by(one => -one.size)
-    .map(one => one.from.mix(one.to, 0.8))
+  long = strokes_of(twin).filter(one => one.began > since and (one.to - one.from).length() > 20)
+  on_deepest(long, kind, 0.8)
     .filter(at => twin.seedlings.all(seedling => (seedling.at - at).length() > 2.5))[..12]
 }
 

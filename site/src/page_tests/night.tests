@@ -3,6 +3,7 @@ import shading { direction, vec2 }
 import test_tabs { wait }
 import ../beetle { Beetle }
 import ../compass { Kind }
+import ../strokes { on_deepest }
 import ../world { World }
 import ./helpers/colors {
   color_of, draw, has_color_of, is_dung, is_moon, is_night, is_sand, mostly,
@@ -56,8 +57,7 @@ test "seedlings, old tracks and beetles in flight are all drawn" {
     color => color.g > max(color.r, color.b) + 20,
   )
   sheet = twin.tracks.sheets.last() else panic("no sheet is full yet")
-  blue = sheet.strokes.filter(one => one.kind == :star_follower and one.ended - one.began > 8)
-  deepest = blue.sorted_by(one => -one.size).map(one => one.from.mix(one.to, 0.9))
+  deepest = on_deepest(sheet.strokes.filter(one => one.ended - one.began > 8), :star_follower, 0.9)
   expect mostly(tab, deepest, color => color.b > 135 and color.b > color.r)
   fliers = twin.colony.beetles.filter(one => one.activity is :seeking(_) and one.sunk == 0)
   largest = fliers.filter(one => one.compass.kind == :star_follower).sorted_by(one => -one.size)

@@ -2,7 +2,7 @@
 import shading { direction, vec2 }
 import test_tabs { css, wait }
 import ../compass { Kind }
-import ../world { strokes_of }
+import ../strokes { on_deepest, strokes_of }
 import ./helpers/colors { has_color_of, is_moon, is_sand }
 import ./helpers/opening { first_drawn, open_world }
 import ./helpers/places { usual_window }
@@ -42,10 +42,9 @@ test "S saves the whole plain and its sky, whatever the window and the zoom, and
 
   var twin = first_drawn()
   twin.run_for(2)
-  for kind in [Kind.star_follower, :moon_follower] {
-    fresh = strokes_of(twin)
-      .filter(one => one.kind == kind and one.ended > 40 and one.ended - one.began > 8)
-    deepest = fresh.sorted_by(one => -one.size)[..5].map(one => one.from.mix(one.to, 0.8))
+  fresh = strokes_of(twin).filter(one => one.ended > 40 and one.ended - one.began > 8)
+  for kind in Kind.all {
+    deepest = on_deepest(fresh, kind, 0.8)[..5]
     expect deepest.count(at => has_color_of(saved_color(png, at), kind)) >= 3
   }
 
