@@ -3,10 +3,11 @@ import shading { direction, vec2 }
 import test_tabs { css, wait }
 import ../compass { Kind }
 import ../strokes { on_deepest, strokes_of }
-import ./helpers/colors { has_color_of, is_moon, is_sand }
+import ./helpers/colors { has_color_of, is_green, is_moon, is_sand }
 import ./helpers/opening { first_drawn, open_world }
-import ./helpers/places { usual_window }
+import ./helpers/places { scatter, usual_window }
 import ./helpers/png_reader { read_png }
+import ./helpers/readings { all_in_burrows, amounts }
 import ./helpers/saved { saved_color, saved_file }
 import ./helpers/steps { press_all }
 
@@ -53,6 +54,23 @@ test "S saves the whole plain and its sky, whatever the window and the zoom, and
   press_all(tab, "escape shift+left")
   wait(1s)
   expect saved_file(tab) == file
+}
+
+test "the README's first engraving saves blue tracks and seedlings, with bare sand around them" {
+  set_time_limit(16m)
+  tab = open_world()
+  press_all(tab, "e d")
+  wait(15s)
+  press_all(tab, "right right")
+  wait(10s)
+  tab.press("k")
+  wait(10s)
+  expect amounts(tab) == all_in_burrows
+  png = read_png(saved_file(tab))
+  figure = scatter(1000, 25).map(at => saved_color(png, at))
+  expect figure.count(color => has_color_of(color, :star_follower)) > 300
+  expect figure.count(is_green) > 100
+  expect List.filled_by(100, k => direction(F32(k)) * 60).all(at => is_sand(saved_color(png, at)))
 }
 
 test "nothing can be saved while the graphics are away" {
