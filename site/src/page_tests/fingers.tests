@@ -35,31 +35,6 @@ test "a pinch over the moon leaves no cloud there" {
   expect moonlight_on_dial(tab) > 0.99
 }
 
-fn paused_on_a_phone() -> BrowserTab {
-  tab = open_paused(:follow)
-  tab.resize(390, 800)
-  tab
-}
-
-test "a finger that slips at the end of a pinch keeps the beetle, and one that drags loses it" {
-  set_time_limit(8m)
-  (tab, canvas) = (paused_on_a_phone(), css("canvas"))
-  tab.press("b")
-  wait(1s)
-  card = card_of(tab) else panic("B follows a beetle")
-  for slip in [1.0, 5.0, 40.0] {
-    tab.finger_down(canvas, 150, 400)
-    tab.finger_down(canvas, 240, 400, finger: 2)
-    tab.finger_move(canvas, 280, 400, finger: 2)
-    tab.finger_up(2)
-    tab.finger_move(canvas, 150 + slip, 400)
-    tab.finger_up()
-    wait(500ms)
-    expect card_of(tab) == (if slip < 40 { some(card) } else { none })
-    expect tab.count(css(".zoomed")) == 1
-  }
-}
-
 // A finger lands at, or moves to, this many pixels from the left of the window, or else lifts.
 type Fingering = land(Int, F64) | slide(Int, F64) | lift(Int)
 
@@ -70,6 +45,27 @@ fn play_fingers(tab: BrowserTab, steps: [Fingering]) {
       :slide(finger, x) => tab.finger_move(css("canvas"), x, 400, finger: finger)
       :lift(finger) => tab.finger_up(finger)
     }
+  }
+}
+
+fn paused_on_a_phone() -> BrowserTab {
+  tab = open_paused(:follow)
+  tab.resize(390, 800)
+  tab
+}
+
+test "a finger that slips at the end of a pinch keeps the beetle, and one that drags loses it" {
+  set_time_limit(8m)
+  tab = paused_on_a_phone()
+  tab.press("b")
+  wait(1s)
+  card = card_of(tab) else panic("B follows a beetle")
+  for slip in [1.0, 5.0, 40.0] {
+    play_fingers(tab, [:land(1, 150), :land(2, 240), :slide(2, 280), :lift(2)])
+    play_fingers(tab, [:slide(1, 150 + slip), :lift(1)])
+    wait(500ms)
+    expect card_of(tab) == (if slip < 40 { some(card) } else { none })
+    expect tab.count(css(".zoomed")) == 1
   }
 }
 
